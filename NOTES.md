@@ -1,0 +1,21 @@
+# Notes
+
+## Open questions
+- **Are windows that touch given up together?** They're joined when they're read, but each keeps its
+  own priority and is given up alone. Otherwise a long run of warnings beside an error would grow
+  into one window that couldn't fit, and take the error with it.
+- **How large are the head, the tail and a window?** The user says. The head and the tail each get a
+  share of the budget, by weight, and no window can take it from them. A window is a number of items
+  before and after its flag.
+- **What if one window doesn't fit by itself?** The last window isn't given up. It loses the items
+  farthest from its flag until it fits.
+- **What if one item is enormous?** A part whose whole share it outweighs passes over it, so it
+  doesn't end the head, empty the tail or push out every window.
+
+## Rules that must always hold
+1. The kept items plus the counts in the markers equal the number appended.
+2. The kept weight never exceeds the budget.
+3. I read back what I appended, in order, under its original position.
+4. The lowest-priority window is given up first, the newest on a tie, and only to make room.
+5. An item that two windows share is stored and charged once, and outlasts the first of them to go.
+6. No flood of flags costs me the start, the finish or my most important flag.
