@@ -14,7 +14,7 @@ fn with_weights(wanted: Limits, weights: [Weight]) -> Capture<Int> {
   capture
 }
 
-const ends_only = Limits { budget: 10, head: 4, tail: 6 }
+const ends_only = Limits { budget: 10, head: 4, tail: 6, before: 0, after: 0 }
 
 test "a new capture is empty" {
   capture = Capture<Text>.new(ends_only)
@@ -24,6 +24,7 @@ test "a new capture is empty" {
 test "limits that can't be kept are refused" {
   expect Capture<Int>.new(Limits { ..ends_only, budget: 9 }) fails :shares_exceed_budget
   expect Capture<Int>.new(Limits { ..ends_only, budget: 0 }) fails :no_budget
+  expect Capture<Int>.new(Limits { ..ends_only, before: 7 }) fails :before_exceeds_tail
 }
 
 test "a short stream is kept whole" {
@@ -57,4 +58,72 @@ test "an enormous item neither ends the head nor empties the tail" {
 
 test "an item that's too heavy for the head can be in the tail, and is read in its place" {
   expect with_weights(ends_only, [1, 5, 1]).sketch() == "[0 1 2]"
+}
+
+// Items of weight 1 leave room here for two whole windows.
+const two_windows = Limits { budget: 9, head: 1, tail: 2, before: 1, after: 1 }
+
+// Appends items of weight 1. A flag is its position and its priority.
+fn with_flags(wanted: Limits, count: Size, flags: [(Int, Int)]) -> Capture<Int> {
+  var capture = Capture<Int>.new(wanted)
+  for position in 0..count {
+    capture.append(position, 1, flags.first_where(flag => flag.0 == position)?.1)
+  }
+
+  capture
+}
+
+test "a flag keeps the items around it" {
+  capture = with_flags(two_windows, 50, [(10, 7)])
+  expect capture.sketch() == "[0] 8 [9 10 11] 36 [48 49]"
+  expect capture.held_flags() == [Flag { position: 10, priority: 7 }]
+  expect capture.pieces()[2] is :kept(items) and items.map(item => item.priority) == [none, 7, none]
+}
+
+test "windows that touch are joined" {
+  expect with_flags(two_windows, 50, [(10, 1), (13, 1)]).sketch()
+    == "[0] 8 [9 10 11 12 13 14] 33 [48 49]"
+}
+
+test "a window joins the head or the tail, and is charged nothing for their items" {
+  capture = with_flags(two_windows, 50, [(0, 1), (48, 1)])
+  expect capture.sketch() == "[0 1] 45 [47 48 49]" and capture.kept_weight() == 5
+}
+
+test "an item that windows share is charged once" {
+  capture = with_flags(two_windows, 50, [(10, 1), (11, 1), (12, 1), (13, 1)])
+  expect capture.held_flags().size == 4 and capture.kept_weight() == 9
+}
+
+test "the lowest priority is given up first, wherever it is" {
+  expect with_flags(two_windows, 50, [(10, 1), (20, 3), (30, 2)]).sketch()
+    == "[0] 18 [19 20 21] 7 [29 30 31] 16 [48 49]"
+}
+
+test "the newest is given up on a tie" {
+  expect with_flags(two_windows, 50, [(10, 1), (20, 1), (30, 1)]).sketch()
+    == "[0] 8 [9 10 11] 7 [19 20 21] 26 [48 49]"
+}
+
+test "a shared item outlasts the first of its windows to go" {
+  expect with_flags(two_windows, 50, [(10, 5), (12, 1), (30, 5)]).sketch()
+    == "[0] 8 [9 10 11] 17 [29 30 31] 16 [48 49]"
+}
+
+test "a flood of warnings that touches an error doesn't take it along" {
+  flags = List.filled_by(40, index => (10 + index, if index == 0 { 9 } else { 1 }))
+  expect with_flags(two_windows, 50, flags).sketch() == "[0] 8 [9 10 11 12 13 14] 33 [48 49]"
+}
+
+test "an enormous flagged item is left out, but keeps its surroundings and costs no window" {
+  var capture = with_flags(two_windows, 20, [(10, 1)])
+  capture.append(20, Int.max_value(), priority: 9)
+  for position in 21..30 { capture.append(position, 1) }
+  expect capture.sketch() == "[0] 8 [9 10 11] 7 [19] 1 [21] 6 [28 29]"
+}
+
+test "flags on items that are never kept don't pile up" {
+  var capture = Capture<Int>.new(two_windows)
+  for position in 0..100 { capture.append(position, 1000, priority: 1) }
+  expect capture.sketch() == "100" and capture.held_flags().size == 9
 }
