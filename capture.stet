@@ -34,10 +34,15 @@ pub fn Capture.append(edit self, take value: T, weight: Weight, priority: Int? =
 }
 
 fn make_room<T: Owned>(edit stored: Store<T>, edit held: Windows) {
+  budget = stored.limits.budget
+
   // A window whose items were all too heavy weighs nothing, so windows are counted as well.
-  while stored.weight() > stored.limits.budget or held.count() > stored.limits.budget {
-    stored.release(held.give_up_lowest() else panic("only windows can exceed the budget"))
+  while held.count() > 1 and (stored.weight() > budget or held.count() > budget) {
+    stored.release(held.give_up_lowest() else panic("there are several windows"))
   }
+
+  // The last window is the most important of the whole stream, so part of it is better than none.
+  if stored.weight() > budget { stored.trim_around(held.flags()[0].position) }
 }
 
 // Returns a copy of what's kept, in order, with a marker for each gap. Appending can go on after

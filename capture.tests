@@ -127,3 +127,13 @@ test "flags on items that are never kept don't pile up" {
   for position in 0..100 { capture.append(position, 1000, priority: 1) }
   expect capture.sketch() == "100" and capture.held_flags().size == 9
 }
+
+test "a window that doesn't fit by itself is trimmed toward its flag" {
+  wide = Limits { budget: 9, head: 0, tail: 5, before: 5, after: 20 }
+  expect with_flags(wide, 50, [(3, 1), (20, 2)]).sketch() == "18 [18 19 20 21] 23 [45 46 47 48 49]"
+}
+
+test "a window that never ends still leaves the head and the tail their shares" {
+  endless = Limits { ..two_windows, after: 1 << 56 }
+  expect with_flags(endless, 50, [(10, 1)]).sketch() == "[0] 8 [9 10 11 12 13 14] 33 [48 49]"
+}

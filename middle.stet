@@ -22,6 +22,13 @@ pub fn Middle.remove_span(edit self, span: Span) {
   }
 }
 
+// Removes the item that's farthest from a position, or the later one if two are as far.
+pub fn Middle.remove_farthest_from(edit self, center: Size) {
+  first = @items.first()?.key else panic("only a middle that has weight is trimmed")
+  last = @items.last()?.key else panic("only a middle that has weight is trimmed")
+  @remove(if center - first > last - center { first } else { last })
+}
+
 fn Middle.remove(edit self, position: Int) {
   item = @items.remove(position) else panic("only a position that was found is removed")
   @weight -= item.weight

@@ -60,3 +60,8 @@ fn Store.keep_if_covered(edit self, take item: Item<T>, windows: Windows) {
 
 // Drops the items of a window that was given up, apart from those in the head or the tail.
 pub fn Store.release(edit self, span: Span) { @middle.remove_span(span) }
+
+// Drops the edges of the only window, until what's left fits the budget.
+pub fn Store.trim_around(edit self, flag_position: Size) {
+  while @weight() > @limits.budget { @middle.remove_farthest_from(flag_position) }
+}
