@@ -1,0 +1,116 @@
+// Compares the package with a slow model that's written from SPEC.md and README.md. The model
+// remembers the whole stream, and works out afresh after each item what has a reason to stay.
+import capture { Capture, Flag, Item, Limits, Marker, Piece }
+import random
+
+type Model {
+  limits: Limits,
+  stream: List<Item<Int>> = [],
+  kept: List<Item<Int>> = [],
+  flags: List<Flag> = [],
+}
+
+// The first of the items that fit in a share together, passing over any that wouldn't fit alone.
+fn filling(share: Int, items: [Item<Int>]) -> List<Item<Int>> {
+  var taken = List<Item<Int>>()
+  for item in items.filter(item => item.weight <= share) {
+    if weight_of(taken) + item.weight > share { break }
+    taken.push(item)
+  }
+
+  taken
+}
+
+fn weight_of(items: [Item<Int>]) -> Int { items.sum(item => item.weight) }
+
+fn Model.ends(self) -> List<Item<Int>> {
+  head = filling(@limits.head, @stream)
+  head + filling(@limits.tail, @stream.filter(item => not head.has(item)).reversed())
+}
+
+fn Model.is_in_window(self, item: Item<Int>) -> Bool {
+  item.weight <= @limits.budget - @limits.head - @limits.tail
+    and @flags.any(flag => -@limits.before <= item.position - flag.position <= @limits.after)
+}
+
+fn Model.append(edit self, item: Item<Int>) {
+  @stream.push(item)
+  @kept.push(item)
+  if item.priority is some(priority) { @flags.push(Flag { position: item.position, priority }) }
+
+  ends = @ends()
+  loop {
+    @kept = @kept.filter(each => ends.has(each) or @is_in_window(each))
+    if weight_of(@kept) <= @limits.budget and @flags.size <= @limits.budget { return }
+
+    if @flags.size > 1 {
+      @flags.remove(@flags.find_min_by(flag => (flag.priority, -flag.position)) else panic("none"))
+    } else {
+      center = @flags[0].position
+      farthest = @kept
+        .filter(each => not ends.has(each))
+        .max_by(each => ((each.position - center).abs(), each.position))
+      @kept.retain(each => farthest != each)
+    }
+  }
+}
+
+fn Model.pieces(self) -> List<Piece<Int>> {
+  @stream.chunks_by(item => @kept.has(item)).map(run => {
+    if @kept.has(run[0]) {
+      Piece<Int>.kept(copy run)
+    } else {
+      Piece<Int>.elided(Marker { position: run[0].position, count: run.size })
+    }
+  })
+}
+
+fn expect_agreement(limits: Limits, steps: [(Int, Int?)]) {
+  var real = Capture<Int>.new(limits), model = Model { limits }
+  for position, (weight, priority) in steps {
+    real.append(position * 7, weight, priority)
+    model.append(Item { position, value: position * 7, weight, priority })
+
+    expect real.pieces() == model.pieces()
+    expect real.held_flags() == model.flags
+    expect real.kept_weight() == weight_of(model.kept) and real.kept_weight() <= limits.budget
+    expect real.appended() == position + 1
+  }
+}
+
+type Small = Int where 0 <= it <= 6
+type SmallWeight = Int where 1 <= it <= 8
+
+fn limits_with(head: Size, tail: Size, spare: Size, before: Size, after: Size) -> Limits {
+  Limits { budget: max(head + tail + spare, 1), head, tail, before: min(before, tail), after }
+}
+
+test "it agrees with the model on short streams" (
+  head: Small,
+  tail: Small,
+  spare: Small,
+  before: Small,
+  after: Small,
+  steps: List<(SmallWeight, Int?)>,
+) {
+  expect_agreement(
+    limits_with(head, tail, spare, before, after),
+    steps.map(((weight, priority)) => (Int(weight), priority)),
+  )
+}
+
+// Generated lists are short and busy, so these have quiet spells, many ties and a few huge items.
+test "it agrees with the model on long streams" {
+  var rng = random.new(each(0..150))
+  limits = limits_with(rng.below(12), rng.below(16), rng.below(50), rng.below(5), rng.below(5))
+  flag_rarity = 1 + rng.below(12)
+  heaviest = 1 + rng.below(5)
+
+  var steps = List<(Int, Int?)>()
+  for _ in 0..100 {
+    weight = 1 + rng.below(if rng.below(15) == 0 { 60 } else { heaviest })
+    steps.push((weight, if rng.below(flag_rarity) == 0 { rng.below(4) - 1 } else { none }))
+  }
+
+  expect_agreement(limits, steps)
+}
