@@ -1,0 +1,29 @@
+import system { FakeLog, FakeStdin, FakeStdout }
+
+fn shortened(input: [u8]) -> Text {
+  var stdout = FakeStdout.new()
+  code = with Stdin = FakeStdin.new(input), Console = edit stdout, Log = FakeLog.new() { main() }
+  expect code == 0
+  stdout.out.utf8_lossy()
+}
+
+test "blank lines are kept like any other" {
+  expect shortened("a\n\nwarning: b\n") == "  1: a\n  2: \n> 3: warning: b\n"
+}
+
+test "a long log is cut down to its ends and its error" {
+  filler = "x".repeat(199)
+  lines = List<Text>.filled_by(1000, at => if at == 499 { "error: no room" } else { filler })
+  expect shortened(lines.join("\n")).replace(filler, "x").lines() == [
+    "  1: x",
+    "... 496 lines left out",
+    "  498: x",
+    "  499: x",
+    "> 500: error: no room",
+    "  501: x",
+    "  502: x",
+    "... 496 lines left out",
+    "  999: x",
+    "  1000: x",
+  ]
+}
