@@ -13,8 +13,21 @@ pub type Piece<T: Owned> = kept(List<Item<T>>) | elided(Marker)
 
 // Groups the items that were kept from a stream into stretches, and marks each gap.
 pub fn split<T: Owned>(take items: List<Item<T>>, appended: Size) -> List<Piece<T>> {
+  proved require is_ascending(items) and every item in items { item.position < appended }
+  claim result.sum(piece => length(piece)) == appended
+  claim identical(kept_items(result), old items)
+  claim tiles(result, appended)
+
   var pieces = List<Piece<T>>(), stretch = List<Item<T>>(), next: Size = 0
-  for item in take items {
+  for at, item in take items {
+    invariant pieces.sum(piece => length(piece)) + stretch.size == next
+    invariant identical(kept_items(pieces) + stretch, (old items)[..at])
+    invariant next == if at == 0 { 0 } else { (old items)[at - 1].position + 1 }
+    invariant (at == 0) == stretch.is_empty()
+    invariant tiles(pieces, next - stretch.size)
+    invariant pieces.size == 0 or (at > 0 and pieces[pieces.size - 1] is :elided(_))
+    invariant every i in 0..stretch.size { stretch[i].position == next - stretch.size + i }
+
     if item.position > next {
       end_stretch(edit pieces, replace(edit stretch, []))
       pieces.push(:elided(Marker { position: next, count: item.position - next }))
@@ -34,4 +47,44 @@ pub fn split<T: Owned>(take items: List<Item<T>>, appended: Size) -> List<Piece<
 
 fn end_stretch<T: Owned>(edit pieces: List<Piece<T>>, take stretch: List<Item<T>>) {
   if not stretch.is_empty() { pieces.push(:kept(stretch)) }
+}
+
+pub spec fn is_ascending<T: Owned>(items: [Item<T>]) -> Bool {
+  every j in 0..items.size {
+    every i in 0..j { items[i].position < items[j].position }
+  }
+}
+
+// How many of the stream's items a piece accounts for.
+pub spec fn length<T: Owned>(piece: Piece<T>) -> Int {
+  match piece {
+    :kept(items) => items.size
+    :elided(marker) => marker.count
+  }
+}
+
+pub spec fn kept_items<T: Owned>(pieces: [Piece<T>]) -> List<Item<T>> {
+  pieces.flat_map(piece => match piece {
+    :kept(items) => items
+    :elided(_) => []
+  })
+}
+
+// The pieces run from position 0 to `end`, each starting where the one before it stops. None is
+// empty, no stretch has a hole, and stretches and markers take turns.
+pub spec fn tiles<T: Owned>(pieces: [Piece<T>], end: Int) -> Bool {
+  if pieces.size == 0 { return end == 0 }
+  last = pieces[pieces.size - 1]
+  earlier = pieces[..pieces.size - 1]
+  start = end - length(last)
+  starts_at(last, start)
+    and tiles(earlier, start)
+    and (earlier.size == 0 or (earlier[earlier.size - 1] is :kept(_)) != (last is :kept(_)))
+}
+
+pub spec fn starts_at<T: Owned>(piece: Piece<T>, start: Int) -> Bool {
+  length(piece) > 0 and match piece {
+    :kept(items) => every i in 0..items.size { items[i].position == start + i }
+    :elided(marker) => marker.position == start
+  }
 }
