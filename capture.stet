@@ -4,9 +4,9 @@
 pub module
 
 import ./limits
-import ./pieces
+import ./pieces { includes, kept_items, length, tiles }
 import ./store { Store }
-import ./windows { Windows }
+import ./windows { Windows, outranks }
 
 pub type Limits = limits.Limits
 pub type BadLimits = limits.BadLimits
@@ -17,14 +17,49 @@ pub type Marker = pieces.Marker
 pub type Piece<T: Owned> = pieces.Piece<T>
 
 pub type Capture<T: Owned> { store: Store<T>, windows: Windows }
+  claim @store.weight() <= @store.limits.budget and @windows.count() <= @store.limits.budget
+  claim @store.limits.problem() is none
+  claim @windows.before == @store.limits.before and @windows.after == @store.limits.after
+  claim every flag in @windows.flags() { flag.position < @store.appended }
+
+  // Between the head and the tail, only what's near a held flag is kept.
+  claim every item in @store.middle_items() { @windows.is_covered(item.position) }
 
 pub fn Capture.new(wanted: Limits) -> Capture<T> fails BadLimits {
+  claim succeeds
+    == (wanted.budget >= 1
+      and wanted.head + wanted.tail <= wanted.budget
+      and wanted.before <= wanted.tail)
+  claim if succeeds { result.store.limits == wanted and result.appended() == 0 }
+
   if wanted.problem() is some(problem) { fail problem }
   Capture { store: Store.new(wanted), windows: Windows.new(wanted.before, wanted.after) }
 }
 
 // Adds the stream's next item. Giving it a priority flags it, and a higher one is held longer.
 pub fn Capture.append(edit self, take value: T, weight: Weight, priority: Int? = none) {
+  spec item = Item { position: old @store.appended, value: old value, weight, priority }
+  spec offered = old @windows.flags() + match priority {
+    some(level) => [Flag { position: old @store.appended, priority: level }]
+    none => []
+  }
+
+  claim @appended() == (old self).appended() + 1 and @store.limits == old @store.limits
+  claim every kept in @store.kept() { identical(kept, item) or (old @store).holds(kept) }
+  claim @store.ends_follow(old @store, item)
+  claim gave_up_lowest(offered, @windows.flags())
+
+  // No window is given up while there's room for the new item.
+  claim if (old self).kept_weight() + weight <= @store.limits.budget
+      and offered.size <= @store.limits.budget {
+    @windows.count() == offered.size
+  }
+
+  claim if is_spared(item, @store, @windows) { @store.holds(item) }
+  claim every earlier in (old @store).kept() {
+    if is_spared(earlier, @store, @windows) { @store.holds(earlier) }
+  }
+
   position = @store.appended
 
   // The window opens first, so that it catches the items that this one pushes out of the tail.
@@ -34,10 +69,46 @@ pub fn Capture.append(edit self, take value: T, weight: Weight, priority: Int? =
 }
 
 fn make_room<T: Owned>(edit stored: Store<T>, edit held: Windows) {
+  proved require stored.limits.problem() is none
+  proved require every item in stored.middle_items() { held.is_covered(item.position) }
+  claim stored.has_same_ends(old stored)
+  claim held.before == old held.before and held.after == old held.after
+  claim stored.weight() <= stored.limits.budget and held.count() <= stored.limits.budget
+  claim gave_up_lowest(old held.flags(), held.flags())
+  claim if (old stored).weight() <= stored.limits.budget
+      and (old held).count() <= stored.limits.budget {
+    held.count() == (old held).count()
+  }
+
+  claim every item in stored.middle_items() {
+    includes((old stored).middle_items(), item) and held.is_covered(item.position)
+  }
+
+  claim every item in (old stored).middle_items() {
+    if is_spared(item, stored, held) { includes(stored.middle_items(), item) }
+  }
+
   budget = stored.limits.budget
 
   // A window whose items were all too heavy weighs nothing, so windows are counted as well.
   while held.count() > 1 and (stored.weight() > budget or held.count() > budget) {
+    invariant stored.has_same_ends(old stored)
+    invariant held.before == old held.before and held.after == old held.after
+    invariant gave_up_lowest(old held.flags(), held.flags())
+    invariant if (old stored).weight() <= budget and (old held).count() <= budget {
+      held.count() == (old held).count() and stored.weight() <= budget
+    }
+
+    invariant every item in stored.middle_items() {
+      includes((old stored).middle_items(), item) and held.is_covered(item.position)
+    }
+
+    invariant every item in (old stored).middle_items() {
+      if held.is_covered(item.position) { includes(stored.middle_items(), item) }
+    }
+
+    decreases held.count()
+
     stored.release(held.give_up_lowest() else panic("there are several windows"))
   }
 
@@ -48,13 +119,39 @@ fn make_room<T: Owned>(edit stored: Store<T>, edit held: Windows) {
 // Returns a copy of what's kept, in order, with a marker for each gap. Appending can go on after
 // it.
 pub fn Capture.pieces<T: Owned + Copy>(self) -> List<Piece<T>> {
+  claim result.sum(piece => length(piece)) == @appended() and tiles(result, @appended())
+  claim is_permutation(kept_items(result), @store.kept())
+  claim kept_items(result).sum(item => item.weight) == @kept_weight() <= @store.limits.budget
+
   pieces.split(@store.items(), @store.appended)
 }
 
 // Returns the flags whose windows haven't been given up, in order of position.
-pub fn Capture.held_flags(self) -> List<Flag> { @windows.flags().sorted_by(flag => flag.position) }
+pub fn Capture.held_flags(self) -> List<Flag> {
+  claim is_permutation(result, @windows.flags())
+
+  @windows.flags().sorted_by(flag => flag.position)
+}
 
 // The number of items that were ever appended, which is also the next one's position.
 pub fn Capture.appended(self) -> Size { @store.appended }
 
 pub fn Capture.kept_weight(self) -> Int { @store.weight() }
+
+// The claims above are written in terms of these definitions.
+
+// Every window that's held outranks every one that was given up, and the last never goes.
+spec fn gave_up_lowest(offered: [Flag], held: [Flag]) -> Bool {
+  (offered.size == 0 or held.size > 0)
+    and (every flag in held { offered.has(flag) })
+    and every flag in offered {
+      held.has(flag) or every other in held { outranks(other, flag) }
+    }
+}
+
+// Whether making room has to leave an item alone. Only a window that's held by itself can lose an
+// item, and even then not the flagged one.
+spec fn is_spared<T: Owned>(item: Item<T>, stored: Store<T>, held: Windows) -> Bool {
+  stored.belongs_in_window(item, held)
+    and (held.count() > 1 or any flag in held.flags() { flag.position == item.position })
+}

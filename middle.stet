@@ -1,40 +1,82 @@
 // The items that are kept only because a window covers them.
 import sorted { SortedMap }
-import ./pieces { Item }
+import ./pieces { Item, includes, is_ascending }
 import ./windows { Span }
 
-pub type Middle<T: Owned> {
-  pub readonly items: SortedMap<Int, Item<T>>,  // The key is the item's position.
-  pub readonly weight: Int,
+pub type Middle<T: Owned> { by_position: SortedMap<Int, Item<T>>, pub readonly weight: Int }
+  claim @by_position.is_valid()
+  claim every entry in @by_position.entries() { entry.key == entry.value.position }
+  claim @weight == @by_position.entries().sum(entry => entry.value.weight)
+
+pub fn Middle.new() -> Middle<T> { Middle { by_position: SortedMap.new(), weight: 0 } }
+
+pub fn Middle.copies<T: Owned + Copy>(self) -> List<Item<T>> {
+  claim identical(result, @items()) and is_ascending(result)
+
+  proof @by_position.is_ascending_when_valid()
+  @by_position.values()
 }
 
-pub fn Middle.new() -> Middle<T> { Middle { items: SortedMap.new(), weight: 0 } }
-
 pub fn Middle.add(edit self, take item: Item<T>) {
+  proved require every other in @items() { other.position != item.position }
+  claim @weight == old @weight + old item.weight
+  claim @holds(old item) and every earlier in (old self).items() { @holds(earlier) }
+  claim every kept in @items() { identical(kept, old item) or (old self).holds(kept) }
+
   @weight += item.weight
-  _ = @items.put(item.position, item)
+  _ = @by_position.put(item.position, item)
 }
 
 // This doesn't use the map's remove_range, which visits all of the map's blocks.
 pub fn Middle.remove_span(edit self, span: Span) {
+  claim @weight <= old @weight
+  claim every kept in @items() { (old self).holds(kept) and not span.has(kept.position) }
+  claim every earlier in (old self).items() { span.has(earlier.position) or @holds(earlier) }
+
   while @first_position_from(span.start) is some(position) and position < span.end {
+    invariant @weight <= old @weight
+    invariant every kept in @items() { (old self).holds(kept) }
+    invariant every earlier in (old self).items() { span.has(earlier.position) or @holds(earlier) }
+    decreases @by_position.size
+
     @remove(position)
   }
 }
 
 // Removes the item that's farthest from a position, or the later one if two are as far.
 pub fn Middle.remove_farthest_from(edit self, center: Size) {
-  first = @items.first()?.key else panic("only a middle that has weight is trimmed")
-  last = @items.last()?.key else panic("only a middle that has weight is trimmed")
+  claim @weight < old @weight
+  claim every kept in @items() { (old self).holds(kept) }
+
+  // The item at the center is the last to go.
+  claim every earlier in (old self).items() {
+    earlier.position != center or @holds(earlier) or old @weight == earlier.weight
+  }
+
+  first = @by_position.first()?.key else panic("only a middle that has weight is trimmed")
+  last = @by_position.last()?.key else panic("only a middle that has weight is trimmed")
   @remove(if center - first > last - center { first } else { last })
 }
 
 fn Middle.remove(edit self, position: Int) {
-  item = @items.remove(position) else panic("only a position that was found is removed")
+  claim @weight < old @weight and @by_position.size < old @by_position.size
+  claim every kept in @items() { (old self).holds(kept) and kept.position != position }
+  claim every earlier in (old self).items() { earlier.position == position or @holds(earlier) }
+
+  item = @by_position.remove(position) else panic("only a position that was found is removed")
   @weight -= item.weight
 }
 
 fn Middle.first_position_from(self, position: Int) -> Int? {
-  var rest = @items.iter().at_least(position)
+  claim if result is some(found) { found >= position }
+  claim every item in @items() {
+    item.position < position or (result is some(found) and found <= item.position)
+  }
+
+  var rest = @by_position.iter().at_least(position)
   rest.next()?.key
 }
+
+pub spec fn Middle.items(self) -> List<Item<T>> { @by_position.entries().map(entry => entry.value) }
+
+pub spec fn Middle.holds(self, item: Item<T>) -> Bool { includes(@items(), item) }

@@ -55,6 +55,10 @@ pub spec fn is_ascending<T: Owned>(items: [Item<T>]) -> Bool {
   }
 }
 
+pub spec fn includes<T: Owned>(items: [Item<T>], item: Item<T>) -> Bool {
+  any each in items { identical(each, item) }
+}
+
 // How many of the stream's items a piece accounts for.
 pub spec fn length<T: Owned>(piece: Piece<T>) -> Int {
   match piece {

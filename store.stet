@@ -1,7 +1,7 @@
 // Holds the kept items. Each is in just one part, so it's stored and charged once.
 import ./limits { Limits }
 import ./middle { Middle }
-import ./pieces { Item }
+import ./pieces { Item, includes, is_ascending }
 import ./run { Run }
 import ./windows { Span, Windows }
 
@@ -13,6 +13,14 @@ pub type Store<T: Owned> {
   tail: Run<T>,
   is_head_closed: Bool = false,
 }
+  claim @head.weight <= @limits.head and @tail.weight <= @limits.tail
+  claim every item in @middle.items() { item.weight <= @limits.window_share() }
+
+  // Every position has been appended, and none is in two parts.
+  claim are_below(@head.items(), @appended) and are_below(@middle.items(), @appended)
+  claim are_below(@tail.items(), @appended)
+  claim are_apart(@head.items(), @middle.items()) and are_apart(@head.items(), @tail.items())
+  claim are_apart(@middle.items(), @tail.items())
 
 pub fn Store.new(limits: Limits) -> Store<T> {
   Store { limits, head: Run.new(), middle: Middle.new(), tail: Run.new() }
@@ -22,13 +30,18 @@ pub fn Store.weight(self) -> Int { @head.weight + @middle.weight + @tail.weight 
 
 // Returns copies of the items, in order of position.
 pub fn Store.items<T: Owned + Copy>(self) -> List<Item<T>> {
-  var items = List<Item<T>>()
-  for item in @head.items { items.push(item) }
-  for entry in @middle.items.iter() { items.push(entry.value) }
-  for item in @tail.items { items.push(item) }
+  claim is_permutation(result, @kept())
+  claim is_ascending(result) and every item in result { item.position < @appended }
+  claim result.sum(item => item.weight) == @weight()
+
+  var items = @head.copies() + @middle.copies() + @tail.copies()
+
+  prove identical(items, @kept())
+  prove items.all_distinct(item => item.position)
 
   // The parts can interleave, since each passes over the items that are too heavy for it.
   items.sort_by_int(item => item.position)
+  proof permutation_distinct(items, @kept(), item => item.position)
   items
 }
 
@@ -36,7 +49,18 @@ pub fn Store.items<T: Owned + Copy>(self) -> List<Item<T>> {
 // it pushes out of the tail move to the middle if a window covers them, which may exceed the
 // budget.
 pub fn Store.add(edit self, take item: Item<T>, windows: Windows) {
-  require item.position == @appended
+  proved require item.position == @appended
+  claim @appended == old @appended + 1 and @weight() <= (old self).weight() + old item.weight
+  claim @ends_follow(old self, old item)
+  claim every kept in @kept() { identical(kept, old item) or (old self).holds(kept) }
+  claim every kept in @middle_items() {
+    includes((old self).middle_items(), kept) or windows.is_covered(kept.position)
+  }
+
+  claim if @belongs_in_window(old item, windows) { @holds(old item) }
+  claim every earlier in (old self).kept() {
+    if @belongs_in_window(earlier, windows) { @holds(earlier) }
+  }
 
   @appended += 1
   if not @is_head_closed and item.weight <= @limits.head {
@@ -46,6 +70,30 @@ pub fn Store.add(edit self, take item: Item<T>, windows: Windows) {
 
   if item.weight > @limits.tail { return @keep_if_covered(item, windows) }
   while item.weight > @limits.tail - @tail.weight {
+    invariant @appended == old @appended + 1 and @weight() <= (old self).weight()
+    invariant identical(@head, old @head) and @limits == old @limits
+    invariant are_below(@middle.items(), item.position) and are_below(@tail.items(), item.position)
+    invariant @tail.items().size <= old @tail.items().size
+    invariant identical(
+      @tail.items(),
+      (old @tail.items())[old @tail.items().size - @tail.items().size..],
+    )
+    invariant @tail.items().size == old @tail.items().size
+      or @tail.weight
+          + (old @tail.items())[old @tail.items().size - @tail.items().size - 1].weight
+          + item.weight
+        > @limits.tail
+    invariant every kept in @middle.items() { (old self).holds(kept) }
+    invariant every kept in @middle.items() {
+      includes((old self).middle_items(), kept) or windows.is_covered(kept.position)
+    }
+
+    invariant every earlier in (old self).kept() {
+      if @belongs_in_window(earlier, windows) { @holds(earlier) }
+    }
+
+    decreases @tail.weight
+
     oldest = @tail.pop_oldest() else panic("a tail that has weight has items")
     @keep_if_covered(oldest, windows)
   }
@@ -55,13 +103,101 @@ pub fn Store.add(edit self, take item: Item<T>, windows: Windows) {
 
 // An item that outweighs the windows' share could push out every window, and still not fit.
 fn Store.keep_if_covered(edit self, take item: Item<T>, windows: Windows) {
+  proved require item.position < @appended
+  proved require every other in @kept() { other.position != item.position }
+
   if item.weight <= @limits.window_share() and windows.covers(item.position) { @middle.add(item) }
 }
 
 // Drops the items of a window that was given up, apart from those in the head or the tail.
-pub fn Store.release(edit self, span: Span) { @middle.remove_span(span) }
+pub fn Store.release(edit self, span: Span) {
+  claim @has_same_ends(old self) and @weight() <= (old self).weight()
+  claim every kept in @middle_items() {
+    includes((old self).middle_items(), kept) and not span.has(kept.position)
+  }
+
+  claim every earlier in (old self).middle_items() {
+    span.has(earlier.position) or includes(@middle_items(), earlier)
+  }
+
+  @middle.remove_span(span)
+}
 
 // Drops the edges of the only window, until what's left fits the budget.
 pub fn Store.trim_around(edit self, flag_position: Size) {
-  while @weight() > @limits.budget { @middle.remove_farthest_from(flag_position) }
+  claim @has_same_ends(old self) and @weight() <= @limits.budget
+  claim every kept in @middle_items() { includes((old self).middle_items(), kept) }
+  claim every earlier in (old self).middle_items() {
+    earlier.position != flag_position or includes(@middle_items(), earlier)
+  }
+
+  while @weight() > @limits.budget {
+    invariant @has_same_ends(old self)
+    invariant every kept in @middle_items() { includes((old self).middle_items(), kept) }
+    invariant every earlier in (old self).middle_items() {
+      earlier.position != flag_position or includes(@middle_items(), earlier)
+    }
+
+    decreases @middle.weight
+
+    @middle.remove_farthest_from(flag_position)
+  }
+}
+
+// The claims above are written in terms of these definitions.
+
+pub spec fn Store.head_items(self) -> List<Item<T>> { @head.items() }
+pub spec fn Store.middle_items(self) -> List<Item<T>> { @middle.items() }
+pub spec fn Store.tail_items(self) -> List<Item<T>> { @tail.items() }
+pub spec fn Store.kept(self) -> List<Item<T>> { @head.items() + @middle.items() + @tail.items() }
+
+pub spec fn Store.holds(self, item: Item<T>) -> Bool {
+  includes(@head.items(), item) or includes(@middle.items(), item) or includes(@tail.items(), item)
+}
+
+pub spec fn Store.belongs_in_window(self, item: Item<T>, windows: Windows) -> Bool {
+  item.weight <= @limits.budget - @limits.head - @limits.tail and windows.is_covered(item.position)
+}
+
+// Nothing but the middle differs.
+pub spec fn Store.has_same_ends(self, other: Store<T>) -> Bool {
+  identical(@head, other.head)
+    and identical(@tail, other.tail)
+    and @is_head_closed == other.is_head_closed
+    and @limits == other.limits
+    and @appended == other.appended
+}
+
+// What one more item does to the head and the tail. It doesn't mention flags, which have no say.
+pub spec fn Store.ends_follow(self, earlier: Store<T>, item: Item<T>) -> Bool {
+  overflows_head = earlier.head.weight + item.weight > @limits.head
+  if @is_head_closed
+      != (earlier.is_head_closed or (overflows_head and item.weight <= @limits.head)) {
+    return false
+  }
+
+  if not @is_head_closed and not overflows_head {
+    return identical(@head.items(), earlier.head.items() + [item])
+      and identical(@tail, earlier.tail)
+  }
+
+  if not identical(@head, earlier.head) { return false }
+  if item.weight > @limits.tail { return identical(@tail, earlier.tail) }
+
+  // The tail gains the item, and loses no more of its oldest than it has to.
+  offered = earlier.tail.items() + [item]
+  dropped = offered.size - @tail.items().size
+  0 <= dropped < offered.size
+    and identical(@tail.items(), offered[dropped..])
+    and (dropped == 0 or @tail.weight + offered[dropped - 1].weight > @limits.tail)
+}
+
+spec fn are_below<T: Owned>(items: [Item<T>], end: Int) -> Bool {
+  every item in items { item.position < end }
+}
+
+spec fn are_apart<T: Owned>(left: [Item<T>], right: [Item<T>]) -> Bool {
+  every a in left {
+    every b in right { a.position != b.position }
+  }
 }

@@ -7,7 +7,19 @@ pub data Flag { position: Size, priority: Int }
 // The positions from `start` up to, but not including, `end`. It's empty unless start < end.
 pub data Span { start: Int, end: Int }
 
-pub type Windows { before: Size, after: Size, positions: SortedMap<Int, ()>, ranking: Heap<Flag> }
+pub type Windows {
+  pub readonly before: Size,
+  pub readonly after: Size,
+  positions: SortedMap<Int, ()>,
+  ranking: Heap<Flag>,
+}
+  // The map and the heap have the same flags, once each.
+  claim @positions.is_valid() and is_heap(@ranking.items(), goes_first)
+  claim @ranking.items().all_distinct(flag => flag.position)
+  claim every flag in @ranking.items() { @positions.has(flag.position) }
+  claim every entry in @positions.entries() {
+    any flag in @ranking.items() { flag.position == entry.key }
+  }
 
 pub fn Windows.new(before: Size, after: Size) -> Windows {
   Windows { before, after, positions: SortedMap.new(), ranking: Heap() }
@@ -19,11 +31,16 @@ pub fn Windows.count(self) -> Size { @ranking.size }
 pub fn Windows.flags(self) -> [Flag] { @ranking.unordered() }
 
 pub fn Windows.open(edit self, flag: Flag) {
+  proved require every held in @flags() { held.position < flag.position }
+  claim is_permutation(@flags(), (old self).flags() + [flag])
+
   _ = @positions.put(flag.position, ())
   @ranking.push(flag, goes_first)
 }
 
 pub fn Windows.covers(self, position: Size) -> Bool {
+  claim result == @is_covered(position)
+
   // Most of a stream is past the newest window, which takes no search to see.
   newest = @positions.last() else return false
   if position > newest.key + @after { return false }
@@ -33,6 +50,19 @@ pub fn Windows.covers(self, position: Size) -> Bool {
 
 // Gives up the window that's first to go, and returns the positions that no other one covers.
 pub fn Windows.give_up_lowest(edit self) -> Span? {
+  claim (result is none) == ((old self).count() == 0)
+  claim @count() == max((old self).count() - 1, 0)
+  claim every held in @flags() { (old self).flags().has(held) }
+  claim every earlier in (old self).flags() {
+    @flags().has(earlier) or every held in @flags() { outranks(held, earlier) }
+  }
+
+  claim if result is some(freed) {
+    every position: Size {
+      freed.has(position) == ((old self).is_covered(position) and not @is_covered(position))
+    }
+  }
+
   flag = try @ranking.pop(goes_first)
   _ = @positions.remove(flag.position)
 
@@ -49,11 +79,40 @@ fn goes_first(a: Flag, b: Flag) -> Bool {
 }
 
 fn Windows.first_flag_from(self, position: Int) -> Int? {
+  claim if result is some(found) {
+    found >= position and any flag in @flags() { flag.position == found }
+  }
+
+  claim every flag in @flags() {
+    flag.position < position or (result is some(found) and found <= flag.position)
+  }
+
   var rest = @positions.iter().at_least(position)
   rest.next()?.key
 }
 
 fn Windows.last_flag_below(self, position: Int) -> Int? {
+  claim if result is some(found) {
+    found < position and any flag in @flags() { flag.position == found }
+  }
+
+  claim every flag in @flags() {
+    flag.position >= position or (result is some(found) and found >= flag.position)
+  }
+
   var rest = @positions.iter().less_than(position).descending()
   rest.next()?.key
+}
+
+pub spec fn Span.has(self, position: Int) -> Bool { @start <= position < @end }
+
+pub spec fn Windows.is_covered(self, position: Int) -> Bool {
+  any flag in @flags() {
+    flag.position - @before <= position <= flag.position + @after
+  }
+}
+
+// Whether a's window should outlast b's.
+pub spec fn outranks(a: Flag, b: Flag) -> Bool {
+  if a.priority == b.priority { a.position < b.position } else { a.priority > b.priority }
 }
