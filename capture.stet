@@ -140,6 +140,10 @@ pub fn Capture.kept_weight(self) -> Int { @store.weight() }
 
 // The claims above are written in terms of these definitions.
 
+pub spec fn Capture.kept(self) -> List<Item<T>> { @store.kept() }
+pub spec fn Capture.flags(self) -> [Flag] { @windows.flags() }
+pub spec fn Capture.limits(self) -> Limits { @store.limits }
+
 // Every window that's held outranks every one that was given up, and the last never goes.
 spec fn gave_up_lowest(offered: [Flag], held: [Flag]) -> Bool {
   (offered.size == 0 or held.size > 0)
