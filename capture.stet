@@ -3,6 +3,8 @@
 
 pub module
 
+must only panic explicitly
+
 import ./limits
 import ./pieces { includes, kept_items, length, tiles }
 import ./store { Store }

@@ -3,7 +3,10 @@ import sorted { SortedMap }
 import ./pieces { Item, includes, is_ascending }
 import ./windows { Span }
 
-pub type Middle<T: Owned> { by_position: SortedMap<Int, Item<T>>, pub readonly weight: Int }
+// Until room is made, the middle can exceed the largest budget by one item that fits in it.
+type Load = Int where 0 <= it <= 1 << 57
+
+pub type Middle<T: Owned> { by_position: SortedMap<Int, Item<T>>, pub readonly weight: Load }
   claim @by_position.is_valid()
   claim every entry in @by_position.entries() { entry.key == entry.value.position }
   claim @weight == @by_position.entries().sum(entry => entry.value.weight)
@@ -19,6 +22,7 @@ pub fn Middle.copies<T: Owned + Copy>(self) -> List<Item<T>> {
 
 pub fn Middle.add(edit self, take item: Item<T>) {
   proved require every other in @items() { other.position != item.position }
+  proved require @weight <= 1 << 56 and item.weight <= 1 << 56
   claim @weight == old @weight + old item.weight
   claim @holds(old item) and every earlier in (old self).items() { @holds(earlier) }
   claim every kept in @items() { identical(kept, old item) or (old self).holds(kept) }

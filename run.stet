@@ -1,7 +1,7 @@
 // A queue of items in the order that they were appended. The head is one, and so is the tail.
 import ./pieces { Item, is_ascending }
 
-pub type Run<T: Owned> { queue: Deque<Item<T>>, pub readonly weight: Int }
+pub type Run<T: Owned> { queue: Deque<Item<T>>, pub readonly weight: Size }
   claim @weight == @items().sum(item => item.weight)
   claim is_ascending(@items())
 
@@ -9,6 +9,7 @@ pub fn Run.new() -> Run<T> { Run { queue: Deque(), weight: 0 } }
 
 pub fn Run.push(edit self, take item: Item<T>) {
   proved require every earlier in @items() { earlier.position < item.position }
+  proved require @weight + item.weight <= 1 << 56
   claim identical(@items(), (old self).items() + [old item])
 
   @weight += item.weight

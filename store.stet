@@ -49,7 +49,7 @@ pub fn Store.items<T: Owned + Copy>(self) -> List<Item<T>> {
 // it pushes out of the tail move to the middle if a window covers them, which may exceed the
 // budget.
 pub fn Store.add(edit self, take item: Item<T>, windows: Windows) {
-  proved require item.position == @appended
+  proved require item.position == @appended and @weight() <= @limits.budget
   claim @appended == old @appended + 1 and @weight() <= (old self).weight() + old item.weight
   claim @ends_follow(old self, old item)
   claim every kept in @kept() { identical(kept, old item) or (old self).holds(kept) }
@@ -103,7 +103,7 @@ pub fn Store.add(edit self, take item: Item<T>, windows: Windows) {
 
 // An item that outweighs the windows' share could push out every window, and still not fit.
 fn Store.keep_if_covered(edit self, take item: Item<T>, windows: Windows) {
-  proved require item.position < @appended
+  proved require item.position < @appended and @middle.weight <= @limits.budget
   proved require every other in @kept() { other.position != item.position }
 
   if item.weight <= @limits.window_share() and windows.covers(item.position) { @middle.add(item) }
