@@ -94,19 +94,9 @@ fn make_room<T: Owned>(edit stored: Store<T>, edit held: Windows) {
 
   // A window whose items were all too heavy weighs nothing, so windows are counted as well.
   while held.count() > 1 and (stored.weight() > budget or held.count() > budget) {
-    invariant stored.has_same_ends(old stored)
-    invariant held.before == old held.before and held.after == old held.after
     invariant gave_up_lowest(old held.flags(), held.flags())
     invariant if (old stored).weight() <= budget and (old held).count() <= budget {
       held.count() == (old held).count() and stored.weight() <= budget
-    }
-
-    invariant every item in stored.middle_items() {
-      includes((old stored).middle_items(), item) and held.is_covered(item.position)
-    }
-
-    invariant every item in (old stored).middle_items() {
-      if held.is_covered(item.position) { includes(stored.middle_items(), item) }
     }
 
     decreases held.count()

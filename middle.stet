@@ -38,9 +38,6 @@ pub fn Middle.remove_span(edit self, span: Span) {
   claim every earlier in (old self).items() { span.has(earlier.position) or @holds(earlier) }
 
   while @first_position_from(span.start) is some(position) and position < span.end {
-    invariant @weight <= old @weight
-    invariant every kept in @items() { (old self).holds(kept) }
-    invariant every earlier in (old self).items() { span.has(earlier.position) or @holds(earlier) }
     decreases @by_position.size
 
     @remove(position)

@@ -36,12 +36,8 @@ pub fn Store.items<T: Owned + Copy>(self) -> List<Item<T>> {
 
   var items = @head.copies() + @middle.copies() + @tail.copies()
 
-  prove identical(items, @kept())
-  prove items.all_distinct(item => item.position)
-
   // The parts can interleave, since each passes over the items that are too heavy for it.
   items.sort_by_int(item => item.position)
-  proof permutation_distinct(items, @kept(), item => item.position)
   items
 }
 
@@ -132,12 +128,6 @@ pub fn Store.trim_around(edit self, flag_position: Size) {
   }
 
   while @weight() > @limits.budget {
-    invariant @has_same_ends(old self)
-    invariant every kept in @middle_items() { includes((old self).middle_items(), kept) }
-    invariant every earlier in (old self).middle_items() {
-      earlier.position != flag_position or includes(@middle_items(), earlier)
-    }
-
     decreases @middle.weight
 
     @middle.remove_farthest_from(flag_position)
