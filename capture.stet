@@ -10,12 +10,17 @@ import ./pieces { includes, kept_items, length, tiles }
 import ./store { Store }
 import ./windows { Windows, outranks }
 
+// The budget, the head and the tail are weights. `before` and `after` are numbers of items.
 pub type Limits = limits.Limits
 pub type BadLimits = limits.BadLimits
+
+// An item weighs at least 1.
 pub type Weight = pieces.Weight
 pub type Item<T: Owned> = pieces.Item<T>
 pub type Flag = windows.Flag
 pub type Marker = pieces.Marker
+
+// Either `:kept(items)`, a stretch with no holes, or `:elided(marker)`, which counts a gap.
 pub type Piece<T: Owned> = pieces.Piece<T>
 
 pub type Capture<T: Owned> { store: Store<T>, windows: Windows }
@@ -46,6 +51,7 @@ pub fn Capture.append(edit self, take value: T, weight: Weight, priority: Int? =
     none => []
   }
 
+  // Nothing that's kept is made up or altered, and flags have no effect on the head or the tail.
   claim @appended() == (old self).appended() + 1 and @store.limits == old @store.limits
   claim every kept in @store.kept() { identical(kept, item) or (old @store).holds(kept) }
   claim @store.ends_follow(old @store, item)
@@ -57,6 +63,7 @@ pub fn Capture.append(edit self, take value: T, weight: Weight, priority: Int? =
     @windows.count() == offered.size
   }
 
+  // A window that's held keeps its items, including any that it shared with one that went.
   claim if is_spared(item, @store, @windows) { @store.holds(item) }
   claim every earlier in (old @store).kept() {
     if is_spared(earlier, @store, @windows) { @store.holds(earlier) }
@@ -108,8 +115,7 @@ fn make_room<T: Owned>(edit stored: Store<T>, edit held: Windows) {
   if stored.weight() > budget { stored.trim_around(held.flags()[0].position) }
 }
 
-// Returns a copy of what's kept, in order, with a marker for each gap. Appending can go on after
-// it.
+// Returns a copy of what's kept, in order, with a marker for each gap.
 pub fn Capture.pieces<T: Owned + Copy>(self) -> List<Piece<T>> {
   claim result.sum(piece => length(piece)) == @appended() and tiles(result, @appended())
   claim is_permutation(kept_items(result), @store.kept())
@@ -130,7 +136,7 @@ pub fn Capture.appended(self) -> Size { @store.appended }
 
 pub fn Capture.kept_weight(self) -> Int { @store.weight() }
 
-// The claims above are written in terms of these definitions.
+// The claims above, and those in proved.stet, are written in terms of these definitions.
 
 pub spec fn Capture.kept(self) -> List<Item<T>> { @store.kept() }
 pub spec fn Capture.flags(self) -> [Flag] { @windows.flags() }

@@ -41,9 +41,9 @@ pub fn Store.items<T: Owned + Copy>(self) -> List<Item<T>> {
   items
 }
 
-// Puts the stream's next item in the first part that can take it, if any can. The items that
-// it pushes out of the tail move to the middle if a window covers them, which may exceed the
-// budget.
+// Puts the stream's next item in the first part that can take it, if any can. The items that it
+// pushes out of the tail move to the middle if a window covers them. That may exceed the budget, so
+// the caller has to make room afterward.
 pub fn Store.add(edit self, take item: Item<T>, windows: Windows) {
   proved require item.position == @appended and @weight() <= @limits.budget
   claim @appended == old @appended + 1 and @weight() <= (old self).weight() + old item.weight
