@@ -19,3 +19,12 @@
 4. The lowest-priority window is given up first, the newest on a tie, and only to make room.
 5. An item that two windows share is stored and charged once, and outlasts the first of them to go.
 6. No flood of flags costs me the start, the finish or my most important flag.
+
+## Other rules
+- When a trimmed window has two items equally far from its flag, the later one goes first.
+- What's been given up or trimmed never comes back, even if there's room later.
+- No more windows are held than the budget's number. Only flags on items too heavy to keep can reach
+  that limit, and the usual order decides which go.
+- A window is given up in its turn even if that frees nothing, as when its items are in the tail.
+  They stay until they leave the tail.
+- Windows may use the weight that the head and the tail leave spare, until those need it.

@@ -1,3 +1,96 @@
 # capture
-A bounded record of an endless stream that keeps its beginning, its end and the surroundings of
-flagged items, all under their original positions.
+A bounded record of an endless stream, such as a build log or an instrument's trace. It keeps the
+beginning, the end and the surroundings of flagged items, all under their original positions, and
+counts what it leaves out.
+
+Add it to a project with `stet add PATH/TO/THIS/FOLDER logs/capture`.
+
+```stet
+import logs/capture { Capture, Limits }
+
+fn main() {
+  var log = Capture<Text>.new(Limits { budget: 100, head: 14, tail: 20, before: 1, after: 1 })
+  for step in 0..1000 {
+    line = if step == 500 { "disk full" } else { "step {step}" }
+
+    // An item has to weigh at least 1, so count a line's ending, in case the line is blank.
+    log.append(line, weight: line.size + 1, priority: if step == 500 { 9 } else { none })
+  }
+
+  for piece in log.pieces() {
+    match piece {
+      :kept(items) => for item in items { Console.print("{item.position}: {item.value}") }
+      :elided(marker) => Console.print("... {marker.count} left out")
+    }
+  }
+}
+```
+```text
+0: step 0
+1: step 1
+... 497 left out
+499: step 499
+500: disk full
+501: step 501
+... 496 left out
+998: step 998
+999: step 999
+```
+
+demo/main.stet shortens a log on standard input, and flags its errors and warnings:
+
+```sh
+stet build demo/main.stet -o tmp/shorten
+seq 100000 | sed 's/^5000$/error: disk full/' | tmp/shorten
+```
+
+## Calls
+| Call | What it does |
+|-|-|
+| `Capture<T>.new(limits)` | Makes an empty capture of any type of value. Fails with `BadLimits` if the budget is 0, `head + tail` exceeds it, or `before` exceeds `tail`. |
+| `append(value, weight, priority)` | Adds the next item. The weight is 1 or more, in a unit of your choice. A priority, which is any Int, flags the item. Leave it out for an ordinary one. |
+| `pieces()` | Returns a copy of the kept stretches and the markers, in order. An item has its `position` (from 0), `value`, `weight` and `priority`, and a marker has its `position` and `count`. You can go on appending. |
+| `held_flags()` | Returns the position and priority of each flag whose window hasn't been given up. |
+| `appended()`, `kept_weight()` | The number of items so far, and the weight of those that are kept. |
+
+## What's kept
+`budget`, `head` and `tail` are weights. `before` and `after` are numbers of items.
+
+- **The head** is the first items that fit in `head`, and **the tail** is the latest of the others
+  that fit in `tail`. Flags never take room from either.
+- **A window** is a flagged item, with `before` items before it and `after` items after it. The
+  earlier ones come from the tail, so make `tail` large enough for `before` of your usual items.
+  Windows that touch are read as one stretch, and an item that they share is charged once.
+- **Over budget,** whole windows are given up until the rest fits: the lowest priority first, and
+  the newest on a tie. Items that another window, the head or the tail holds stay. The last window
+  is trimmed instead, starting with the items farthest from its flag.
+- **An item that's too heavy** for a part's whole share is passed over by that part, and disturbs
+  nothing there. The windows' share is `budget - head - tail`. If no part takes the item, it's
+  counted in a marker, and if it was flagged, its surroundings are still kept.
+
+Memory depends on the budget, and not on the length of the stream. With a budget of 200,000, an
+append took about 20 ns in a stream with no flags, and up to 350 ns with every item flagged.
+
+## What's proved
+- The kept items plus the counts in the markers equal the number appended. The pieces cover each
+  position once and in order, none is empty, and two stretches or two markers are never adjacent.
+- The kept weight never exceeds the budget, and it's the sum of the items that you read back, each
+  counted once.
+- An item that's read back has the value, weight and priority that were appended at its position.
+- The head only grows, the tail drops no more of its oldest items than it has to, and flags have no
+  effect on either.
+- A window is only given up if every window that's still held has a higher priority, or is older
+  with the same one. None is given up if the new item fits in what's left of the budget, unless
+  there would be more windows than the budget's number.
+- A held window loses none of the items that it has, if they're within the windows' share, unless
+  it's the only one left. Nothing is kept but the head, the tail and the held windows.
+- The first item of the stream's highest priority is always kept, if it's within the windows' share.
+
+The proofs are checked for captures of Int and Text, and the two that speak of a whole stream
+(proved.stet) for Int.
+
+**Only tested,** against a slow model that remembers the whole stream: that giving up windows stops
+as soon as the rest fits, which items a trimmed window loses, and the order of `held_flags()`.
+
+**Checked at run time:** a weight below 1 or a negative limit panics, and so does a stream of more
+than 2^56 items.
