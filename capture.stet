@@ -5,6 +5,7 @@ pub module
 
 must only panic explicitly
 
+import sorted
 import ./limits
 import ./pieces { includes, kept_items, length, tiles }
 import ./store { Store }
@@ -33,6 +34,8 @@ pub type Capture<T: Owned> { store: Store<T>, windows: Windows }
   claim every item in @store.middle_items() { @windows.is_covered(item.position) }
 
 pub fn Capture.new(wanted: Limits) -> Capture<T> fails BadLimits {
+  claim terminates
+  claim never panics
   claim succeeds
     == (wanted.budget >= 1
       and wanted.head + wanted.tail <= wanted.budget
@@ -50,6 +53,10 @@ pub fn Capture.append(edit self, take value: T, weight: Weight, priority: Int? =
     some(level) => [Flag { position: old @store.appended, priority: level }]
     none => []
   }
+
+  // It always returns, unless the stream already has 2^56 items, or 2^48 are in memory at once.
+  claim terminates
+  claim never panics except [store.count_one_more, sorted.SortedMap.count_one_more]
 
   // Nothing that's kept is made up or altered, and flags have no effect on the head or the tail.
   claim @appended() == (old self).appended() + 1 and @store.limits == old @store.limits
@@ -108,15 +115,17 @@ fn make_room<T: Owned>(edit stored: Store<T>, edit held: Windows) {
 
     decreases held.count()
 
-    stored.release(held.give_up_lowest() else panic("there are several windows"))
+    stored.release(held.give_up_lowest() else never)
   }
 
   // The last window is the most important of the whole stream, so part of it is better than none.
-  if stored.weight() > budget { stored.trim_around(held.flags()[0].position) }
+  if stored.weight() > budget { stored.trim_around(held.only_flag().position) }
 }
 
 // Returns a copy of what's kept, in order, with a marker for each gap.
 pub fn Capture.pieces<T: Owned + Copy>(self) -> List<Piece<T>> {
+  claim terminates
+  claim never panics
   claim result.sum(piece => length(piece)) == @appended() and tiles(result, @appended())
   claim is_permutation(kept_items(result), @store.kept())
   claim kept_items(result).sum(item => item.weight) == @kept_weight() <= @store.limits.budget
@@ -126,6 +135,8 @@ pub fn Capture.pieces<T: Owned + Copy>(self) -> List<Piece<T>> {
 
 // Returns the flags whose windows haven't been given up, in order of position.
 pub fn Capture.held_flags(self) -> List<Flag> {
+  claim terminates
+  claim never panics
   claim is_permutation(result, @windows.flags())
 
   @windows.flags().sorted_by(flag => flag.position)

@@ -137,3 +137,16 @@ test "a window that never ends still leaves the head and the tail their shares" 
   endless = Limits { ..two_windows, after: 1 << 56 }
   expect with_flags(endless, 50, [(10, 1)]).sketch() == "[0] 8 [9 10 11 12 13 14] 33 [48 49]"
 }
+
+test "the largest limits, weights and priorities overflow nothing" {
+  most: Size = 1 << 56
+  head: Size = each(0, most / 2)
+  tail: Size = each(0, most / 2)
+  var capture = Capture<Int>.new(Limits { budget: most, head, tail, before: tail, after: most })
+  for weight in [most / 2, most, Int.max_value(), 1] {
+    for priority in [Int.min_value(), Int.max_value()] { capture.append(0, weight, priority) }
+  }
+
+  expect capture.appended() == 8 and 0 < capture.kept_weight() <= most
+  expect capture.held_flags().has(Flag { position: 1, priority: Int.max_value() })
+}

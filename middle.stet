@@ -38,7 +38,7 @@ pub fn Middle.remove_span(edit self, span: Span) {
   claim every earlier in (old self).items() { span.has(earlier.position) or @holds(earlier) }
 
   while @first_position_from(span.start) is some(position) and position < span.end {
-    decreases @by_position.size
+    decreases @weight
 
     @remove(position)
   }
@@ -46,6 +46,7 @@ pub fn Middle.remove_span(edit self, span: Span) {
 
 // Removes the item that's farthest from a position, or the later one if two are as far.
 pub fn Middle.remove_farthest_from(edit self, center: Size) {
+  proved require @weight > 0
   claim @weight < old @weight
   claim every kept in @items() { (old self).holds(kept) }
 
@@ -54,22 +55,23 @@ pub fn Middle.remove_farthest_from(edit self, center: Size) {
     earlier.position != center or @holds(earlier) or old @weight == earlier.weight
   }
 
-  first = @by_position.first()?.key else panic("only a middle that has weight is trimmed")
-  last = @by_position.last()?.key else panic("only a middle that has weight is trimmed")
+  first = @by_position.first()?.key else never
+  last = @by_position.last()?.key else never
   @remove(if center - first > last - center { first } else { last })
 }
 
 fn Middle.remove(edit self, position: Int) {
-  claim @weight < old @weight and @by_position.size < old @by_position.size
+  proved require @by_position.has(position)
+  claim @weight < old @weight
   claim every kept in @items() { (old self).holds(kept) and kept.position != position }
   claim every earlier in (old self).items() { earlier.position == position or @holds(earlier) }
 
-  item = @by_position.remove(position) else panic("only a position that was found is removed")
+  item = @by_position.remove(position) else never
   @weight -= item.weight
 }
 
 fn Middle.first_position_from(self, position: Int) -> Int? {
-  claim if result is some(found) { found >= position }
+  claim if result is some(found) { found >= position and @by_position.has(found) }
   claim every item in @items() {
     item.position < position or (result is some(found) and found <= item.position)
   }

@@ -18,7 +18,7 @@ pub fn split<T: Owned>(take items: List<Item<T>>, appended: Size) -> List<Piece<
   claim identical(kept_items(result), old items)
   claim tiles(result, appended)
 
-  var pieces = List<Piece<T>>(), stretch = List<Item<T>>(), next: Size = 0
+  var pieces = List<Piece<T>>(), stretch = List<Item<T>>(), next = 0
   for at, item in take items {
     invariant pieces.sum(piece => length(piece)) + stretch.size == next
     invariant identical(kept_items(pieces) + stretch, (old items)[..at])

@@ -1,9 +1,18 @@
 // Laws about a whole stream, as its user sees it. This file is only here for its proofs.
 import ./capture { Capture, Flag, Item, Limits, Piece, Weight }
 import ./pieces { kept_items, length }
+import ./store
 import ./windows { outranks }
 
 pub data Event { value: Int, weight: Weight, priority: Int? }
+
+// The one panic that `append` is let off can't happen before the stream has 2^56 items.
+pub fn count_below_limit(appended: Size) -> Size {
+  require appended < 1 << 56
+  claim never panics
+
+  store.count_one_more(appended)
+}
 
 // Whatever is read back was appended at that position, and the totals are right.
 pub fn record(limits: Limits, stream: [Event]) -> List<Piece<Int>> {

@@ -16,8 +16,12 @@ pub fn Run.push(edit self, take item: Item<T>) {
   @queue.push_back(item)
 }
 
-pub fn Run.pop_oldest(edit self) -> Item<T>? {
-  item = try @queue.pop_front()
+pub fn Run.pop_oldest(edit self) -> Item<T> {
+  proved require @weight > 0
+  claim @weight < old @weight
+  claim identical((old self).items(), [result] + @items())
+
+  item = @queue.pop_front() else never
   @weight -= item.weight
   item
 }

@@ -58,7 +58,7 @@ pub fn Store.add(edit self, take item: Item<T>, windows: Windows) {
     if @belongs_in_window(earlier, windows) { @holds(earlier) }
   }
 
-  @appended += 1
+  @appended = count_one_more(@appended)
   if not @is_head_closed and item.weight <= @limits.head {
     if item.weight <= @limits.head - @head.weight { return @head.push(item) }
     @is_head_closed = true
@@ -90,11 +90,16 @@ pub fn Store.add(edit self, take item: Item<T>, windows: Windows) {
 
     decreases @tail.weight
 
-    oldest = @tail.pop_oldest() else panic("a tail that has weight has items")
+    oldest = @tail.pop_oldest()
     @keep_if_covered(oldest, windows)
   }
 
   @tail.push(item)
+}
+
+// This is the package's only panic. It has a function to itself so that claims can name it.
+pub fn count_one_more(appended: Size) -> Size {
+  Size.of(appended + 1) else panic("a stream can't have more than 2^56 items")
 }
 
 // An item that outweighs the windows' share could push out every window, and still not fit.
@@ -121,6 +126,7 @@ pub fn Store.release(edit self, span: Span) {
 
 // Drops the edges of the only window, until what's left fits the budget.
 pub fn Store.trim_around(edit self, flag_position: Size) {
+  proved require @limits.problem() is none
   claim @has_same_ends(old self) and @weight() <= @limits.budget
   claim every kept in @middle_items() { includes((old self).middle_items(), kept) }
   claim every earlier in (old self).middle_items() {

@@ -30,6 +30,13 @@ pub fn Windows.count(self) -> Size { @ranking.size }
 // Returns the flags in no particular order.
 pub fn Windows.flags(self) -> [Flag] { @ranking.unordered() }
 
+pub fn Windows.only_flag(self) -> Flag {
+  proved require @count() == 1
+  claim @flags() == [result]
+
+  @flags()[0]
+}
+
 pub fn Windows.open(edit self, flag: Flag) {
   proved require every held in @flags() { held.position < flag.position }
   claim is_permutation(@flags(), (old self).flags() + [flag])
