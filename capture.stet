@@ -10,6 +10,7 @@ import ./limits
 import ./pieces { includes, kept_items, length, tiles }
 import ./store { Store }
 import ./windows { Windows, outranks }
+import ./room { gave_up_lowest, is_spared, make_room }
 
 // The budget, the head and the tail are weights. `before` and `after` are numbers of items.
 pub type Limits = limits.Limits
@@ -84,44 +85,6 @@ pub fn Capture.append(edit self, take value: T, weight: Weight, priority: Int? =
   make_room(edit @store, edit @windows)
 }
 
-fn make_room<T: Owned>(edit stored: Store<T>, edit held: Windows) {
-  proved require stored.limits.problem() is none
-  proved require every item in stored.middle_items() { held.is_covered(item.position) }
-  claim stored.has_same_ends(old stored)
-  claim held.before == old held.before and held.after == old held.after
-  claim stored.weight() <= stored.limits.budget and held.count() <= stored.limits.budget
-  claim gave_up_lowest(old held.flags(), held.flags())
-  claim if (old stored).weight() <= stored.limits.budget
-      and (old held).count() <= stored.limits.budget {
-    held.count() == (old held).count()
-  }
-
-  claim every item in stored.middle_items() {
-    includes((old stored).middle_items(), item) and held.is_covered(item.position)
-  }
-
-  claim every item in (old stored).middle_items() {
-    if is_spared(item, stored, held) { includes(stored.middle_items(), item) }
-  }
-
-  budget = stored.limits.budget
-
-  // A window whose items were all too heavy weighs nothing, so windows are counted as well.
-  while held.count() > 1 and (stored.weight() > budget or held.count() > budget) {
-    invariant gave_up_lowest(old held.flags(), held.flags())
-    invariant if (old stored).weight() <= budget and (old held).count() <= budget {
-      held.count() == (old held).count() and stored.weight() <= budget
-    }
-
-    decreases held.count()
-
-    stored.release(held.give_up_lowest() else never)
-  }
-
-  // The last window is the most important of the whole stream, so part of it is better than none.
-  if stored.weight() > budget { stored.trim_around(held.only_flag().position) }
-}
-
 // Returns a copy of what's kept, in order, with a marker for each gap.
 pub fn Capture.pieces<T: Owned + Copy>(self) -> List<Piece<T>> {
   claim terminates
@@ -152,19 +115,3 @@ pub fn Capture.kept_weight(self) -> Int { @store.weight() }
 pub spec fn Capture.kept(self) -> List<Item<T>> { @store.kept() }
 pub spec fn Capture.flags(self) -> [Flag] { @windows.flags() }
 pub spec fn Capture.limits(self) -> Limits { @store.limits }
-
-// Every window that's held outranks every one that was given up, and the last never goes.
-spec fn gave_up_lowest(offered: [Flag], held: [Flag]) -> Bool {
-  (offered.size == 0 or held.size > 0)
-    and (every flag in held { offered.has(flag) })
-    and every flag in offered {
-      held.has(flag) or every other in held { outranks(other, flag) }
-    }
-}
-
-// Whether making room has to leave an item alone. Only a window that's held by itself can lose an
-// item, and even then not the flagged one.
-spec fn is_spared<T: Owned>(item: Item<T>, stored: Store<T>, held: Windows) -> Bool {
-  stored.belongs_in_window(item, held)
-    and (held.count() > 1 or any flag in held.flags() { flag.position == item.position })
-}

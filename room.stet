@@ -1,0 +1,58 @@
+// Brings a capture back within its budget, by giving up windows and then trimming the last one.
+import ./pieces { Item, includes }
+import ./store { Store }
+import ./windows { Flag, Windows, outranks }
+
+pub fn make_room<T: Owned>(edit stored: Store<T>, edit held: Windows) {
+  proved require stored.limits.problem() is none
+  proved require every item in stored.middle_items() { held.is_covered(item.position) }
+  claim stored.has_same_ends(old stored)
+  claim held.before == old held.before and held.after == old held.after
+  claim stored.weight() <= stored.limits.budget and held.count() <= stored.limits.budget
+  claim gave_up_lowest(old held.flags(), held.flags())
+  claim if (old stored).weight() <= stored.limits.budget
+      and (old held).count() <= stored.limits.budget {
+    held.count() == (old held).count()
+  }
+
+  claim every item in stored.middle_items() {
+    includes((old stored).middle_items(), item) and held.is_covered(item.position)
+  }
+
+  claim every item in (old stored).middle_items() {
+    if is_spared(item, stored, held) { includes(stored.middle_items(), item) }
+  }
+
+  budget = stored.limits.budget
+
+  // A window whose items were all too heavy weighs nothing, so windows are counted as well.
+  while held.count() > 1 and (stored.weight() > budget or held.count() > budget) {
+    invariant gave_up_lowest(old held.flags(), held.flags())
+    invariant if (old stored).weight() <= budget and (old held).count() <= budget {
+      held.count() == (old held).count() and stored.weight() <= budget
+    }
+
+    decreases held.count()
+
+    stored.release(held.give_up_lowest() else never)
+  }
+
+  // The last window is the most important of the whole stream, so part of it is better than none.
+  if stored.weight() > budget { stored.trim_around(held.only_flag().position) }
+}
+
+// Every window that's held outranks every one that was given up, and the last never goes.
+pub spec fn gave_up_lowest(offered: [Flag], held: [Flag]) -> Bool {
+  (offered.size == 0 or held.size > 0)
+    and (every flag in held { offered.has(flag) })
+    and every flag in offered {
+      held.has(flag) or every other in held { outranks(other, flag) }
+    }
+}
+
+// Whether making room has to leave an item alone. Only a window that's held by itself can lose an
+// item, and even then not the flagged one.
+pub spec fn is_spared<T: Owned>(item: Item<T>, stored: Store<T>, held: Windows) -> Bool {
+  stored.belongs_in_window(item, held)
+    and (held.count() > 1 or any flag in held.flags() { flag.position == item.position })
+}
