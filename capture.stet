@@ -7,10 +7,10 @@ must only panic explicitly
 
 import sorted
 import ./limits
-import ./pieces { includes, kept_items, length, tiles }
+import ./pieces { kept_items, length, tiles }
+import ./room { gave_up_lowest, is_spared, make_room, was_trimmed_least }
 import ./store { Store }
-import ./windows { Windows, outranks }
-import ./room { gave_up_lowest, is_spared, make_room }
+import ./windows { Windows }
 
 // The budget, the head and the tail are weights. `before` and `after` are numbers of items.
 pub type Limits = limits.Limits
@@ -50,6 +50,7 @@ pub fn Capture.new(wanted: Limits) -> Capture<T> fails BadLimits {
 // Adds the stream's next item. Giving it a priority flags it, and a higher one is held longer.
 pub fn Capture.append(edit self, take value: T, weight: Weight, priority: Int? = none) {
   spec item = Item { position: old @store.appended, value: old value, weight, priority }
+  spec candidates = (old @store).kept() + [item]
   spec offered = old @windows.flags() + match priority {
     some(level) => [Flag { position: old @store.appended, priority: level }]
     none => []
@@ -65,10 +66,11 @@ pub fn Capture.append(edit self, take value: T, weight: Weight, priority: Int? =
   claim @store.ends_follow(old @store, item)
   claim gave_up_lowest(offered, @windows.flags())
 
-  // No window is given up while there's room for the new item.
+  // No window is given up, or loses an item, while there's room for the new item.
   claim if (old self).kept_weight() + weight <= @store.limits.budget
       and offered.size <= @store.limits.budget {
     @windows.count() == offered.size
+      and every each in candidates { not @store.lacks(each, @windows) }
   }
 
   // A window that's held keeps its items, including any that it shared with one that went.
@@ -77,12 +79,17 @@ pub fn Capture.append(edit self, take value: T, weight: Weight, priority: Int? =
     if is_spared(earlier, @store, @windows) { @store.holds(earlier) }
   }
 
+  // A window that's held by itself loses only what it has to, starting far from its flag.
+  claim was_trimmed_least(candidates, @store, @windows)
+
   position = @store.appended
 
   // The window opens first, so that it catches the items that this one pushes out of the tail.
   if priority is some(level) { @windows.open(Flag { position, priority: level }) }
   @store.add(Item { position, value, weight, priority }, @windows)
+  spec crowded = @store
   make_room(edit @store, edit @windows)
+  proof room.trimmed_least_of_more(crowded.middle_items(), candidates, @store, @windows)
 }
 
 // Returns a copy of what's kept, in order, with a marker for each gap.

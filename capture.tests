@@ -133,6 +133,13 @@ test "a window that doesn't fit by itself is trimmed toward its flag" {
   expect with_flags(wide, 50, [(3, 1), (20, 2)]).sketch() == "18 [18 19 20 21] 23 [45 46 47 48 49]"
 }
 
+test "a lone window loses nothing until it's over budget, and then only its farthest item" {
+  snug = Limits { budget: 8, head: 1, tail: 2, before: 2, after: 2 }
+  expect with_flags(snug, 50, [(10, 1)]).sketch() == "[0] 7 [8 9 10 11 12] 35 [48 49]"
+  expect with_flags(Limits { ..snug, budget: 7 }, 50, [(10, 1)]).sketch()
+    == "[0] 7 [8 9 10 11] 36 [48 49]"
+}
+
 test "a window that never ends still leaves the head and the tail their shares" {
   endless = Limits { ..two_windows, after: 1 << 56 }
   expect with_flags(endless, 50, [(10, 1)]).sketch() == "[0] 8 [9 10 11 12 13 14] 33 [48 49]"

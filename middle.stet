@@ -1,7 +1,7 @@
 // The items that are kept only because a window covers them.
 import sorted { SortedMap }
 import ./pieces { Item, includes, is_ascending }
-import ./windows { Span }
+import ./windows { Span, is_nearer }
 
 // Until room is made, the middle can exceed the largest budget by one item that fits in it.
 type Load = Int where 0 <= it <= 1 << 57
@@ -40,15 +40,18 @@ pub fn Middle.remove_span(edit self, span: Span) {
   while @first_position_from(span.start) is some(position) and position < span.end {
     decreases @weight
 
-    @remove(position)
+    _ = @remove(position)
   }
 }
 
 // Removes the item that's farthest from a position, or the later one if two are as far.
-pub fn Middle.remove_farthest_from(edit self, center: Size) {
+pub fn Middle.remove_farthest_from(edit self, center: Size) -> Item<T> {
   proved require @weight > 0
-  claim @weight < old @weight
-  claim every kept in @items() { (old self).holds(kept) }
+  claim (old self).holds(result) and @weight == old @weight - result.weight
+  claim every earlier in (old self).items() { identical(earlier, result) or @holds(earlier) }
+  claim every kept in @items() {
+    (old self).holds(kept) and is_nearer(kept.position, result.position, center)
+  }
 
   // The item at the center is the last to go.
   claim every earlier in (old self).items() {
@@ -60,14 +63,16 @@ pub fn Middle.remove_farthest_from(edit self, center: Size) {
   @remove(if center - first > last - center { first } else { last })
 }
 
-fn Middle.remove(edit self, position: Int) {
+fn Middle.remove(edit self, position: Int) -> Item<T> {
   proved require @by_position.has(position)
-  claim @weight < old @weight
+  claim @weight == old @weight - result.weight
+  claim (old self).holds(result) and result.position == position
   claim every kept in @items() { (old self).holds(kept) and kept.position != position }
-  claim every earlier in (old self).items() { earlier.position == position or @holds(earlier) }
+  claim every earlier in (old self).items() { identical(earlier, result) or @holds(earlier) }
 
   item = @by_position.remove(position) else never
   @weight -= item.weight
+  item
 }
 
 fn Middle.first_position_from(self, position: Int) -> Int? {

@@ -3,7 +3,7 @@ import ./limits { Limits }
 import ./middle { Middle }
 import ./pieces { Item, includes, is_ascending }
 import ./run { Run }
-import ./windows { Span, Windows }
+import ./windows { Span, Windows, is_nearer }
 
 pub type Store<T: Owned> {
   pub readonly limits: Limits,
@@ -125,18 +125,34 @@ pub fn Store.release(edit self, span: Span) {
 }
 
 // Drops the edges of the only window, until what's left fits the budget.
-pub fn Store.trim_around(edit self, flag_position: Size) {
-  proved require @limits.problem() is none
+pub fn Store.trim(edit self, windows: Windows) {
+  proved require @limits.problem() is none and @weight() > @limits.budget and windows.count() == 1
+  proved require every item in @middle_items() { windows.is_covered(item.position) }
+  spec untrimmed = (old self).middle_items()
   claim @has_same_ends(old self) and @weight() <= @limits.budget
-  claim every kept in @middle_items() { includes((old self).middle_items(), kept) }
-  claim every earlier in (old self).middle_items() {
-    earlier.position != flag_position or includes(@middle_items(), earlier)
+  claim every kept in @middle_items() { includes(untrimmed, kept) }
+  claim any edge in untrimmed { @was_cut_at(edge, untrimmed, windows) }
+  claim every earlier in untrimmed {
+    earlier.position != windows.flags()[0].position or includes(@middle_items(), earlier)
   }
 
-  while @weight() > @limits.budget {
+  center = windows.only_flag().position
+  loop {
+    invariant @weight() > @limits.budget
+    invariant every kept in @middle_items() { includes(untrimmed, kept) }
+    invariant every earlier in untrimmed {
+      includes(@middle_items(), earlier)
+        or every kept in @middle_items() { is_nearer(kept.position, earlier.position, center) }
+    }
+
     decreases @middle.weight
 
-    @middle.remove_farthest_from(flag_position)
+    edge = @middle.remove_farthest_from(center)
+    if @weight() <= @limits.budget {
+      prove @lacks(edge, windows)
+      prove @was_cut_at(edge, untrimmed, windows)
+      return
+    }
   }
 }
 
@@ -153,6 +169,23 @@ pub spec fn Store.holds(self, item: Item<T>) -> Bool {
 
 pub spec fn Store.belongs_in_window(self, item: Item<T>, windows: Windows) -> Bool {
   item.weight <= @limits.budget - @limits.head - @limits.tail and windows.is_covered(item.position)
+}
+
+pub spec fn Store.lacks(self, item: Item<T>, windows: Windows) -> Bool {
+  @belongs_in_window(item, windows) and not @holds(item)
+}
+
+// There's one window, and the edge is the nearest of the candidates that it lacks. The edge doesn't
+// fit, and nothing that's farther from the flag was kept in its place.
+pub spec fn Store.was_cut_at(self, edge: Item<T>, candidates: [Item<T>], windows: Windows) -> Bool {
+  if windows.flags().size != 1 { return false }
+  center = windows.flags()[0].position
+  @lacks(edge, windows)
+    and @weight() + edge.weight > @limits.budget
+    and (every kept in @middle_items() { is_nearer(kept.position, edge.position, center) })
+    and every item in candidates {
+      if @lacks(item, windows) { not is_nearer(item.position, edge.position, center) }
+    }
 }
 
 // Nothing but the middle differs.

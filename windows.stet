@@ -123,3 +123,10 @@ pub spec fn Windows.is_covered(self, position: Int) -> Bool {
 pub spec fn outranks(a: Flag, b: Flag) -> Bool {
   if a.priority == b.priority { a.position < b.position } else { a.priority > b.priority }
 }
+
+// Whether position a should outlast b, when a window is trimmed toward its flag at `center`.
+pub spec fn is_nearer(a: Int, b: Int, center: Int) -> Bool {
+  a_distance = max(a - center, center - a)
+  b_distance = max(b - center, center - b)
+  a_distance < b_distance or (a_distance == b_distance and a < b)
+}
