@@ -8,7 +8,7 @@ must only panic explicitly
 import sorted
 import ./limits
 import ./pieces { kept_items, length, tiles }
-import ./room { gave_up_lowest, is_spared, make_room, was_trimmed_least }
+import ./room { gave_up_lowest, had_to_go, is_spared, make_room, was_trimmed_least }
 import ./store { Store }
 import ./windows { Windows }
 
@@ -64,7 +64,12 @@ pub fn Capture.append(edit self, take value: T, weight: Weight, priority: Int? =
   claim @appended() == (old self).appended() + 1 and @store.limits == old @store.limits
   claim every kept in @store.kept() { identical(kept, item) or (old @store).holds(kept) }
   claim @store.ends_follow(old @store, item)
+
+  // Windows are given up from the lowest, and none that would have fitted beside the better ones.
   claim gave_up_lowest(offered, @windows.flags())
+  claim every flag in offered {
+    @windows.flags().has(flag) or had_to_go(flag, offered, candidates, @store)
+  }
 
   // No window is given up, or loses an item, while there's room for the new item.
   claim if (old self).kept_weight() + weight <= @store.limits.budget
@@ -88,8 +93,15 @@ pub fn Capture.append(edit self, take value: T, weight: Weight, priority: Int? =
   if priority is some(level) { @windows.open(Flag { position, priority: level }) }
   @store.add(Item { position, value, weight, priority }, @windows)
   spec crowded = @store
+  spec opened = @windows.flags()
+  prove every each in crowded.middle_items() { pieces.includes(candidates, each) }
   make_room(edit @store, edit @windows)
   proof room.trimmed_least_of_more(crowded.middle_items(), candidates, @store, @windows)
+  prove every flag in offered {
+    if not @windows.flags().has(flag) { had_to_go(flag, offered, candidates, @store) }
+  } by {
+    room.had_to_go_of_more(flag, opened, crowded, offered, candidates, @store)
+  }
 }
 
 // Returns a copy of what's kept, in order, with a marker for each gap.

@@ -105,6 +105,17 @@ test "the newest is given up on a tie" {
     == "[0] 8 [9 10 11] 7 [19 20 21] 26 [48 49]"
 }
 
+test "a full capture gives up just enough windows for a heavy one" {
+  five_windows = Limits { ..two_windows, budget: 18 }
+  var capture = with_flags(five_windows, 60, [(10, 3), (20, 1), (30, 5), (40, 2), (50, 4)])
+  expect capture.kept_weight() == 18
+
+  capture.append(60, 4, priority: 9)
+  for position in 61..70 { capture.append(position, 1) }
+  expect capture.held_flags().map(flag => flag.priority) == [3, 5, 4, 9]
+  expect capture.kept_weight() == 18
+}
+
 test "a shared item outlasts the first of its windows to go" {
   expect with_flags(two_windows, 50, [(10, 5), (12, 1), (30, 5)]).sketch()
     == "[0] 8 [9 10 11] 17 [29 30 31] 16 [48 49]"

@@ -59,6 +59,23 @@ pub spec fn includes<T: Owned>(items: [Item<T>], item: Item<T>) -> Bool {
   any each in items { identical(each, item) }
 }
 
+pub spec fn weight_of<T: Owned>(items: [Item<T>]) -> Int { items.sum(item => item.weight) }
+
+pub proof fn part_weighs_no_more<T: Owned>(part: [Item<T>], whole: [Item<T>]) {
+  require part.all_distinct(item => item.position)
+  require every item in part { includes(whole, item) }
+  claim weight_of(part) <= weight_of(whole)
+  decreases part.size
+
+  if part.size > 0 {
+    last = part[part.size - 1]
+    if whole.find_where(item => identical(item, last)) is some(at) {
+      sum_without(whole, at, item => item.weight)
+      part_weighs_no_more(part[..part.size - 1], whole.without(at))
+    }
+  }
+}
+
 // How many of the stream's items a piece accounts for.
 pub spec fn length<T: Owned>(piece: Piece<T>) -> Int {
   match piece {

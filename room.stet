@@ -1,15 +1,21 @@
 // Brings a capture back within its budget, by giving up windows and then trimming the last one.
-import ./pieces { Item, includes }
+import ./pieces { Item, includes, part_weighs_no_more, weight_of }
 import ./store { Store }
-import ./windows { Flag, Windows, is_nearer, outranks }
+import ./windows { Flag, Windows, is_lowest, outranks }
 
 pub fn make_room<T: Owned>(edit stored: Store<T>, edit held: Windows) {
-  proved require stored.limits.problem() is none
+  proved require stored.limits.problem() is none and held.count() <= stored.limits.budget + 1
+  proved require held.before == stored.limits.before and held.after == stored.limits.after
   proved require every item in stored.middle_items() { held.is_covered(item.position) }
   claim stored.has_same_ends(old stored)
   claim held.before == old held.before and held.after == old held.after
   claim stored.weight() <= stored.limits.budget and held.count() <= stored.limits.budget
   claim gave_up_lowest(old held.flags(), held.flags())
+  claim every flag in old held.flags() {
+    held.flags().has(flag)
+      or had_to_go(flag, old held.flags(), (old stored).middle_items(), old stored)
+  }
+
   claim if (old stored).weight() <= stored.limits.budget
       and (old held).count() <= stored.limits.budget {
     held.count() == (old held).count() and identical(stored, old stored)
@@ -30,6 +36,18 @@ pub fn make_room<T: Owned>(edit stored: Store<T>, edit held: Windows) {
   // A window whose items were all too heavy weighs nothing, so windows are counted as well.
   while held.count() > 1 and (stored.weight() > budget or held.count() > budget) {
     invariant gave_up_lowest(old held.flags(), held.flags())
+    invariant stored.has_same_ends(old stored)
+    invariant held.before == old held.before and held.after == old held.after
+    invariant held.count() <= budget or identical(held, old held)
+    invariant every item in stored.middle_items() {
+      includes((old stored).middle_items(), item) and held.is_covered(item.position)
+    }
+
+    invariant every flag in old held.flags() {
+      held.flags().has(flag)
+        or had_to_go(flag, old held.flags(), (old stored).middle_items(), old stored)
+    }
+
     invariant if (old stored).weight() <= budget and (old held).count() <= budget {
       held.count() == (old held).count() and identical(stored, old stored)
     }
@@ -39,6 +57,22 @@ pub fn make_room<T: Owned>(edit stored: Store<T>, edit held: Windows) {
     }
 
     decreases held.count()
+
+    prove every flag in held.flags() {
+      if is_lowest(flag, held.flags()) {
+        had_to_go(flag, old held.flags(), (old stored).middle_items(), old stored)
+      }
+    } by {
+      if stored.weight() > budget {
+        needed = needed_down_to(flag, old held.flags(), (old stored).middle_items(), old stored)
+        prove every item in stored.middle_items() {
+          is_needed_down_to(flag, old held.flags(), item, old stored)
+        }
+
+        stored.middle_adds_up()
+        part_weighs_no_more(stored.middle_items(), needed)
+      }
+    }
 
     stored.release(held.give_up_lowest() else never)
   }
@@ -57,6 +91,44 @@ pub spec fn gave_up_lowest(offered: [Flag], held: [Flag]) -> Bool {
     and (every flag in held { offered.has(flag) })
     and every flag in offered {
       held.has(flag) or every other in held { outranks(other, flag) }
+    }
+}
+
+// A flag's window can't be held along with the offered ones that outrank it. Either there would be
+// too many windows, or their candidates wouldn't fit beside the store's head and tail.
+pub spec fn had_to_go<T: Owned>(
+  flag: Flag,
+  offered: [Flag],
+  candidates: [Item<T>],
+  stored: Store<T>,
+) -> Bool {
+  (offered.size > stored.limits.budget and is_lowest(flag, offered))
+    or stored.ends_weight() + weight_of(needed_down_to(flag, offered, candidates, stored))
+      > stored.limits.budget
+}
+
+spec fn needed_down_to<T: Owned>(
+  lowest: Flag,
+  offered: [Flag],
+  candidates: [Item<T>],
+  stored: Store<T>,
+) -> List<Item<T>> {
+  candidates.filter(item => is_needed_down_to(lowest, offered, item, stored))
+}
+
+// Whether the middle would need an item, if `lowest` and all that outrank it were held.
+spec fn is_needed_down_to<T: Owned>(
+  lowest: Flag,
+  offered: [Flag],
+  item: Item<T>,
+  stored: Store<T>,
+) -> Bool {
+  limits = stored.limits
+  not includes(stored.head_items(), item)
+    and not includes(stored.tail_items(), item)
+    and item.weight <= limits.budget - limits.head - limits.tail
+    and any flag in offered {
+      not outranks(lowest, flag) and -limits.before <= item.position - flag.position <= limits.after
     }
 }
 
@@ -96,4 +168,26 @@ pub proof fn trimmed_least_of_more<T: Owned>(
   prove every edge in fewer {
     if stored.was_cut_at(edge, fewer, held) { stored.was_cut_at(edge, more, held) }
   }
+}
+
+// A window that had to go from a crowded store also had to go from the items that it was filled
+// with.
+pub proof fn had_to_go_of_more<T: Owned>(
+  flag: Flag,
+  opened: [Flag],
+  crowded: Store<T>,
+  offered: [Flag],
+  more: [Item<T>],
+  stored: Store<T>,
+) {
+  require is_permutation(opened, offered)
+  require had_to_go(flag, opened, crowded.middle_items(), crowded) and stored.has_same_ends(crowded)
+  require every item in crowded.middle_items() { includes(more, item) }
+  claim had_to_go(flag, offered, more, stored)
+
+  crowded.middle_adds_up()
+  part_weighs_no_more(
+    needed_down_to(flag, opened, crowded.middle_items(), crowded),
+    needed_down_to(flag, offered, more, stored),
+  )
 }

@@ -1,7 +1,7 @@
 // Holds the kept items. Each is in just one part, so it's stored and charged once.
 import ./limits { Limits }
 import ./middle { Middle }
-import ./pieces { Item, includes, is_ascending }
+import ./pieces { Item, includes, is_ascending, weight_of }
 import ./run { Run }
 import ./windows { Span, Windows, is_nearer }
 
@@ -162,6 +162,7 @@ pub spec fn Store.head_items(self) -> List<Item<T>> { @head.items() }
 pub spec fn Store.middle_items(self) -> List<Item<T>> { @middle.items() }
 pub spec fn Store.tail_items(self) -> List<Item<T>> { @tail.items() }
 pub spec fn Store.kept(self) -> List<Item<T>> { @head.items() + @middle.items() + @tail.items() }
+pub spec fn Store.ends_weight(self) -> Int { weight_of(@head.items()) + weight_of(@tail.items()) }
 
 pub spec fn Store.holds(self, item: Item<T>) -> Bool {
   includes(@head.items(), item) or includes(@middle.items(), item) or includes(@tail.items(), item)
@@ -229,4 +230,11 @@ spec fn are_apart<T: Owned>(left: [Item<T>], right: [Item<T>]) -> Bool {
   every a in left {
     every b in right { a.position != b.position }
   }
+}
+
+pub proof fn Store.middle_adds_up(self) {
+  claim @weight() == @ends_weight() + weight_of(@middle_items())
+  claim @middle_items().all_distinct(item => item.position)
+
+  @middle.adds_up()
 }

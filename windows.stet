@@ -64,6 +64,10 @@ pub fn Windows.give_up_lowest(edit self) -> Span? {
     @flags().has(earlier) or every held in @flags() { outranks(held, earlier) }
   }
 
+  claim every earlier in (old self).flags() {
+    @flags().has(earlier) or is_lowest(earlier, (old self).flags())
+  }
+
   claim if result is some(freed) {
     every position: Size {
       freed.has(position) == ((old self).is_covered(position) and not @is_covered(position))
@@ -122,6 +126,10 @@ pub spec fn Windows.is_covered(self, position: Int) -> Bool {
 // Whether a's window should outlast b's.
 pub spec fn outranks(a: Flag, b: Flag) -> Bool {
   if a.priority == b.priority { a.position < b.position } else { a.priority > b.priority }
+}
+
+pub spec fn is_lowest(flag: Flag, flags: [Flag]) -> Bool {
+  every other in flags { not outranks(flag, other) }
 }
 
 // Whether position a should outlast b, when a window is trimmed toward its flag at `center`.
