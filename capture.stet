@@ -134,3 +134,4 @@ pub fn Capture.kept_weight(self) -> Int { @store.weight() }
 pub spec fn Capture.kept(self) -> List<Item<T>> { @store.kept() }
 pub spec fn Capture.flags(self) -> [Flag] { @windows.flags() }
 pub spec fn Capture.limits(self) -> Limits { @store.limits }
+internal spec fn Capture.stored(self) -> Store<T> { @store }

@@ -1,7 +1,9 @@
 // Laws about a whole stream, as its user sees it. This file is only here for its proofs.
+part proofs/stream
+
 import ./capture { Capture, Flag, Item, Limits, Piece }
-import ./pieces { includes, kept_items, length }
-import ./store
+import ./pieces { includes, kept_items, length, part_weighs_no_more, weight_of }
+import ./store { Store }
 import ./windows { outranks }
 
 pub data Reading { pieces: List<Piece<Int>>, flags: List<Flag> }
@@ -19,6 +21,15 @@ pub fn record(limits: Limits, stream: [Item<Int>]) -> Reading {
   claim if succeeds { are_from(stream, kept_items(result.pieces)) }
   claim if succeeds {
     every flag in result.flags { is_flag_of(stream, flag) }
+  }
+
+  // The start and the finish are there, whatever was flagged.
+  claim if succeeds {
+    every item in stream {
+      if is_early(stream, limits, item) or is_recent(stream, limits, item, stream.size) {
+        result.has(item)
+      }
+    }
   }
 
   // However many flags come before or after it, the first of the highest priority is never lost.
@@ -42,15 +53,23 @@ fn replay(limits: Limits, stream: [Item<Int>]) -> Capture<Int> {
     follows(result, limits, stream) and result.appended() == stream.size
   }
 
+  claim if succeeds {
+    keeps_start(result.stored(), stream) and keeps_finish(result.stored(), stream)
+  }
+
   claim if succeeds { keeps_worst(result, stream) }
 
   var log = Capture<Int>.new(limits)
   for at, item in stream {
     invariant follows(log, limits, stream) and log.appended() == at
+    invariant keeps_start(log.stored(), stream) and keeps_finish(log.stored(), stream)
     invariant keeps_worst(log, stream)
 
+    spec earlier = log
     log.append(item.value, item.weight, item.priority)
     prove follows(log, limits, stream)
+    proof start_is_kept(earlier.stored(), log.stored(), stream)
+    proof finish_is_kept(earlier.stored(), log.stored(), stream)
 
     // Only a flag that outranks it could have been held in its place, and there's none.
     prove every worst: Flag {
@@ -99,20 +118,22 @@ spec fn is_worst(stream: [Item<Int>], flag: Flag) -> Bool {
   }
 }
 
-// These say that the laws hold of the part of a stream that has been appended so far.
-
-spec fn follows(log: Capture<Int>, limits: Limits, stream: [Item<Int>]) -> Bool {
-  log.limits() == limits
-    and are_from(stream, log.kept())
-    and every flag in log.flags() { is_flag_of(stream, flag) }
+// The items from `start` up to `end`, apart from those that a share passes over as too heavy.
+spec fn rivals(stream: [Item<Int>], start: Int, end: Int, share: Int) -> List<Item<Int>> {
+  stream.filter(item => start <= item.position < end and item.weight <= share)
 }
 
-spec fn keeps_worst(log: Capture<Int>, stream: [Item<Int>]) -> Bool {
-  every worst: Flag {
-    if is_worst(stream, worst) and worst.position < log.appended() {
-      log.flags().has(worst)
-        and (includes(log.kept(), stream[worst.position])
-          or stream[worst.position].weight > window_share(log.limits()))
-    }
-  }
+spec fn fit(stream: [Item<Int>], start: Int, end: Int, share: Int) -> Bool {
+  opaque
+  weight_of(rivals(stream, start, end, share)) <= share
+}
+
+// The item fits in the head, along with all before it.
+spec fn is_early(stream: [Item<Int>], limits: Limits, item: Item<Int>) -> Bool {
+  item.weight <= limits.head and fit(stream, 0, item.position + 1, limits.head)
+}
+
+// The item fits in the tail, along with all after it up to `end`.
+spec fn is_recent(stream: [Item<Int>], limits: Limits, item: Item<Int>, end: Int) -> Bool {
+  item.weight <= limits.tail and fit(stream, item.position, end, limits.tail)
 }

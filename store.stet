@@ -161,6 +161,7 @@ pub fn Store.trim(edit self, windows: Windows) {
 pub spec fn Store.head_items(self) -> List<Item<T>> { @head.items() }
 pub spec fn Store.middle_items(self) -> List<Item<T>> { @middle.items() }
 pub spec fn Store.tail_items(self) -> List<Item<T>> { @tail.items() }
+pub spec fn Store.has_closed_head(self) -> Bool { @is_head_closed }
 pub spec fn Store.kept(self) -> List<Item<T>> { @head.items() + @middle.items() + @tail.items() }
 pub spec fn Store.ends_weight(self) -> Int { weight_of(@head.items()) + weight_of(@tail.items()) }
 
