@@ -78,7 +78,8 @@ pub fn Capture.append(edit self, take value: T, weight: Weight, priority: Int? =
       and every each in candidates { not @store.lacks(each, @windows) }
   }
 
-  // A window that's held keeps its items, including any that it shared with one that went.
+  // A new window starts with every item in its reach that was kept until now. A window that's held
+  // keeps its items, including any that it shared with one that went.
   claim if is_spared(item, @store, @windows) { @store.holds(item) }
   claim every earlier in (old @store).kept() {
     if is_spared(earlier, @store, @windows) { @store.holds(earlier) }
@@ -135,3 +136,4 @@ pub spec fn Capture.kept(self) -> List<Item<T>> { @store.kept() }
 pub spec fn Capture.flags(self) -> [Flag] { @windows.flags() }
 pub spec fn Capture.limits(self) -> Limits { @store.limits }
 internal spec fn Capture.stored(self) -> Store<T> { @store }
+internal spec fn Capture.held(self) -> Windows { @windows }

@@ -80,6 +80,19 @@ test "a flag keeps the items around it" {
   expect capture.pieces()[2] is :kept(items) and items.map(item => item.priority) == [none, 7, none]
 }
 
+test "a window starts with the earlier items that the tail still has" {
+  roomy = Limits { budget: 100, head: 0, tail: 4, before: 3, after: 0 }
+  (earlier, expected) = each(
+    ([1, 1, 1, 2], "1 [1 2 3 4 5]"),    // All three are there, until the flag pushes them out.
+    ([1, 1, 2, 2], "2 [2 3 4 5]"),      // The first has already left.
+    ([1, 1, 5, 2], "1 [1] 1 [3 4 5]"),  // The second was too heavy for the tail.
+  )
+  var capture = with_weights(roomy, earlier.map(weight => Weight(weight)))
+  capture.append(4, 4, priority: 1)
+  capture.append(5, 4)
+  expect capture.sketch() == expected
+}
+
 test "windows that touch are joined" {
   expect with_flags(two_windows, 50, [(10, 1), (13, 1)]).sketch()
     == "[0] 8 [9 10 11 12 13 14] 33 [48 49]"

@@ -3,8 +3,9 @@ part proofs/stream
 
 import ./capture { Capture, Flag, Item, Limits, Piece }
 import ./pieces { includes, kept_items, length, part_weighs_no_more, weight_of }
+import ./room { was_trimmed_least }
 import ./store { Store }
-import ./windows { outranks }
+import ./windows { Windows, outranks }
 
 pub data Reading { pieces: List<Piece<Int>>, flags: List<Flag> }
 
@@ -32,19 +33,49 @@ pub fn record(limits: Limits, stream: [Item<Int>]) -> Reading {
     }
   }
 
-  // However many flags come before or after it, the first of the highest priority is never lost.
+  // Each window that's still held has its surroundings.
+  claim if succeeds {
+    every flag in result.flags {
+      every item in stream {
+        if is_owed(stream, limits, flag, item) { result.has(item) }
+      }
+    }
+  }
+
+  // However many flags come before or after it, the first of the highest priority is never lost,
+  // and nor are its surroundings.
   claim if succeeds {
     every worst: Flag {
       if is_worst(stream, worst) {
-        result.flags.has(worst)
-          and (result.has(stream[worst.position])
-            or stream[worst.position].weight > window_share(limits))
+        result.flags.has(worst) and every item in stream {
+          if is_owed(stream, limits, worst, item)
+              or (item.position == worst.position and item.weight <= window_share(limits)) {
+            result.has(item)
+          }
+        }
       }
     }
   }
 
   log = replay(limits, stream)
   Reading { pieces: log.pieces(), flags: log.held_flags() }
+}
+
+// The commonest case, stated without `is_owed`, so that a slip there can't hollow out the law. The
+// worst flag's window is read back whole if it fits its share, and its earlier items fit the tail.
+pub fn record_with_worst(limits: Limits, stream: [Item<Int>], worst: Flag) -> Reading {
+  proved require is_numbered(stream) and is_worst(stream, worst)
+  spec start = max(worst.position - limits.before, 0)
+  spec end = min(worst.position + limits.after + 1, stream.size)
+  claim if succeeds
+      and weight_of(stream[start..worst.position]) <= limits.tail
+      and weight_of(stream[start..end]) <= limits.budget - limits.head - limits.tail {
+    every at in start..end { result.has(stream[at]) }
+  }
+
+  proof parts_fit(stream, start, worst.position, limits.tail)
+  proof parts_fit(stream, start, end, window_share(limits))
+  record(limits, stream)
 }
 
 fn replay(limits: Limits, stream: [Item<Int>]) -> Capture<Int> {
@@ -57,19 +88,22 @@ fn replay(limits: Limits, stream: [Item<Int>]) -> Capture<Int> {
     keeps_start(result.stored(), stream) and keeps_finish(result.stored(), stream)
   }
 
-  claim if succeeds { keeps_worst(result, stream) }
+  claim if succeeds {
+    keeps_worst(result, stream) and keeps_windows(result, stream)
+  }
 
   var log = Capture<Int>.new(limits)
   for at, item in stream {
     invariant follows(log, limits, stream) and log.appended() == at
     invariant keeps_start(log.stored(), stream) and keeps_finish(log.stored(), stream)
-    invariant keeps_worst(log, stream)
+    invariant keeps_worst(log, stream) and keeps_windows(log, stream)
 
     spec earlier = log
     log.append(item.value, item.weight, item.priority)
     prove follows(log, limits, stream)
     proof start_is_kept(earlier.stored(), log.stored(), stream)
     proof finish_is_kept(earlier.stored(), log.stored(), stream)
+    proof windows_are_kept(earlier, log, stream)
 
     // Only a flag that outranks it could have been held in its place, and there's none.
     prove every worst: Flag {
@@ -136,4 +170,16 @@ spec fn is_early(stream: [Item<Int>], limits: Limits, item: Item<Int>) -> Bool {
 // The item fits in the tail, along with all after it up to `end`.
 spec fn is_recent(stream: [Item<Int>], limits: Limits, item: Item<Int>, end: Int) -> Bool {
   item.weight <= limits.tail and fit(stream, item.position, end, limits.tail)
+}
+
+// The item is in the flag's window, and fits in the windows' share along with all of that window
+// that's as near to the flag. If it came before the flag, the tail could hold it until then.
+spec fn is_owed(stream: [Item<Int>], limits: Limits, flag: Flag, item: Item<Int>) -> Bool {
+  distance = max(item.position - flag.position, flag.position - item.position)
+  start = flag.position - min(distance, limits.before)
+  end = flag.position + min(distance, limits.after) + 1
+  start <= item.position < end
+    and item.weight <= window_share(limits)
+    and fit(stream, start, end, window_share(limits))
+    and (item.position >= flag.position or is_recent(stream, limits, item, flag.position))
 }

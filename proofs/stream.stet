@@ -38,6 +38,16 @@ spec fn keeps_finish(stored: Store<Int>, stream: [Item<Int>]) -> Bool {
   }
 }
 
+spec fn keeps_windows(log: Capture<Int>, stream: [Item<Int>]) -> Bool {
+  every flag in log.flags() {
+    every item in stream {
+      if item.position < log.appended() and is_owed(stream, log.limits(), flag, item) {
+        log.stored().holds(item)
+      }
+    }
+  }
+}
+
 // What `append` claims of the head and the tail, when it's given the stream's next item.
 spec fn is_next(earlier: Store<Int>, later: Store<Int>, stream: [Item<Int>]) -> Bool {
   is_numbered(stream)
@@ -66,6 +76,24 @@ proof fn overflows(
   claim not fit(stream, start, end, share)
 
   part_weighs_no_more(kept + [extra], rivals(stream, start, end, share))
+}
+
+// If a range fits in a share, so does each of its items, and each range within it.
+proof fn parts_fit(stream: [Item<Int>], start: Int, end: Int, share: Int) {
+  require is_numbered(stream) and 0 <= start <= end <= stream.size
+  claim if weight_of(stream[start..end]) <= share {
+    every at in start..end { stream[at].weight <= share }
+  }
+
+  claim every from: Int, to: Int {
+    if weight_of(stream[start..end]) <= share
+        and start <= max(from, 0)
+        and min(to, stream.size) <= end {
+      fit(stream, from, to, share)
+    }
+  } by {
+    part_weighs_no_more(rivals(stream, from, to, share), stream[start..end])
+  }
 }
 
 proof fn start_is_kept(earlier: Store<Int>, later: Store<Int>, stream: [Item<Int>]) {
@@ -120,5 +148,63 @@ proof fn finish_is_kept(earlier: Store<Int>, later: Store<Int>, stream: [Item<In
       later.tail_items(),
       offered[dropped - 1],
     )
+  }
+}
+
+proof fn windows_are_kept(earlier: Capture<Int>, later: Capture<Int>, stream: [Item<Int>]) {
+  require is_next(earlier.stored(), later.stored(), stream)
+  require keeps_finish(earlier.stored(), stream) and keeps_windows(earlier, stream)
+  require every flag in later.flags() {
+    earlier.flags().has(flag) or flag.position == earlier.appended()
+  }
+
+  require was_trimmed_least(
+    earlier.kept() + [stream[earlier.appended()]],
+    later.stored(),
+    later.held(),
+  )
+  claim keeps_windows(later, stream)
+
+  candidates = earlier.kept() + [stream[earlier.appended()]]
+  prove are_from(stream, candidates)
+  prove every flag in later.flags() {
+    every item in stream {
+      if item.position < later.appended() and is_owed(stream, later.limits(), flag, item) {
+        later.stored().holds(item)
+      }
+    }
+  } by {
+    // A new window finds the item in the head or the tail, and an older one already had it.
+    prove item.position == earlier.appended() or earlier.stored().holds(item)
+    prove includes(candidates, item)
+    owed_item_is_not_trimmed(later, candidates, stream, flag, item)
+  }
+}
+
+// A window is only cut where its nearer items overflow the share, which is beyond all that's owed.
+proof fn owed_item_is_not_trimmed(
+  log: Capture<Int>,
+  candidates: [Item<Int>],
+  stream: [Item<Int>],
+  flag: Flag,
+  item: Item<Int>,
+) {
+  require are_from(stream, candidates) and are_from(stream, log.stored().middle_items())
+  require was_trimmed_least(candidates, log.stored(), log.held()) and includes(candidates, item)
+  require log.flags().has(flag) and is_owed(stream, log.limits(), flag, item)
+  claim log.stored().holds(item)
+
+  stored = log.stored()
+  distance = max(item.position - flag.position, flag.position - item.position)
+  start = flag.position - min(distance, stored.limits.before)
+  end = flag.position + min(distance, stored.limits.after) + 1
+  stored.middle_adds_up()
+  prove stored.belongs_in_window(item, log.held())
+  prove every edge in candidates {
+    if stored.was_cut_at(edge, candidates, log.held()) { stored.holds(item) }
+  } by {
+    if not stored.holds(item) {
+      overflows(stream, start, end, window_share(stored.limits), stored.middle_items(), edge)
+    }
   }
 }
