@@ -47,7 +47,11 @@ pub fn Middle.remove_span(edit self, span: Span) {
 // Removes the item that's farthest from a position, or the later one if two are as far.
 pub fn Middle.remove_farthest_from(edit self, center: Size) -> Item<T> {
   proved require @weight > 0
-  claim (old self).holds(result) and @weight == old @weight - result.weight
+
+  // This has a line to itself, so that an importer can see that trimming ends without the others.
+  claim @weight == old @weight - result.weight
+
+  claim (old self).holds(result)
   claim every earlier in (old self).items() { identical(earlier, result) or @holds(earlier) }
   claim every kept in @items() {
     (old self).holds(kept) and is_nearer(kept.position, result.position, center)
