@@ -121,6 +121,7 @@ pub fn Capture.held_flags(self) -> List<Flag> {
   claim terminates
   claim never panics
   claim is_permutation(result, @windows.flags())
+  claim every i in 1..result.size { result[i - 1].position < result[i].position }
 
   @windows.flags().sorted_by(flag => flag.position)
 }
