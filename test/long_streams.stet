@@ -1,10 +1,12 @@
 // Runs long streams of several shapes through a large capture, checks what's read back, and prints
 // how long each took. An argument sets the number of items in each stream.
-import capture { Capture, Limits }
+import capture { Capture, Flag, Limits, Piece }
 
 type Shape = quiet | rare_flags | all_tied | all_rising | all_scattered | scattered_windows
 
 data Mismatch { shape: Text }
+
+const heaviest = 3
 
 fn priority_at(shape: Shape, position: Int) -> Int? {
   scattered = position * 7919 % 10_007
@@ -27,11 +29,47 @@ fn reads_back(trace: Capture<Int>, count: Int, budget: Int) -> Bool {
         next += 1
         weight += item.weight
       }
-      :elided(marker) => next += marker.count
+      :elided(marker) => {
+        if marker.position != next { return false }
+        next += marker.count
+      }
     }
   }
 
   next == count and weight == trace.kept_weight() and weight <= budget
+}
+
+// Whether the positions from `start` up to `end` are all in one stretch.
+fn has_stretch(pieces: [Piece<Int>], start: Int, end: Int) -> Bool {
+  pieces.any(
+    piece => piece is :kept(items)
+      and items[0].position <= start
+      and end <= items[0].position + items.size
+  )
+}
+
+// Whether it has the start, the finish and the worst flag, and every held window is whole.
+fn keeps_what_matters(trace: Capture<Int>, shape: Shape, limits: Limits) -> Bool {
+  count = trace.appended()
+  var worst: Flag? = none
+  for position in 0..count {
+    priority = priority_at(shape, position) else continue
+    if worst is some(flag) and flag.priority >= priority { continue }
+    worst = Flag { position, priority }
+  }
+
+  pieces = trace.pieces()
+  flags = trace.held_flags()
+  if worst is some(flag) and not flags.has(flag) { return false }
+  has_stretch(pieces, 0, limits.head / heaviest)
+    and has_stretch(pieces, count - limits.tail / heaviest, count)
+    and flags.all(
+      flag => has_stretch(
+        pieces,
+        max(flag.position - limits.before, 0),
+        min(flag.position + limits.after + 1, count),
+      )
+    )
 }
 
 fn main() {
@@ -46,10 +84,11 @@ fn main() {
     start = Clock.monotonic()
     var trace = Capture<Int>.new(limits)
     for position in 0..count {
-      trace.append(-position, 1 + position % 3, priority_at(shape, position))
+      trace.append(-position, 1 + position % heaviest, priority_at(shape, position))
     }
 
     if not reads_back(trace, count, budget) { fail Mismatch { shape: shape.name } }
     Console.print("{shape.name}: {count} items in {Clock.monotonic() - start}")
+    if not keeps_what_matters(trace, shape, limits) { fail Mismatch { shape: shape.name } }
   }
 }
