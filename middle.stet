@@ -1,6 +1,6 @@
 // The items that are kept only because a window covers them.
 import sorted { SortedMap }
-import ./pieces { Item, includes, is_ascending, weight_of }
+import ./pieces { Item, includes, is_ascending }
 import ./windows { Span, is_nearer }
 
 // Until room is made, the middle can exceed the largest budget by one item that fits in it.
@@ -92,9 +92,3 @@ fn Middle.first_position_from(self, position: Int) -> Int? {
 pub spec fn Middle.items(self) -> List<Item<T>> { @by_position.entries().map(entry => entry.value) }
 
 pub spec fn Middle.holds(self, item: Item<T>) -> Bool { includes(@items(), item) }
-
-pub proof fn Middle.adds_up(self) {
-  claim @weight == weight_of(@items()) and is_ascending(@items())
-
-  @by_position.is_ascending_when_valid()
-}

@@ -70,7 +70,6 @@ pub proof fn part_weighs_no_more<T: Owned>(part: [Item<T>], whole: [Item<T>]) {
   if part.size > 0 {
     last = part[part.size - 1]
     if whole.find_where(item => identical(item, last)) is some(at) {
-      sum_without(whole, at, item => item.weight)
       part_weighs_no_more(part[..part.size - 1], whole.without(at))
     }
   }

@@ -95,6 +95,8 @@ fn replay(limits: Limits, stream: [Item<Int>]) -> Capture<Int> {
   var log = Capture<Int>.new(limits)
   for at, item in stream {
     invariant follows(log, limits, stream) and log.appended() == at
+
+    // Each law holds of the part of the stream that has been appended.
     invariant keeps_start(log.stored(), stream) and keeps_finish(log.stored(), stream)
     invariant keeps_worst(log, stream) and keeps_windows(log, stream)
 

@@ -164,10 +164,6 @@ pub proof fn trimmed_least_of_more<T: Owned>(
   }
 
   claim was_trimmed_least(more, stored, held)
-
-  prove every edge in fewer {
-    if stored.was_cut_at(edge, fewer, held) { stored.was_cut_at(edge, more, held) }
-  }
 }
 
 // A window that had to go from a crowded store also had to go from the items that it was filled

@@ -236,6 +236,4 @@ spec fn are_apart<T: Owned>(left: [Item<T>], right: [Item<T>]) -> Bool {
 pub proof fn Store.middle_adds_up(self) {
   claim @weight() == @ends_weight() + weight_of(@middle_items())
   claim @middle_items().all_distinct(item => item.position)
-
-  @middle.adds_up()
 }

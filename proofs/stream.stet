@@ -166,7 +166,6 @@ proof fn windows_are_kept(earlier: Capture<Int>, later: Capture<Int>, stream: [I
   claim keeps_windows(later, stream)
 
   candidates = earlier.kept() + [stream[earlier.appended()]]
-  prove are_from(stream, candidates)
   prove every flag in later.flags() {
     every item in stream {
       if item.position < later.appended() and is_owed(stream, later.limits(), flag, item) {
@@ -176,7 +175,6 @@ proof fn windows_are_kept(earlier: Capture<Int>, later: Capture<Int>, stream: [I
   } by {
     // A new window finds the item in the head or the tail, and an older one already had it.
     prove item.position == earlier.appended() or earlier.stored().holds(item)
-    prove includes(candidates, item)
     owed_item_is_not_trimmed(later, candidates, stream, flag, item)
   }
 }
@@ -199,7 +197,6 @@ proof fn owed_item_is_not_trimmed(
   start = flag.position - min(distance, stored.limits.before)
   end = flag.position + min(distance, stored.limits.after) + 1
   stored.middle_adds_up()
-  prove stored.belongs_in_window(item, log.held())
   prove every edge in candidates {
     if stored.was_cut_at(edge, candidates, log.held()) { stored.holds(item) }
   } by {
