@@ -1,4 +1,6 @@
 // Brings a capture back within its budget, by giving up windows and then trimming the last one.
+part proofs/candidates
+
 import ./pieces { Item, includes, part_weighs_no_more, weight_of }
 import ./store { Store }
 import ./windows { Flag, Windows, is_lowest, outranks }
@@ -58,6 +60,7 @@ pub fn make_room<T: Owned>(edit stored: Store<T>, edit held: Windows) {
 
     decreases held.count()
 
+    // The held windows are the lowest one and those that outrank it, and they're too much.
     prove every flag in held.flags() {
       if is_lowest(flag, held.flags()) {
         had_to_go(flag, old held.flags(), (old stored).middle_items(), old stored)
@@ -148,42 +151,4 @@ pub spec fn was_trimmed_least<T: Owned>(
 ) -> Bool {
   (every item in candidates { not stored.lacks(item, held) })
     or any edge in candidates { stored.was_cut_at(edge, candidates, held) }
-}
-
-// More candidates make no difference, if the windows lack none of them.
-pub proof fn trimmed_least_of_more<T: Owned>(
-  fewer: [Item<T>],
-  more: [Item<T>],
-  stored: Store<T>,
-  held: Windows,
-) {
-  require was_trimmed_least(fewer, stored, held)
-  require every item in fewer { includes(more, item) }
-  require every item in more {
-    if stored.lacks(item, held) { includes(fewer, item) }
-  }
-
-  claim was_trimmed_least(more, stored, held)
-}
-
-// A window that had to go from a crowded store also had to go from the items that it was filled
-// with.
-pub proof fn had_to_go_of_more<T: Owned>(
-  flag: Flag,
-  opened: [Flag],
-  crowded: Store<T>,
-  offered: [Flag],
-  more: [Item<T>],
-  stored: Store<T>,
-) {
-  require is_permutation(opened, offered)
-  require had_to_go(flag, opened, crowded.middle_items(), crowded) and stored.has_same_ends(crowded)
-  require every item in crowded.middle_items() { includes(more, item) }
-  claim had_to_go(flag, offered, more, stored)
-
-  crowded.middle_adds_up()
-  part_weighs_no_more(
-    needed_down_to(flag, opened, crowded.middle_items(), crowded),
-    needed_down_to(flag, offered, more, stored),
-  )
 }

@@ -1,0 +1,39 @@
+// Carries make_room's claims over to a longer list of candidates, such as all that `append` had.
+part of room
+
+// More candidates make no difference, if the windows lack none of them.
+pub proof fn trimmed_least_of_more<T: Owned>(
+  fewer: [Item<T>],
+  more: [Item<T>],
+  stored: Store<T>,
+  held: Windows,
+) {
+  require was_trimmed_least(fewer, stored, held)
+  require every item in fewer { includes(more, item) }
+  require every item in more {
+    if stored.lacks(item, held) { includes(fewer, item) }
+  }
+
+  claim was_trimmed_least(more, stored, held)
+}
+
+// A window that didn't fit in a crowded store doesn't fit with more candidates either.
+pub proof fn had_to_go_of_more<T: Owned>(
+  flag: Flag,
+  opened: [Flag],
+  crowded: Store<T>,
+  offered: [Flag],
+  more: [Item<T>],
+  stored: Store<T>,
+) {
+  require is_permutation(opened, offered)
+  require had_to_go(flag, opened, crowded.middle_items(), crowded) and stored.has_same_ends(crowded)
+  require every item in crowded.middle_items() { includes(more, item) }
+  claim had_to_go(flag, offered, more, stored)
+
+  crowded.middle_adds_up()
+  part_weighs_no_more(
+    needed_down_to(flag, opened, crowded.middle_items(), crowded),
+    needed_down_to(flag, offered, more, stored),
+  )
+}
