@@ -11,6 +11,9 @@
   farthest from its flag until it fits.
 - **What if one item is enormous?** A part whose whole share it outweighs passes over it, so it
   doesn't end the head, empty the tail or push out every window.
+- **Should a window get earlier items that the tail couldn't hold?** It doesn't. An item that has left
+  the tail, or was too heavy for it, is gone before the flag comes, even if the budget is nearly
+  empty.
 
 ## Rules that must always hold
 1. The kept items plus the counts in the markers equal the number appended.
@@ -19,6 +22,9 @@
 4. The lowest-priority window is given up first, the newest on a tie, and only to make room.
 5. An item that two windows share is stored and charged once, and outlasts the first of them to go.
 6. No flood of flags costs me the start, the finish or my most important flag.
+7. A window that's held has its surroundings: the earlier items that were still kept when its flag
+   came, and the later ones. Only the last window loses any, and no more than it has to.
+8. A valid append never stops or hangs the program that I'm recording.
 
 ## Other rules
 - When a trimmed window has two items equally far from its flag, the later one goes first.
@@ -27,4 +33,6 @@
   that limit, and the usual order decides which go.
 - A window is given up in its turn even if that frees nothing, as when its items are in the tail.
   They stay until they leave the tail.
+- A small window is given up before a larger one of higher priority, even if that one then has to go
+  too, and the small one would have fitted without it.
 - Windows may use the weight that the head and the tail leave spare, until those need it.

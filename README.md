@@ -72,25 +72,53 @@ Memory depends on the budget, and not on the length of the stream. With a budget
 append took about 20 ns in a stream with no flags, and up to 350 ns with every item flagged.
 
 ## What's proved
+**What you read back is true.**
 - The kept items plus the counts in the markers equal the number appended. The pieces cover each
   position once and in order, none is empty, and two stretches or two markers are never adjacent.
 - The kept weight never exceeds the budget, and it's the sum of the items that you read back, each
   counted once.
 - An item that's read back has the value, weight and priority that were appended at its position.
+  `held_flags()` lists only flags that you raised, once each and in order.
+
+**The start and the finish are kept.** Here and below, an item that's too heavy for a part's whole
+share isn't promised by that part, and doesn't count against it.
+- The first items that fit in `head` are read back, and so are the last that fit in `tail`.
 - The head only grows, the tail drops no more of its oldest items than it has to, and flags have no
   effect on either.
+
+**Windows are given up in order, and only to make room.**
 - A window is only given up if every window that's still held has a higher priority, or is older
-  with the same one. None is given up if the new item fits in what's left of the budget, unless
-  there would be more windows than the budget's number.
-- A held window loses none of the items that it has, if they're within the windows' share, unless
-  it's the only one left. Nothing is kept but the head, the tail and the held windows.
-- The first item of the stream's highest priority is always kept, if it's within the windows' share.
+  with the same one.
+- It's only given up if the head, the tail, its items and those of the windows that outrank it would
+  exceed the budget at that moment, or if there would be more windows than the budget's number.
+- The window of the first flag with the stream's highest priority is never given up, and has its
+  flagged item.
 
-The proofs are checked for captures of Int and Text, and the two that speak of a whole stream
-(proved.stet) for Int.
+**A held window has its surroundings.**
+- It starts with every item in its reach that's still kept when its flag comes, and gains the later
+  ones. Nothing is kept but the head, the tail and the held windows.
+- It loses none of them, unless it's the only one left and they exceed the budget. Then it keeps
+  those nearest to its flag, up to the first that doesn't fit.
+- Whatever else is in the stream, an item of a held window is read back if it fits in the windows'
+  share along with all of that window that's as near to the flag. An item before the flag also has
+  to fit in `tail`, along with those between it and the flag.
+- So a log's only error, or its worst, is read back with its whole window, if that fits in the
+  windows' share and the part before the error fits in `tail`.
 
-**Only tested,** against a slow model that remembers the whole stream: that giving up windows stops
-as soon as the rest fits, which items a trimmed window loses, and the order of `held_flags()`.
+**A valid call returns.** `new`, `append`, `pieces` and `held_flags` never loop forever, and never
+panic, apart from the limits that are checked at run time, below. A program that says
+`must terminate` and `must only panic explicitly` can use the package.
 
-**Checked at run time:** a weight below 1 or a negative limit panics, and so does a stream of more
-than 2^56 items.
+**Where the proofs stop.** They're checked for captures of Int and Text, and the laws about a whole
+stream (proved.stet) for Int. They take Stet's own collections on trust, and say nothing about
+running out of memory.
+
+**Only tested:** the demo, and that a program can add the package and record a type of its own.
+Speed and memory are only measured. The package is also tested against a slow model that remembers
+the whole stream, and on streams of a million items.
+
+**Checked at run time:**
+- A weight below 1, or a limit that's negative or above 2^56, panics in the caller.
+- Appending to a stream that already has 2^56 items panics. At 20 ns each, that takes 45 years. It's
+  the package's only `panic`, though `stet add` counts it as two.
+- Stet's sorted map panics at 2^48 entries, which is more items or windows than memory can hold.
