@@ -11,9 +11,9 @@
   farthest from its flag until it fits.
 - **What if one item is enormous?** A part whose whole share it outweighs passes over it, so it
   doesn't end the head, empty the tail or push out every window.
-- **Should a window get earlier items that the tail couldn't hold?** It doesn't. An item that has left
-  the tail, or was too heavy for it, is gone before the flag comes, even if the budget is nearly
-  empty.
+- **Should a window get earlier items that the tail couldn't hold?** It doesn't. An item that has
+  left the tail, or was too heavy for it, is gone before the flag comes, unless another window
+  holds it. That's so even if the budget is nearly empty.
 
 ## Rules that must always hold
 1. The kept items plus the counts in the markers equal the number appended.
