@@ -80,17 +80,17 @@ test "a flag keeps the items around it" {
   expect capture.pieces()[2] is :kept(items) and items.map(item => item.priority) == [none, 7, none]
 }
 
-test "a window starts with the earlier items that the tail still has" {
+test "a window starts with the items before its flag, even those that the tail couldn't hold" {
   roomy = Limits { budget: 100, head: 0, tail: 4, before: 3, after: 0 }
-  (earlier, expected) = each(
-    ([1, 1, 1, 2], "1 [1 2 3 4 5]"),    // All three are there, until the flag pushes them out.
-    ([1, 1, 2, 2], "2 [2 3 4 5]"),      // The first has already left.
-    ([1, 1, 5, 2], "1 [1] 1 [3 4 5]"),  // The second was too heavy for the tail.
+  earlier = each(
+    [1, 1, 1, 2],  // All three are in the tail, until the flag pushes them out.
+    [1, 1, 2, 2],  // The first has already left it.
+    [1, 1, 5, 2],  // The second was too heavy for it.
   )
   var capture = with_weights(roomy, earlier.map(weight => Weight(weight)))
   capture.append(4, 4, priority: 1)
   capture.append(5, 4)
-  expect capture.sketch() == expected
+  expect capture.sketch() == "1 [1 2 3 4 5]"
 }
 
 test "windows that touch are joined" {

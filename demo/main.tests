@@ -27,3 +27,9 @@ test "a long log is cut down to its ends and its error" {
     "  1000: x",
   ]
 }
+
+test "a long command is kept with the error that it caused" {
+  command = "cc {"-Wall ".repeat(80)}main.c"
+  expect shortened("make\n{command}\nerror: no such file\n").replace(command, "cc").lines()
+    == ["  1: make", "  2: cc", "> 3: error: no such file"]
+}
