@@ -78,6 +78,19 @@ pub fn record_with_worst(limits: Limits, stream: [Item<Int>], worst: Flag) -> Re
   record(limits, stream)
 }
 
+// Trouble is only cut short for lack of room. If the surroundings of all of the flags fit in the
+// windows' share, they're all read back, whatever else the stream has and however small the tail
+// is.
+pub fn record_with_room(limits: Limits, stream: [Item<Int>]) -> Reading {
+  proved require is_numbered(stream)
+  claim if succeeds and has_room(stream, limits) {
+    every item in surroundings(stream, limits) { result.has(item) }
+  }
+
+  log = replay(limits, stream)
+  Reading { pieces: log.pieces(), flags: log.held_flags() }
+}
+
 fn replay(limits: Limits, stream: [Item<Int>]) -> Capture<Int> {
   proved require is_numbered(stream)
   claim if succeeds {
@@ -152,6 +165,17 @@ spec fn is_worst(stream: [Item<Int>], flag: Flag) -> Bool {
       if at < flag.position { level < flag.priority } else { level <= flag.priority }
     }
   }
+}
+
+// The items that are within reach of any of the stream's flags.
+spec fn surroundings(stream: [Item<Int>], limits: Limits) -> List<Item<Int>> {
+  stream.filter(item => any other in stream {
+    other.priority is not none and -limits.before <= item.position - other.position <= limits.after
+  })
+}
+
+spec fn has_room(stream: [Item<Int>], limits: Limits) -> Bool {
+  weight_of(surroundings(stream, limits)) <= window_share(limits)
 }
 
 // The items from `start` up to `end`, apart from those that a share passes over as too heavy.

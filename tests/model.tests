@@ -99,6 +99,36 @@ test "it agrees with the model on short streams" (
   )
 }
 
+// This doesn't use the model, which could share a wrong rule with the package.
+test "with just enough room for all of its windows, a stream loses none of their items" (
+  head: Small,
+  tail: Small,
+  before: Small,
+  after: Small,
+  steps: List<(SmallWeight, Int?)>,
+) {
+  reach = min(before, tail)
+  stream = List.filled_by(steps.size, at => Item {
+    position: at,
+    value: at,
+    weight: steps[at].0,
+    priority: steps[at].1,
+  })
+
+  flagged = stream.filter(item => item.priority is not none)
+  wanted =
+    stream.filter(item => flagged.any(flag => -reach <= item.position - flag.position <= after))
+
+  var real = Capture<Int>.new(limits_with(head, tail, weight_of(wanted), before, after))
+  for item in stream { real.append(item.value, item.weight, item.priority) }
+
+  pieces = real.pieces()
+  expect real.held_flags().size == flagged.size
+  for item in wanted {
+    expect pieces.any(piece => piece is :kept(items) and items.has(item))
+  }
+}
+
 // Generated lists are short and busy, so these have quiet spells, many ties and a few huge items.
 test "it agrees with the model on long streams" {
   var rng = random.new(each(0..150))
