@@ -11,9 +11,10 @@
   farthest from its flag until it fits.
 - **What if one item is enormous?** A part whose whole share it outweighs passes over it, so it
   doesn't end the head, empty the tail or push out every window.
-- **Should a window get earlier items that the tail couldn't hold?** It doesn't. An item that has
-  left the tail, or was too heavy for it, is gone before the flag comes, unless another window
-  holds it. That's so even if the budget is nearly empty.
+- **Should a full capture make room for items that a flag might come to want?** It doesn't. What the
+  tail can't hold of the latest `before` items is kept only in spare room. So after a flood of
+  warnings, the long command before an error can be gone when the error comes. The alternatives are
+  to give up windows for every heavy item, flagged or not, or to hold more than the budget.
 
 ## Rules that must always hold
 1. The kept items plus the counts in the markers equal the number appended.
@@ -24,7 +25,8 @@
 6. No flood of flags costs me the start, the finish or my most important flag.
 7. A window that's held has its surroundings: the earlier items that were still kept when its flag
    came, and the later ones. Only the last window loses any, and no more than it has to.
-8. A valid append never stops or hangs the program that I'm recording.
+8. If all of my windows fit in their share together, I get all of them whole.
+9. A valid append never stops or hangs the program that I'm recording.
 
 ## Other rules
 - When a trimmed window has two items equally far from its flag, the later one goes first.
@@ -35,4 +37,6 @@
   They stay until they leave the tail.
 - A small window is given up before a larger one of higher priority, even if that one then has to go
   too, and the small one would have fitted without it.
-- Windows may use the weight that the head and the tail leave spare, until those need it.
+- Windows and the lead-up may use the weight that the head and the tail leave spare, until those
+  need it.
+- When a window is given up, its items that are among the latest `before` stay if there's room.

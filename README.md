@@ -58,15 +58,18 @@ seq 100000 | sed 's/^5000$/error: disk full/' | tmp/shorten
 
 - **The head** is the first items that fit in `head`, and **the tail** is the latest of the others
   that fit in `tail`. Flags never take room from either.
-- **A window** is a flagged item, with `before` items before it and `after` items after it. The
-  earlier ones come from the tail, so make `tail` large enough for `before` of your usual items.
-  Windows that touch are read as one stretch, and an item that they share is charged once.
-- **Over budget,** whole windows are given up until the rest fits: the lowest priority first, and
-  the newest on a tie. Items that another window, the head or the tail holds stay. The last window
-  is trimmed instead, starting with the items farthest from its flag.
+- **A window** is a flagged item, with `before` items before it and `after` items after it. Windows
+  that touch are read as one stretch, and an item that they share is charged once.
+- **The lead-up** is the latest `before` items, which are kept in case the next one is flagged. Those
+  that the tail can't hold only get spare room, and a full capture has little. So make `tail` large
+  enough for `before` of your usual items.
+- **Over budget,** the lead-up's spare room goes first, from its oldest item. Then whole windows are
+  given up until the rest fits: the lowest priority first, and the newest on a tie. Items that
+  another window, the head or the tail holds stay. The last window is trimmed instead, starting with
+  the items farthest from its flag.
 - **An item that's too heavy** for a part's whole share is passed over by that part, and disturbs
-  nothing there. The windows' share is `budget - head - tail`. If no part takes the item, it's
-  counted in a marker, and if it was flagged, its surroundings are still kept.
+  nothing there. The share of the windows and the lead-up is `budget - head - tail`. If no part
+  takes the item, it's counted in a marker, and if it was flagged, its surroundings are still kept.
 
 Memory depends on the budget, and not on the length of the stream. With a budget of 200,000, an
 append took about 20 ns in a stream with no flags, and up to 350 ns with every item flagged.
@@ -95,8 +98,11 @@ share isn't promised by that part, and doesn't count against it.
   flagged item.
 
 **A held window has its surroundings.**
-- It starts with every item in its reach that's still kept when its flag comes, and gains the later
-  ones. Nothing is kept but the head, the tail and the held windows.
+- If all of a stream's windows fit in the windows' share together, they're all read back whole.
+- An item of the lead-up is only dropped if it doesn't fit beside the head, the tail, the windows
+  and the items after it.
+- A window starts with every item in its reach that's still kept when its flag comes, and gains the
+  later ones. Nothing is kept but the head, the tail, the held windows and the lead-up.
 - It loses none of them, unless it's the only one left and they exceed the budget. Then it keeps
   those nearest to its flag, up to the first that doesn't fit.
 - Whatever else is in the stream, an item of a held window is read back if it fits in the windows'

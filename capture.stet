@@ -9,7 +9,7 @@ import sorted
 import ./limits
 import ./pieces { kept_items, length, tiles }
 import ./room { gave_up_lowest, had_to_go, is_spared, make_room, was_trimmed_least }
-import ./store { Store }
+import ./store { Store, was_crowded_out }
 import ./windows { Windows }
 
 // The budget, the head and the tail are weights. `before` and `after` are numbers of items.
@@ -31,8 +31,8 @@ pub type Capture<T: Owned> { store: Store<T>, windows: Windows }
   claim @windows.before == @store.limits.before and @windows.after == @store.limits.after
   claim every flag in @windows.flags() { flag.position < @store.appended }
 
-  // Between the head and the tail, only what's near a held flag is kept.
-  claim every item in @store.middle_items() { @windows.is_covered(item.position) }
+  // Between the head and the tail, only the held windows and the lead-up are kept.
+  claim every item in @store.middle_items() { @store.is_wanted(item, @windows) }
 
 pub fn Capture.new(wanted: Limits) -> Capture<T> fails BadLimits {
   claim terminates
@@ -88,6 +88,11 @@ pub fn Capture.append(edit self, take value: T, weight: Weight, priority: Int? =
   // A window that's held by itself loses only what it has to, starting far from its flag.
   claim was_trimmed_least(candidates, @store, @windows)
 
+  // The lead-up, which the next flag would reach, only loses an item for lack of room.
+  claim every each in candidates {
+    if @store.lacks_in_lead_up(each) { was_crowded_out(each, offered, candidates, @store) }
+  }
+
   position = @store.appended
 
   // The window opens first, so that it catches the items that this one pushes out of the tail.
@@ -102,6 +107,12 @@ pub fn Capture.append(edit self, take value: T, weight: Weight, priority: Int? =
     if not @windows.flags().has(flag) { had_to_go(flag, offered, candidates, @store) }
   } by {
     room.had_to_go_of_more(flag, opened, crowded, offered, candidates, @store)
+  }
+
+  prove every each in candidates {
+    if @store.lacks_in_lead_up(each) { was_crowded_out(each, offered, candidates, @store) }
+  } by {
+    room.crowded_out_of_more(each, opened, crowded, offered, candidates, @store)
   }
 }
 

@@ -93,6 +93,31 @@ test "a window starts with the items before its flag, even those that the tail c
   expect capture.sketch() == "1 [1 2 3 4 5]"
 }
 
+// An item of weight 3 or more is too heavy for the head and the tail here.
+const small_ends = Limits { budget: 12, head: 1, tail: 2, before: 2, after: 0 }
+
+test "the lead-up is read back until it's too far from the end for a flag to reach" {
+  expect with_weights(small_ends, [1, 3, 3, 3]).sketch() == "[0] 1 [2 3]"
+  expect with_weights(small_ends, [1, 3, 3, 3, 1, 1]).sketch() == "[0] 3 [4 5]"
+}
+
+test "the lead-up costs no window, and loses its oldest item first" {
+  var capture = with_flags(small_ends, 20, [(10, Int.min_value()), (15, Int.min_value())])
+  for position in 20..22 { capture.append(position, 3) }
+  expect capture.sketch() == "[0] 7 [8 9 10] 2 [13 14 15] 2 [18 19] 1 [21]"
+  expect capture.held_flags().size == 2
+}
+
+test "a window that's given up leaves the next flag what still fits" {
+  var capture = with_flags(small_ends, 20, [(10, 5)])
+  capture.append(20, 5)
+  capture.append(21, 3, priority: 1)
+  expect capture.held_flags() == [Flag { position: 10, priority: 5 }]
+
+  capture.append(22, 1, priority: 9)
+  expect capture.sketch() == "[0] 7 [8 9 10] 8 [19] 1 [21 22]"
+}
+
 test "windows that touch are joined" {
   expect with_flags(two_windows, 50, [(10, 1), (13, 1)]).sketch()
     == "[0] 8 [9 10 11 12 13 14] 33 [48 49]"

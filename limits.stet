@@ -4,7 +4,7 @@ pub data Limits {
   budget: Size,  // The most weight that's kept in all.
   head: Size,    // The share of that weight for the first items.
   tail: Size,    // The share for the latest items.
-  before: Size,  // How many items a window has before its flag. They come from the tail.
+  before: Size,  // How many items a window has before its flag.
   after: Size,   // How many it has after its flag.
 }
 
@@ -24,7 +24,7 @@ pub fn Limits.problem(self) -> BadLimits? {
   if @budget == 0 { return :no_budget }
   if @head + @tail > @budget { return :shares_exceed_budget }
 
-  // Even the lightest items would be gone from the tail by the time that their flag came.
+  // In a full capture, even the lightest items would be gone by the time that their flag came.
   if @before > @tail { return :before_exceeds_tail }
   none
 }

@@ -1,4 +1,4 @@
-// The items that are kept only because a window covers them.
+// The items that are kept only because a window covers them, or the next flag's would.
 import sorted { SortedMap }
 import ./pieces { Item, includes, is_ascending }
 import ./windows { Span, is_nearer }
@@ -67,8 +67,8 @@ pub fn Middle.remove_farthest_from(edit self, center: Size) -> Item<T> {
   @remove(if center - first > last - center { first } else { last })
 }
 
-fn Middle.remove(edit self, position: Int) -> Item<T> {
-  proved require @by_position.has(position)
+pub fn Middle.remove(edit self, position: Int) -> Item<T> {
+  proved require @has_position(position)
   claim @weight == old @weight - result.weight
   claim (old self).holds(result) and result.position == position
   claim every kept in @items() { (old self).holds(kept) and kept.position != position }
@@ -79,16 +79,23 @@ fn Middle.remove(edit self, position: Int) -> Item<T> {
   item
 }
 
-fn Middle.first_position_from(self, position: Int) -> Int? {
-  claim if result is some(found) { found >= position and @by_position.has(found) }
+pub fn Middle.first_position_from(self, position: Int) -> Int? {
+  claim if result is some(found) { found >= position and @has_position(found) }
   claim every item in @items() {
     item.position < position or (result is some(found) and found <= item.position)
   }
+
+  // Most of a stream is past the newest item, which takes no search to see.
+  if position > (try @by_position.last()).key { return none }
 
   var rest = @by_position.iter().at_least(position)
   rest.next()?.key
 }
 
 pub spec fn Middle.items(self) -> List<Item<T>> { @by_position.entries().map(entry => entry.value) }
+
+pub spec fn Middle.has_position(self, position: Int) -> Bool {
+  any item in @items() { item.position == position }
+}
 
 pub spec fn Middle.holds(self, item: Item<T>) -> Bool { includes(@items(), item) }

@@ -1,10 +1,10 @@
 // Laws about a whole stream, as its user sees it. This file is only here for its proofs.
-part proofs/stream
+part proofs/stream, proofs/surroundings
 
 import ./capture { Capture, Flag, Item, Limits, Piece }
 import ./pieces { includes, kept_items, length, part_weighs_no_more, weight_of }
-import ./room { was_trimmed_least }
-import ./store { Store }
+import ./room { had_to_go, needed_down_to, was_trimmed_least }
+import ./store { Store, crowd, was_crowded_out }
 import ./windows { Windows, outranks }
 
 pub data Reading { pieces: List<Piece<Int>>, flags: List<Flag> }
@@ -105,6 +105,8 @@ fn replay(limits: Limits, stream: [Item<Int>]) -> Capture<Int> {
     keeps_worst(result, stream) and keeps_windows(result, stream)
   }
 
+  claim if succeeds and has_room(stream, limits) { keeps_surroundings(result, stream) }
+
   var log = Capture<Int>.new(limits)
   for at, item in stream {
     invariant follows(log, limits, stream) and log.appended() == at
@@ -112,6 +114,7 @@ fn replay(limits: Limits, stream: [Item<Int>]) -> Capture<Int> {
     // Each law holds of the part of the stream that has been appended.
     invariant keeps_start(log.stored(), stream) and keeps_finish(log.stored(), stream)
     invariant keeps_worst(log, stream) and keeps_windows(log, stream)
+    invariant if has_room(stream, limits) { keeps_surroundings(log, stream) }
 
     spec earlier = log
     log.append(item.value, item.weight, item.priority)
@@ -119,6 +122,7 @@ fn replay(limits: Limits, stream: [Item<Int>]) -> Capture<Int> {
     proof start_is_kept(earlier.stored(), log.stored(), stream)
     proof finish_is_kept(earlier.stored(), log.stored(), stream)
     proof windows_are_kept(earlier, log, stream)
+    proof if has_room(stream, limits) { surroundings_are_kept(earlier, log, stream) }
 
     // Only a flag that outranks it could have been held in its place, and there's none.
     prove every worst: Flag {
@@ -167,11 +171,14 @@ spec fn is_worst(stream: [Item<Int>], flag: Flag) -> Bool {
   }
 }
 
-// The items that are within reach of any of the stream's flags.
-spec fn surroundings(stream: [Item<Int>], limits: Limits) -> List<Item<Int>> {
-  stream.filter(item => any other in stream {
+spec fn is_near_flag(stream: [Item<Int>], limits: Limits, item: Item<Int>) -> Bool {
+  any other in stream {
     other.priority is not none and -limits.before <= item.position - other.position <= limits.after
-  })
+  }
+}
+
+spec fn surroundings(stream: [Item<Int>], limits: Limits) -> List<Item<Int>> {
+  stream.filter(item => is_near_flag(stream, limits, item))
 }
 
 spec fn has_room(stream: [Item<Int>], limits: Limits) -> Bool {

@@ -1,14 +1,14 @@
-// Brings a capture back within its budget, by giving up windows and then trimming the last one.
+// Brings a capture back within its budget, by shedding the lead-up, giving up windows, and then
+// trimming the last one.
 part proofs/candidates
 
 import ./pieces { Item, includes, part_weighs_no_more, weight_of }
-import ./store { Store }
+import ./store { Store, crowd, crowds_out, was_crowded_out }
 import ./windows { Flag, Windows, is_lowest, outranks }
 
 pub fn make_room<T: Owned>(edit stored: Store<T>, edit held: Windows) {
   proved require stored.limits.problem() is none and held.count() <= stored.limits.budget + 1
-  proved require held.before == stored.limits.before and held.after == stored.limits.after
-  proved require every item in stored.middle_items() { held.is_covered(item.position) }
+  proved require stored.follows(held)
   claim stored.has_same_ends(old stored)
   claim held.before == old held.before and held.after == old held.after
   claim stored.weight() <= stored.limits.budget and held.count() <= stored.limits.budget
@@ -20,11 +20,12 @@ pub fn make_room<T: Owned>(edit stored: Store<T>, edit held: Windows) {
 
   claim if (old stored).weight() <= stored.limits.budget
       and (old held).count() <= stored.limits.budget {
-    held.count() == (old held).count() and identical(stored, old stored)
+    held.count() == (old held).count()
+      and every item in (old stored).middle_items() { not stored.lacks(item, held) }
   }
 
   claim every item in stored.middle_items() {
-    includes((old stored).middle_items(), item) and held.is_covered(item.position)
+    includes((old stored).middle_items(), item) and stored.is_wanted(item, held)
   }
 
   claim every item in (old stored).middle_items() {
@@ -32,8 +33,14 @@ pub fn make_room<T: Owned>(edit stored: Store<T>, edit held: Windows) {
   }
 
   claim was_trimmed_least((old stored).middle_items(), stored, held)
+  claim every item in (old stored).middle_items() {
+    if stored.lacks_in_lead_up(item) {
+      was_crowded_out(item, old held.flags(), (old stored).middle_items(), old stored)
+    }
+  }
 
   budget = stored.limits.budget
+  stored.shed(held)
 
   // A window whose items were all too heavy weighs nothing, so windows are counted as well.
   while held.count() > 1 and (stored.weight() > budget or held.count() > budget) {
@@ -42,7 +49,14 @@ pub fn make_room<T: Owned>(edit stored: Store<T>, edit held: Windows) {
     invariant held.before == old held.before and held.after == old held.after
     invariant held.count() <= budget or identical(held, old held)
     invariant every item in stored.middle_items() {
-      includes((old stored).middle_items(), item) and held.is_covered(item.position)
+      includes((old stored).middle_items(), item) and stored.is_wanted(item, held)
+    }
+
+    invariant stored.weight() <= budget or stored.has_only(held)
+    invariant every item in (old stored).middle_items() {
+      if stored.lacks_in_lead_up(item) {
+        was_crowded_out(item, old held.flags(), (old stored).middle_items(), old stored)
+      }
     }
 
     invariant every flag in old held.flags() {
@@ -51,7 +65,7 @@ pub fn make_room<T: Owned>(edit stored: Store<T>, edit held: Windows) {
     }
 
     invariant if (old stored).weight() <= budget and (old held).count() <= budget {
-      held.count() == (old held).count() and identical(stored, old stored)
+      held.count() == (old held).count() and stored.weight() <= budget
     }
 
     invariant every item in (old stored).middle_items() {
@@ -78,11 +92,33 @@ pub fn make_room<T: Owned>(edit stored: Store<T>, edit held: Windows) {
     }
 
     stored.release(held.give_up_lowest() else never)
+    spec released = stored
+    stored.shed(held)
+    prove every item in released.middle_items() {
+      if stored.lacks_in_lead_up(item) {
+        was_crowded_out(item, old held.flags(), (old stored).middle_items(), old stored)
+      }
+    } by {
+      crowded_out_of_more(
+        item,
+        held.flags(),
+        released,
+        old held.flags(),
+        (old stored).middle_items(),
+        old stored,
+      )
+    }
   }
 
   // The last window is the most important of the whole stream, so part of it is better than none.
   if stored.weight() > budget {
     spec untrimmed = stored.middle_items()
+    prove every item in untrimmed {
+      was_crowded_out(item, old held.flags(), (old stored).middle_items(), old stored)
+    } by {
+      crowds_out(item, stored, old held.flags(), (old stored).middle_items(), old stored)
+    }
+
     stored.trim(held)
     proof trimmed_least_of_more(untrimmed, (old stored).middle_items(), stored, held)
   }
@@ -110,7 +146,7 @@ pub spec fn had_to_go<T: Owned>(
       > stored.limits.budget
 }
 
-spec fn needed_down_to<T: Owned>(
+pub spec fn needed_down_to<T: Owned>(
   lowest: Flag,
   offered: [Flag],
   candidates: [Item<T>],

@@ -1,9 +1,9 @@
 // Holds the kept items. Each is in just one part, so it's stored and charged once.
 import ./limits { Limits }
 import ./middle { Middle }
-import ./pieces { Item, includes, is_ascending, weight_of }
+import ./pieces { Item, includes, is_ascending, part_weighs_no_more, weight_of }
 import ./run { Run }
-import ./windows { Span, Windows, is_nearer }
+import ./windows { Flag, Span, Windows, is_nearer }
 
 pub type Store<T: Owned> {
   pub readonly limits: Limits,
@@ -28,6 +28,9 @@ pub fn Store.new(limits: Limits) -> Store<T> {
 
 pub fn Store.weight(self) -> Int { @head.weight + @middle.weight + @tail.weight }
 
+// The lead-up is the items that would be in the next item's window, if that were flagged.
+pub fn Store.lead_up_start(self) -> Int { @appended - @limits.before }
+
 // Returns copies of the items, in order of position.
 pub fn Store.items<T: Owned + Copy>(self) -> List<Item<T>> {
   claim is_permutation(result, @kept())
@@ -42,20 +45,20 @@ pub fn Store.items<T: Owned + Copy>(self) -> List<Item<T>> {
 }
 
 // Puts the stream's next item in the first part that can take it, if any can. The items that it
-// pushes out of the tail move to the middle if a window covers them. That may exceed the budget, so
-// the caller has to make room afterward.
+// pushes out of the tail move to the middle if they're in a window or the lead-up. That may exceed
+// the budget, so the caller has to make room afterward.
 pub fn Store.add(edit self, take item: Item<T>, windows: Windows) {
   proved require item.position == @appended and @weight() <= @limits.budget
   claim @appended == old @appended + 1 and @weight() <= (old self).weight() + old item.weight
   claim @ends_follow(old self, old item)
   claim every kept in @kept() { identical(kept, old item) or (old self).holds(kept) }
   claim every kept in @middle_items() {
-    includes((old self).middle_items(), kept) or windows.is_covered(kept.position)
+    includes((old self).middle_items(), kept) or @is_wanted(kept, windows)
   }
 
-  claim if @belongs_in_window(old item, windows) { @holds(old item) }
+  claim if @is_wanted(old item, windows) { @holds(old item) }
   claim every earlier in (old self).kept() {
-    if @belongs_in_window(earlier, windows) { @holds(earlier) }
+    if @is_wanted(earlier, windows) { @holds(earlier) }
   }
 
   @appended = count_one_more(@appended)
@@ -64,7 +67,7 @@ pub fn Store.add(edit self, take item: Item<T>, windows: Windows) {
     @is_head_closed = true
   }
 
-  if item.weight > @limits.tail { return @keep_if_covered(item, windows) }
+  if item.weight > @limits.tail { return @keep_if_wanted(item, windows) }
   while item.weight > @limits.tail - @tail.weight {
     invariant @appended == old @appended + 1 and @weight() <= (old self).weight()
     invariant identical(@head, old @head) and @limits == old @limits
@@ -81,17 +84,17 @@ pub fn Store.add(edit self, take item: Item<T>, windows: Windows) {
         > @limits.tail
     invariant every kept in @middle.items() { (old self).holds(kept) }
     invariant every kept in @middle.items() {
-      includes((old self).middle_items(), kept) or windows.is_covered(kept.position)
+      includes((old self).middle_items(), kept) or @is_wanted(kept, windows)
     }
 
     invariant every earlier in (old self).kept() {
-      if @belongs_in_window(earlier, windows) { @holds(earlier) }
+      if @is_wanted(earlier, windows) { @holds(earlier) }
     }
 
     decreases @tail.weight
 
     oldest = @tail.pop_oldest()
-    @keep_if_covered(oldest, windows)
+    @keep_if_wanted(oldest, windows)
   }
 
   @tail.push(item)
@@ -103,31 +106,71 @@ pub fn count_one_more(appended: Size) -> Size {
 }
 
 // An item that outweighs the windows' share could push out every window, and still not fit.
-fn Store.keep_if_covered(edit self, take item: Item<T>, windows: Windows) {
+fn Store.keep_if_wanted(edit self, take item: Item<T>, windows: Windows) {
   proved require item.position < @appended and @middle.weight <= @limits.budget
   proved require every other in @kept() { other.position != item.position }
 
-  if item.weight <= @limits.window_share() and windows.covers(item.position) { @middle.add(item) }
+  if item.weight > @limits.window_share() { return }
+  if item.position >= @lead_up_start() or windows.covers(item.position) { @middle.add(item) }
 }
 
-// Drops the items of a window that was given up, apart from those in the head or the tail.
+// Drops the middle's items that come after every window, oldest first, until the rest are in the
+// lead-up and fit the budget. They're only there in case a flag comes, so they cost no window.
+pub fn Store.shed(edit self, windows: Windows) {
+  proved require @follows(windows)
+  spec unshed = (old self).middle_items()
+  claim @has_same_ends(old self) and @weight() <= (old self).weight()
+  claim every kept in @middle_items() { includes(unshed, kept) and @is_wanted(kept, windows) }
+  claim @weight() <= @limits.budget or @has_only(windows)
+  claim every earlier in unshed {
+    if windows.is_covered(earlier.position) { includes(@middle_items(), earlier) }
+  }
+
+  claim every earlier in unshed {
+    if @lacks_in_lead_up(earlier) { was_crowded_out(earlier, windows.flags(), unshed, old self) }
+  }
+
+  while @middle.first_position_from(windows.end()) is some(position)
+      and (position < @lead_up_start() or @weight() > @limits.budget) {
+    invariant @has_same_ends(old self) and @weight() <= (old self).weight()
+    invariant every kept in @middle_items() { includes(unshed, kept) }
+    invariant every earlier in unshed {
+      if windows.is_covered(earlier.position) { includes(@middle_items(), earlier) }
+    }
+
+    invariant every earlier in unshed {
+      if @lacks_in_lead_up(earlier) { was_crowded_out(earlier, windows.flags(), unshed, old self) }
+    }
+
+    decreases @middle.weight
+
+    spec crowded = self
+    oldest = @middle.remove(position)
+    proof crowds_out(oldest, crowded, windows.flags(), unshed, old self)
+  }
+}
+
+// Drops the items of a window that was given up, apart from those in the head, the tail or the
+// lead-up.
 pub fn Store.release(edit self, span: Span) {
   claim @has_same_ends(old self) and @weight() <= (old self).weight()
   claim every kept in @middle_items() {
-    includes((old self).middle_items(), kept) and not span.has(kept.position)
+    includes((old self).middle_items(), kept)
+      and (kept.position >= @lead_up_start() or not span.has(kept.position))
   }
 
   claim every earlier in (old self).middle_items() {
-    span.has(earlier.position) or includes(@middle_items(), earlier)
+    includes(@middle_items(), earlier)
+      or (earlier.position < @lead_up_start() and span.has(earlier.position))
   }
 
-  @middle.remove_span(span)
+  @middle.remove_span(Span { ..span, end: min(span.end, @lead_up_start()) })
 }
 
 // Drops the edges of the only window, until what's left fits the budget.
 pub fn Store.trim(edit self, windows: Windows) {
   proved require @limits.problem() is none and @weight() > @limits.budget and windows.count() == 1
-  proved require every item in @middle_items() { windows.is_covered(item.position) }
+  proved require @has_only(windows)
   spec untrimmed = (old self).middle_items()
   claim @has_same_ends(old self) and @weight() <= @limits.budget
   claim every kept in @middle_items() { includes(untrimmed, kept) }
@@ -173,8 +216,90 @@ pub spec fn Store.belongs_in_window(self, item: Item<T>, windows: Windows) -> Bo
   item.weight <= @limits.budget - @limits.head - @limits.tail and windows.is_covered(item.position)
 }
 
+pub spec fn Store.is_wanted(self, item: Item<T>, windows: Windows) -> Bool {
+  item.weight <= @limits.budget - @limits.head - @limits.tail
+    and (windows.is_covered(item.position) or item.position >= @appended - @limits.before)
+}
+
 pub spec fn Store.lacks(self, item: Item<T>, windows: Windows) -> Bool {
   @belongs_in_window(item, windows) and not @holds(item)
+}
+
+pub spec fn Store.lacks_in_lead_up(self, item: Item<T>) -> Bool {
+  item.weight <= @limits.budget - @limits.head - @limits.tail
+    and item.position >= @appended - @limits.before
+    and not @holds(item)
+}
+
+// The middle has nothing but these windows' items.
+pub spec fn Store.has_only(self, windows: Windows) -> Bool {
+  every item in @middle_items() { windows.is_covered(item.position) }
+}
+
+// The windows are this stream's, and the middle's other items were in the lead-up one item ago.
+pub spec fn Store.follows(self, windows: Windows) -> Bool {
+  windows.before == @limits.before
+    and windows.after == @limits.after
+    and (every flag in windows.flags() { flag.position < @appended })
+    and every item in @middle_items() {
+      windows.is_covered(item.position) or item.position >= @appended - 1 - @limits.before
+    }
+}
+
+// The item doesn't fit beside the head, the tail, the offered windows and the items after it.
+pub spec fn was_crowded_out<T: Owned>(
+  item: Item<T>,
+  offered: [Flag],
+  candidates: [Item<T>],
+  stored: Store<T>,
+) -> Bool {
+  stored.ends_weight() + weight_of(crowd(item, offered, candidates, stored)) > stored.limits.budget
+}
+
+// The candidates that the middle would need, to hold the offered windows and all from `oldest` on.
+pub spec fn crowd<T: Owned>(
+  oldest: Item<T>,
+  offered: [Flag],
+  candidates: [Item<T>],
+  stored: Store<T>,
+) -> List<Item<T>> {
+  candidates.filter(item => is_in_crowd(oldest, offered, item, stored))
+}
+
+pub spec fn is_in_crowd<T: Owned>(
+  oldest: Item<T>,
+  offered: [Flag],
+  item: Item<T>,
+  stored: Store<T>,
+) -> Bool {
+  limits = stored.limits
+  not includes(stored.head_items(), item)
+    and not includes(stored.tail_items(), item)
+    and item.weight <= limits.budget - limits.head - limits.tail
+    and (item.position >= oldest.position or any flag in offered {
+      -limits.before <= item.position - flag.position <= limits.after
+    })
+}
+
+// An item is crowded out if a store that has nothing but its crowd is over budget.
+pub proof fn crowds_out<T: Owned>(
+  item: Item<T>,
+  crowded: Store<T>,
+  offered: [Flag],
+  candidates: [Item<T>],
+  stored: Store<T>,
+) {
+  require crowded.has_same_ends(stored)
+  require every each in crowded.middle_items() {
+    includes(candidates, each) and is_in_crowd(item, offered, each, stored)
+  }
+
+  claim if crowded.weight() > stored.limits.budget {
+    was_crowded_out(item, offered, candidates, stored)
+  }
+
+  crowded.middle_adds_up()
+  part_weighs_no_more(crowded.middle_items(), crowd(item, offered, candidates, stored))
 }
 
 // There's one window, and the edge is the nearest of the candidates that it lacks. The edge doesn't
@@ -184,6 +309,7 @@ pub spec fn Store.was_cut_at(self, edge: Item<T>, candidates: [Item<T>], windows
   center = windows.flags()[0].position
   @lacks(edge, windows)
     and @weight() + edge.weight > @limits.budget
+    and @has_only(windows)
     and (every kept in @middle_items() { is_nearer(kept.position, edge.position, center) })
     and every item in candidates {
       if @lacks(item, windows) { not is_nearer(item.position, edge.position, center) }

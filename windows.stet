@@ -49,10 +49,18 @@ pub fn Windows.covers(self, position: Size) -> Bool {
   claim result == @is_covered(position)
 
   // Most of a stream is past the newest window, which takes no search to see.
-  newest = @positions.last() else return false
-  if position > newest.key + @after { return false }
+  if position >= @end() { return false }
 
   @first_flag_from(position - @after) is some(flag) and flag - @before <= position
+}
+
+// The position just past the newest window. From there on, nothing is covered.
+pub fn Windows.end(self) -> Int {
+  claim every flag in @flags() { flag.position + @after < result }
+  claim result == 0 or any flag in @flags() { flag.position + @after + 1 == result }
+
+  newest = @positions.last() else return 0
+  newest.key + @after + 1
 }
 
 // Gives up the window that's first to go, and returns the positions that no other one covers.

@@ -37,3 +37,25 @@ pub proof fn had_to_go_of_more<T: Owned>(
     needed_down_to(flag, offered, more, stored),
   )
 }
+
+// The same goes for an item of the lead-up, and for more windows.
+pub proof fn crowded_out_of_more<T: Owned>(
+  item: Item<T>,
+  opened: [Flag],
+  crowded: Store<T>,
+  offered: [Flag],
+  more: [Item<T>],
+  stored: Store<T>,
+) {
+  require every flag in opened { offered.has(flag) }
+  require was_crowded_out(item, opened, crowded.middle_items(), crowded)
+  require stored.has_same_ends(crowded)
+  require every each in crowded.middle_items() { includes(more, each) }
+  claim was_crowded_out(item, offered, more, stored)
+
+  crowded.middle_adds_up()
+  part_weighs_no_more(
+    crowd(item, opened, crowded.middle_items(), crowded),
+    crowd(item, offered, more, stored),
+  )
+}

@@ -29,8 +29,13 @@ fn Model.ends(self) -> List<Item<Int>> {
 }
 
 fn Model.is_in_window(self, item: Item<Int>) -> Bool {
+  @flags.any(flag => -@limits.before <= item.position - flag.position <= @limits.after)
+}
+
+// Whether a window has a use for the item, or would have if the next item were flagged.
+fn Model.is_wanted(self, item: Item<Int>) -> Bool {
   item.weight <= @limits.budget - @limits.head - @limits.tail
-    and @flags.any(flag => -@limits.before <= item.position - flag.position <= @limits.after)
+    and (@is_in_window(item) or @stream.last_items(@limits.before).has(item))
 }
 
 fn Model.append(edit self, item: Item<Int>) {
@@ -40,10 +45,13 @@ fn Model.append(edit self, item: Item<Int>) {
 
   ends = @ends()
   loop {
-    @kept = @kept.filter(each => ends.has(each) or @is_in_window(each))
+    @kept = @kept.filter(each => ends.has(each) or @is_wanted(each))
     if weight_of(@kept) <= @limits.budget and @flags.size <= @limits.budget { return }
 
-    if @flags.size > 1 {
+    unclaimed = @kept.find_where(each => not ends.has(each) and not @is_in_window(each))
+    if weight_of(@kept) > @limits.budget and unclaimed is some(at) {
+      @kept.remove(at)
+    } else if @flags.size > 1 {
       @flags.remove(@flags.find_min_by(flag => (flag.priority, -flag.position)) else panic("none"))
     } else {
       center = @flags[0].position

@@ -1,0 +1,139 @@
+// Shows that an append loses nothing near a flag, if there's room for all of the stream's windows.
+part of proved
+
+spec fn keeps_surroundings(log: Capture<Int>, stream: [Item<Int>]) -> Bool {
+  (every flag: Flag {
+    if is_flag_of(stream, flag) and flag.position < log.appended() { log.flags().has(flag) }
+  })
+    and every item in surroundings(stream, log.limits()) {
+      if item.position < log.appended() { log.stored().holds(item) }
+    }
+}
+
+// The stream has room, and these are some of its flags and items.
+spec fn is_roomy(
+  stream: [Item<Int>],
+  stored: Store<Int>,
+  flags: [Flag],
+  items: [Item<Int>],
+) -> Bool {
+  is_numbered(stream)
+    and has_room(stream, stored.limits)
+    and are_from(stream, items)
+    and items.all_distinct(item => item.position)
+    and every flag in flags { is_flag_of(stream, flag) }
+}
+
+// Any items that are near flags fit beside the head and the tail.
+proof fn leave_room(stream: [Item<Int>], stored: Store<Int>, items: [Item<Int>]) {
+  require is_roomy(stream, stored, [], items)
+  require every item in items { is_near_flag(stream, stored.limits, item) }
+  claim stored.ends_weight() + weight_of(items) <= stored.limits.budget
+
+  part_weighs_no_more(items, surroundings(stream, stored.limits))
+}
+
+proof fn no_window_has_to_go(
+  stream: [Item<Int>],
+  stored: Store<Int>,
+  offered: [Flag],
+  candidates: [Item<Int>],
+  flag: Flag,
+) {
+  require is_roomy(stream, stored, offered, candidates)
+  require offered.all_distinct(each => each.position)
+  claim not had_to_go(flag, offered, candidates, stored)
+
+  // Each flagged item weighs at least 1, so there can't be too many windows either.
+  leave_room(stream, stored, offered.map(each => stream[each.position]))
+  leave_room(stream, stored, needed_down_to(flag, offered, candidates, stored))
+}
+
+proof fn no_window_is_cut(
+  stream: [Item<Int>],
+  log: Capture<Int>,
+  candidates: [Item<Int>],
+  edge: Item<Int>,
+) {
+  require is_roomy(stream, log.stored(), log.flags(), candidates) and includes(candidates, edge)
+  require are_from(stream, log.stored().middle_items())
+  claim not log.stored().was_cut_at(edge, candidates, log.held())
+
+  stored = log.stored()
+  stored.middle_adds_up()
+  if stored.was_cut_at(edge, candidates, log.held()) {
+    leave_room(stream, stored, stored.middle_items() + [edge])
+  }
+}
+
+// A flag that's still to come, and reaches the item, reaches all of the lead-up after it too.
+proof fn is_not_crowded_out(
+  stream: [Item<Int>],
+  stored: Store<Int>,
+  offered: [Flag],
+  candidates: [Item<Int>],
+  item: Item<Int>,
+  coming: Item<Int>,
+) {
+  require is_roomy(stream, stored, offered, candidates)
+  require includes(stream, coming) and coming.priority is not none
+  require coming.position <= item.position + stored.limits.before
+  require every each in candidates { each.position < coming.position }
+  claim not was_crowded_out(item, offered, candidates, stored)
+
+  leave_room(stream, stored, crowd(item, offered, candidates, stored))
+}
+
+proof fn surroundings_are_kept(earlier: Capture<Int>, later: Capture<Int>, stream: [Item<Int>]) {
+  require is_next(earlier.stored(), later.stored(), stream) and has_room(stream, later.limits())
+  require follows(earlier, later.limits(), stream) and follows(later, later.limits(), stream)
+  require keeps_surroundings(earlier, stream)
+
+  spec stored = later.stored()
+  spec candidates = earlier.kept() + [stream[earlier.appended()]]
+  spec offered = earlier.flags() + match stream[earlier.appended()].priority {
+    some(priority) => [Flag { position: earlier.appended(), priority }]
+    none => []
+  }
+
+  // These are what `append` claims of each way to lose an item.
+  require every flag in offered {
+    later.flags().has(flag) or had_to_go(flag, offered, candidates, stored)
+  }
+
+  require was_trimmed_least(candidates, stored, later.held())
+  require every item in candidates {
+    if stored.lacks_in_lead_up(item) { was_crowded_out(item, offered, candidates, stored) }
+  }
+
+  claim keeps_surroundings(later, stream)
+
+  prove candidates.all_distinct(item => item.position) and are_from(stream, candidates)
+  prove every flag in offered { is_flag_of(stream, flag) }
+
+  prove every flag in offered { later.flags().has(flag) } by {
+    no_window_has_to_go(stream, stored, offered, candidates, flag)
+  }
+
+  prove every edge in candidates { not stored.was_cut_at(edge, candidates, later.held()) } by {
+    no_window_is_cut(stream, later, candidates, edge)
+  }
+
+  prove every item in surroundings(stream, stored.limits) {
+    if item.position < later.appended() { stored.holds(item) }
+  } by {
+    prove includes(candidates, item) and item.weight <= window_share(stored.limits)
+    prove every other in stream {
+      if other.priority is not none
+          and -stored.limits.before <= item.position - other.position <= stored.limits.after {
+        stored.holds(item)
+      }
+    } by {
+      if other.position >= later.appended() {
+        is_not_crowded_out(stream, stored, offered, candidates, item, other)
+      } else if other.priority is some(priority) {
+        prove later.flags().has(Flag { position: other.position, priority })
+      }
+    }
+  }
+}
