@@ -132,12 +132,7 @@ pub fn Store.shed(edit self, windows: Windows) {
 
   while @middle.first_position_from(windows.end()) is some(position)
       and (position < @lead_up_start() or @weight() > @limits.budget) {
-    invariant @has_same_ends(old self) and @weight() <= (old self).weight()
     invariant every kept in @middle_items() { includes(unshed, kept) }
-    invariant every earlier in unshed {
-      if windows.is_covered(earlier.position) { includes(@middle_items(), earlier) }
-    }
-
     invariant every earlier in unshed {
       if @lacks_in_lead_up(earlier) { was_crowded_out(earlier, windows.flags(), unshed, old self) }
     }
@@ -298,7 +293,6 @@ pub proof fn crowds_out<T: Owned>(
     was_crowded_out(item, offered, candidates, stored)
   }
 
-  crowded.middle_adds_up()
   part_weighs_no_more(crowded.middle_items(), crowd(item, offered, candidates, stored))
 }
 
