@@ -60,9 +60,9 @@ seq 100000 | sed 's/^5000$/error: disk full/' | tmp/shorten
   that fit in `tail`. Flags never take room from either.
 - **A window** is a flagged item, with `before` items before it and `after` items after it. Windows
   that touch are read as one stretch, and an item that they share is charged once.
-- **The lead-up** is the latest `before` items, which are kept in case the next one is flagged. Those
-  that the tail can't hold only get spare room, and a full capture has little. So make `tail` large
-  enough for `before` of your usual items.
+- **The lead-up** is the latest `before` items, which are kept in case the next one is flagged.
+  Those that the tail can't hold only get spare room, and a full capture has little. So make `tail`
+  large enough for `before` of your usual items.
 - **Over budget,** the lead-up's spare room goes first, from its oldest item. Then whole windows are
   given up until the rest fits: the lowest priority first, and the newest on a tie. Items that
   another window, the head or the tail holds stay. The last window is trimmed instead, starting with
@@ -72,7 +72,7 @@ seq 100000 | sed 's/^5000$/error: disk full/' | tmp/shorten
   takes the item, it's counted in a marker, and if it was flagged, its surroundings are still kept.
 
 Memory depends on the budget, and not on the length of the stream. With a budget of 200,000, an
-append took about 20 ns in a stream with no flags, and up to 350 ns with every item flagged.
+append took about 35 ns in a stream with no flags, and up to 450 ns with every item flagged.
 
 ## What's proved
 **What you read back is true.**
@@ -89,7 +89,9 @@ share isn't promised by that part, and doesn't count against it.
 - The head only grows, the tail drops no more of its oldest items than it has to, and flags have no
   effect on either.
 
-**Windows are given up in order, and only to make room.**
+**Windows are given up in order, and only to make room.** That's judged at each append, and nothing
+comes back. So you can end with room to spare, or with a later, lower window in place of one that
+went.
 - A window is only given up if every window that's still held has a higher priority, or is older
   with the same one.
 - It's only given up if the head, the tail, its items and those of the windows that outrank it would
@@ -104,12 +106,13 @@ share isn't promised by that part, and doesn't count against it.
 - A window starts with every item in its reach that's still kept when its flag comes, and gains the
   later ones. Nothing is kept but the head, the tail, the held windows and the lead-up.
 - It loses none of them, unless it's the only one left and they exceed the budget. Then it keeps
-  those nearest to its flag, up to the first that doesn't fit.
+  those nearest to its flag, up to the first that doesn't fit. It still gains later items that fit,
+  so it can have holes.
 - Whatever else is in the stream, an item of a held window is read back if it fits in the windows'
   share along with all of that window that's as near to the flag. An item before the flag also has
   to fit in `tail`, along with those between it and the flag.
-- So a log's only error, or its worst, is read back with its whole window, if that fits in the
-  windows' share and the part before the error fits in `tail`.
+- So a log's worst error is read back with its whole window, however many flags there are, if that
+  window fits in the windows' share and the part before the error fits in `tail`.
 
 **A valid call returns.** `new`, `append`, `pieces` and `held_flags` never loop forever, and never
 panic, apart from the limits that are checked at run time, below. A program that says
@@ -125,6 +128,6 @@ the whole stream, and on streams of a million items.
 
 **Checked at run time:**
 - A weight below 1, or a limit that's negative or above 2^56, panics in the caller.
-- Appending to a stream that already has 2^56 items panics. At 20 ns each, that takes 45 years. It's
+- Appending to a stream that already has 2^56 items panics. At 35 ns each, that takes 80 years. It's
   the package's only `panic`, though `stet add` counts it as two.
 - Stet's sorted map panics at 2^48 entries, which is more items or windows than memory can hold.

@@ -189,6 +189,29 @@ test "a lone window loses nothing until it's over budget, and then only its fart
     == "[0] 7 [8 9 10 11] 36 [48 49]"
 }
 
+// Room is made one append at a time, and nothing comes back. NOTES.md asks the owner about these.
+
+test "a heavy item can cost a lone window its farther items, and then not be kept either" {
+  var capture =
+    with_flags(Limits { budget: 12, head: 0, tail: 3, before: 3, after: 3 }, 11, [(10, 1)])
+  capture.append(11, 9)
+  for position in 12..20 { capture.append(position, 1) }
+  expect capture.sketch() == "9 [9 10] 1 [12 13] 3 [17 18 19]"
+}
+
+test "a heavy window can cost the lower ones their place, and then not be held either" {
+  var capture = with_flags(two_windows, 30, [(10, 9), (20, 1)])
+  capture.append(30, 6, priority: 5)
+  expect capture.held_flags() == [Flag { position: 10, priority: 9 }]
+
+  // The room that they leave goes to whatever comes next, even if that ranks below both.
+  for position in 31..50 {
+    capture.append(position, 1, if position == 40 { 0 } else { none })
+  }
+
+  expect capture.sketch() == "[0] 8 [9 10 11] 27 [39 40 41] 6 [48 49]"
+}
+
 test "a window that never ends still leaves the head and the tail their shares" {
   endless = Limits { ..two_windows, after: 1 << 56 }
   expect with_flags(endless, 50, [(10, 1)]).sketch() == "[0] 8 [9 10 11 12 13 14] 33 [48 49]"
