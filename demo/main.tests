@@ -33,3 +33,14 @@ test "a long command is kept with the error that it caused" {
   expect shortened("make\n{command}\nerror: no such file\n").replace(command, "cc").lines()
     == ["  1: make", "  2: cc", "> 3: error: no such file"]
 }
+
+test "a log that's one long error is printed" {
+  error = "error: {"x".repeat(3500)}"
+  expect shortened("{error}\n").replace(error, "error") == "> 1: error\n"
+}
+
+test "a log that fits in the budget is printed whole" {
+  line = "x".repeat(45)
+  expect shortened("{line}\n".repeat(60)).replace(line, "x")
+    == List<Text>.filled_by(60, at => "  {at + 1}: x\n").join("")
+}
