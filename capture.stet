@@ -65,6 +65,12 @@ pub fn Capture.append(edit self, take value: T, weight: Weight, priority: Int? =
   claim every kept in @store.kept() { identical(kept, item) or (old @store).holds(kept) }
   claim @store.ends_follow(old @store, item)
 
+  // Nothing is left out if the new item fits in the budget beside what's kept.
+  claim if (old self).kept_weight() + weight <= @store.limits.budget {
+    @kept_weight() == (old self).kept_weight() + weight
+      and every each in candidates { @store.holds(each) }
+  }
+
   // Windows are given up from the lowest, and none that would have fitted beside the better ones.
   claim gave_up_lowest(offered, @windows.flags())
   claim every flag in offered {

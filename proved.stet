@@ -91,6 +91,17 @@ pub fn record_with_room(limits: Limits, stream: [Item<Int>]) -> Reading {
   Reading { pieces: log.pieces(), flags: log.held_flags() }
 }
 
+// A stream that fits in the budget is read back whole, whatever the other limits and the flags are.
+pub fn record_within_budget(limits: Limits, stream: [Item<Int>]) -> Reading {
+  proved require is_numbered(stream)
+  claim if succeeds and weight_of(stream) <= limits.budget {
+    every item in stream { result.has(item) }
+  }
+
+  log = replay(limits, stream)
+  Reading { pieces: log.pieces(), flags: log.held_flags() }
+}
+
 fn replay(limits: Limits, stream: [Item<Int>]) -> Capture<Int> {
   proved require is_numbered(stream)
   claim if succeeds {

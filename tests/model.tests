@@ -86,6 +86,10 @@ fn expect_agreement(limits: Limits, steps: [(Int, Int?)]) {
   }
 }
 
+fn kept_by(real: Capture<Int>) -> List<Item<Int>> {
+  real.pieces().flat_map(piece => if piece is :kept(items) { copy items } else { [] })
+}
+
 type Small = Int where 0 <= it <= 6
 type SmallWeight = Int where 1 <= it <= 8
 
@@ -134,6 +138,24 @@ test "with just enough room for all of its windows, a stream loses none of their
   expect real.held_flags().size == flagged.size
   for item in wanted {
     expect pieces.any(piece => piece is :kept(items) and items.has(item))
+  }
+}
+
+// Nor does this. The budget's room for windows is drawn, so it runs out partway through a stream.
+test "an append leaves nothing out if its item fits beside what's kept" (
+  head: Small,
+  tail: Small,
+  spare: Small,
+  before: Small,
+  after: Small,
+  steps: List<(SmallWeight, Int?)>,
+) {
+  limits = limits_with(head, tail, spare * 5, before, after)
+  var real = Capture<Int>.new(limits)
+  for position, (weight, priority) in steps {
+    offered = kept_by(real) + [Item { position, value: position, weight, priority }]
+    real.append(position, weight, priority)
+    if weight_of(offered) <= limits.budget { expect kept_by(real) == offered }
   }
 }
 
