@@ -1,7 +1,7 @@
 # capture
 A bounded record of an endless stream, such as a build log or an instrument's trace. It keeps the
-beginning, the end and the surroundings of flagged items, all under their original positions, and
-counts what it leaves out.
+beginning, the end and the surroundings of flagged items, all under their original positions. It
+keeps other items while there's room, and counts what it leaves out.
 
 Add it to a project with `stet add PATH/TO/THIS/FOLDER logs/capture`.
 
@@ -32,7 +32,11 @@ fn main() {
 499: step 499
 500: disk full
 501: step 501
-... 496 left out
+... 492 left out
+994: step 994
+995: step 995
+996: step 996
+997: step 997
 998: step 998
 999: step 999
 ```
@@ -60,16 +64,18 @@ seq 100000 | sed 's/^5000$/error: disk full/' | tmp/shorten
   that fit in `tail`. Flags never take room from either.
 - **A window** is a flagged item, with `before` items before it and `after` items after it. Windows
   that touch are read as one stretch, and an item that they share is charged once.
-- **The lead-up** is the latest `before` items, which are kept in case the next one is flagged.
-  Those that the tail can't hold only get spare room, and a full capture has little. So make `tail`
-  large enough for `before` of your usual items.
-- **Over budget,** the lead-up's spare room goes first, from its oldest item. Then whole windows are
-  given up until the rest fits: the lowest priority first, and the newest on a tie. Items that
-  another window, the head or the tail holds stay. The last window is trimmed instead, starting with
-  the items farthest from its flag.
+- **A spare item** is one that's still kept, though the head, the tail and the held windows don't
+  hold it. It's charged and read back like any other, and stays until its room is needed. A new
+  window takes in the spare items that it reaches. A full capture may have none, so make `tail` large
+  enough for `before` of your usual items.
 - **An item that's too heavy** for a part's whole share is passed over by that part, and disturbs
-  nothing there. The share of the windows and the lead-up is `budget - head - tail`. If no part
-  takes the item, it's counted in a marker, and if it was flagged, its surroundings are still kept.
+  nothing there. The windows' share is `budget - head - tail`. If no part takes the item, it's spare,
+  and if it was flagged, its surroundings are still kept.
+- **Over budget,** spare items go one at a time, until the rest fits. First go those that are heavier
+  than the windows' share, the newest first, flagged or not. Then go the others, the oldest first.
+- **When no spare item is left,** a window is given up: the lowest priority first, and the newest on
+  a tie. Its items that nothing else holds become spare, and go as above. The last window is trimmed
+  instead, starting with the items farthest from its flag.
 
 Memory depends on the budget, and not on the length of the stream. With a budget of 200,000, an
 append took about 35 ns in a stream with no flags, and up to 450 ns with every item flagged.

@@ -8,7 +8,7 @@ must only panic explicitly
 import sorted
 import ./limits
 import ./pieces { kept_items, length, tiles }
-import ./room { gave_up_lowest, had_to_go, is_spared, make_room, was_trimmed_least }
+import ./room { gave_up_lowest, had_to_go, is_protected, make_room, was_trimmed_least }
 import ./store { Store, was_crowded_out }
 import ./windows { Windows }
 
@@ -28,11 +28,7 @@ pub type Piece<T: Owned> = pieces.Piece<T>
 pub type Capture<T: Owned> { store: Store<T>, windows: Windows }
   claim @store.weight() <= @store.limits.budget and @windows.count() <= @store.limits.budget
   claim @store.limits.problem() is none
-  claim @windows.before == @store.limits.before and @windows.after == @store.limits.after
-  claim every flag in @windows.flags() { flag.position < @store.appended }
-
-  // Between the head and the tail, only the held windows and the lead-up are kept.
-  claim every item in @store.middle_items() { @store.is_wanted(item, @windows) }
+  claim @store.follows(@windows, @store.appended)
 
 pub fn Capture.new(wanted: Limits) -> Capture<T> fails BadLimits {
   claim terminates
@@ -77,26 +73,25 @@ pub fn Capture.append(edit self, take value: T, weight: Weight, priority: Int? =
     @windows.flags().has(flag) or had_to_go(flag, offered, candidates, @store)
   }
 
-  // No window is given up, or loses an item, while there's room for the new item.
+  // No window is given up while there's room for the new item.
   claim if (old self).kept_weight() + weight <= @store.limits.budget
       and offered.size <= @store.limits.budget {
     @windows.count() == offered.size
-      and every each in candidates { not @store.lacks(each, @windows) }
   }
 
   // A new window starts with every item in its reach that was kept until now. A window that's held
   // keeps its items, including any that it shared with one that went.
-  claim if is_spared(item, @store, @windows) { @store.holds(item) }
+  claim if is_protected(item, @store, @windows) { @store.holds(item) }
   claim every earlier in (old @store).kept() {
-    if is_spared(earlier, @store, @windows) { @store.holds(earlier) }
+    if is_protected(earlier, @store, @windows) { @store.holds(earlier) }
   }
 
   // A window that's held by itself loses only what it has to, starting far from its flag.
   claim was_trimmed_least(candidates, @store, @windows)
 
-  // The lead-up, which the next flag would reach, only loses an item for lack of room.
+  // No item is left out that would have fitted beside all that has a better right to the room.
   claim every each in candidates {
-    if @store.lacks_in_lead_up(each) { was_crowded_out(each, offered, candidates, @store) }
+    if not @store.holds(each) { was_crowded_out(each, offered, candidates, @store) }
   }
 
   position = @store.appended
@@ -106,9 +101,9 @@ pub fn Capture.append(edit self, take value: T, weight: Weight, priority: Int? =
   @store.add(Item { position, value, weight, priority }, @windows)
   spec crowded = @store
   spec opened = @windows.flags()
-  prove every each in crowded.middle_items() { pieces.includes(candidates, each) }
+  prove every each in crowded.inner_items() { pieces.includes(candidates, each) }
   make_room(edit @store, edit @windows)
-  proof room.trimmed_least_of_more(crowded.middle_items(), candidates, @store, @windows)
+  proof room.trimmed_least_of_more(crowded.inner_items(), candidates, @store, @windows)
   prove every flag in offered {
     if not @windows.flags().has(flag) { had_to_go(flag, offered, candidates, @store) }
   } by {
@@ -116,7 +111,7 @@ pub fn Capture.append(edit self, take value: T, weight: Weight, priority: Int? =
   }
 
   prove every each in candidates {
-    if @store.lacks_in_lead_up(each) { was_crowded_out(each, offered, candidates, @store) }
+    if not @store.holds(each) { was_crowded_out(each, offered, candidates, @store) }
   } by {
     room.crowded_out_of_more(each, opened, crowded, offered, candidates, @store)
   }

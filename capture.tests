@@ -75,7 +75,7 @@ fn with_flags(wanted: Limits, count: Size, flags: [(Int, Int)]) -> Capture<Int> 
 
 test "a flag keeps the items around it" {
   capture = with_flags(two_windows, 50, [(10, 7)])
-  expect capture.sketch() == "[0] 8 [9 10 11] 36 [48 49]"
+  expect capture.sketch() == "[0] 8 [9 10 11] 33 [45 46 47 48 49]"
   expect capture.held_flags() == [Flag { position: 10, priority: 7 }]
   expect capture.pieces()[2] is :kept(items) and items.map(item => item.priority) == [none, 7, none]
 }
@@ -90,18 +90,19 @@ test "a window starts with the items before its flag, even those that the tail c
   var capture = with_weights(roomy, earlier.map(weight => Weight(weight)))
   capture.append(4, 4, priority: 1)
   capture.append(5, 4)
-  expect capture.sketch() == "1 [1 2 3 4 5]"
+  capture.append(6, 96)  // This pushes out every spare item, and then goes too.
+  expect capture.sketch() == "1 [1 2 3 4 5] 1"
 }
 
 // An item of weight 3 or more is too heavy for the head and the tail here.
 const small_ends = Limits { budget: 12, head: 1, tail: 2, before: 2, after: 0 }
 
-test "the lead-up is read back until it's too far from the end for a flag to reach" {
-  expect with_weights(small_ends, [1, 3, 3, 3]).sketch() == "[0] 1 [2 3]"
-  expect with_weights(small_ends, [1, 3, 3, 3, 1, 1]).sketch() == "[0] 3 [4 5]"
+test "items that are too heavy for the ends are read back until their room is needed" {
+  expect with_weights(small_ends, [1, 3, 3, 3, 1, 1]).sketch() == "[0 1 2 3 4 5]"
+  expect with_weights(small_ends, [1, 3, 3, 3, 1, 1, 1]).sketch() == "[0] 1 [2 3 4 5 6]"
 }
 
-test "the lead-up costs no window, and loses its oldest item first" {
+test "the items that the next flag would reach cost no window, and the oldest goes first" {
   var capture = with_flags(small_ends, 20, [(10, Int.min_value()), (15, Int.min_value())])
   for position in 20..22 { capture.append(position, 3) }
   expect capture.sketch() == "[0] 7 [8 9 10] 2 [13 14 15] 2 [18 19] 1 [21]"
@@ -115,7 +116,7 @@ test "a window that's given up leaves the next flag what still fits" {
   expect capture.held_flags() == [Flag { position: 10, priority: 5 }]
 
   capture.append(22, 1, priority: 9)
-  expect capture.sketch() == "[0] 7 [8 9 10] 8 [19] 1 [21 22]"
+  expect capture.sketch() == "[0] 7 [8 9 10] 7 [18 19] 1 [21 22]"
 }
 
 test "windows that touch are joined" {
@@ -125,7 +126,7 @@ test "windows that touch are joined" {
 
 test "a window joins the head or the tail, and is charged nothing for their items" {
   capture = with_flags(two_windows, 50, [(0, 1), (48, 1)])
-  expect capture.sketch() == "[0 1] 45 [47 48 49]" and capture.kept_weight() == 5
+  expect capture.sketch() == "[0 1] 41 [43 44 45 46 47 48 49]" and capture.kept_weight() == 9
 }
 
 test "an item that windows share is charged once" {
@@ -168,7 +169,7 @@ test "an enormous flagged item is left out, but keeps its surroundings and costs
   var capture = with_flags(two_windows, 20, [(10, 1)])
   capture.append(20, Int.max_value(), priority: 9)
   for position in 21..30 { capture.append(position, 1) }
-  expect capture.sketch() == "[0] 8 [9 10 11] 7 [19] 1 [21] 6 [28 29]"
+  expect capture.sketch() == "[0] 8 [9 10 11] 7 [19] 1 [21] 5 [27 28 29]"
 }
 
 test "flags on items that are never kept don't pile up" {
@@ -189,14 +190,98 @@ test "a lone window loses nothing until it's over budget, and then only its fart
     == "[0] 7 [8 9 10 11] 36 [48 49]"
 }
 
-// Room is made one append at a time, and nothing comes back. NOTES.md asks the owner about these.
+const demo_limits = Limits { budget: 4000, head: 200, tail: 400, before: 2, after: 2 }
+
+test "an item that's too heavy for every share stays until its room is needed, flagged or not" {
+  var capture = Capture<Int>.new(demo_limits)
+  capture.append(0, 3508, priority: 2)
+  expect capture.sketch() == "[0]"
+
+  for position in 1..=10 { capture.append(position, 46) }
+  expect capture.sketch() == "[0 1 2 3 4 5 6 7 8 9 10]" and capture.kept_weight() == 3968
+
+  capture.append(11, 46)
+  expect capture.sketch() == "1 [1 2 3 4 5 6 7 8 9 10 11]" and capture.kept_weight() == 506
+  expect capture.held_flags() == [Flag { position: 0, priority: 2 }]
+}
+
+fn stretch(start: Int, end: Int) -> Text {
+  "[{List<Text>.filled_by(end - start, at => "{start + at}").join(" ")}]"
+}
+
+test "items that have left the tail stay until their room is needed, and the oldest goes first" {
+  expect with_weights(demo_limits, List.filled(60, 46)).sketch() == stretch(0, 60)
+
+  capture = with_weights(demo_limits, List.filled(100, 46))
+  expect capture.sketch() == "[0 1 2 3] 14 {stretch(18, 100)}" and capture.kept_weight() == 3956
+}
+
+const ten_items = Limits { budget: 10, head: 2, tail: 2, before: 1, after: 1 }
+
+test "spare items on both sides of a window go, and the window stays" {
+  expect with_flags(ten_items, 20, [(8, 5)]).sketch() == "[0 1] 5 [7 8 9] 5 [15 16 17 18 19]"
+}
+
+test "heavy spare items go first, starting with the newest" {
+  var capture =
+    with_weights(Limits { budget: 20, head: 8, tail: 8, before: 0, after: 0 }, [9, 9, 9])
+  expect capture.sketch() == "[0 1] 1"
+
+  for position in 3..5 { capture.append(position, 1) }
+  expect capture.sketch() == "[0 1] 1 [3 4]" and capture.kept_weight() == 20
+
+  capture.append(5, 1)
+  expect capture.sketch() == "[0] 2 [3 4 5]" and capture.kept_weight() == 12
+}
+
+test "a heavy item that leaves the tail is spare even in a window, and goes in its turn" {
+  var capture = Capture<Int>.new(Limits { budget: 12, head: 0, tail: 10, before: 0, after: 1 })
+  capture.append(0, 3, priority: 1)
+  capture.append(1, 4)
+  capture.append(2, 4)
+  expect capture.sketch() == "[0 1 2]"
+
+  capture.append(3, 5)
+  expect capture.sketch() == "[0] 1 [2 3]"
+
+  capture.append(4, 1)
+  expect capture.sketch() == "2 [2 3 4]" and capture.held_flags().size == 1
+}
+
+test "an enormous item costs no spare item its place" {
+  var capture = with_flags(ten_items, 10, [])
+  capture.append(10, 1000, priority: 3)
+  expect capture.sketch() == "[0 1 2 3 4 5 6 7 8 9] 1"
+
+  capture.append(11, 1)
+  expect capture.sketch() == "[0 1] 1 [3 4 5 6 7 8 9] 1 [11]"
+}
+
+test "the items of a window that's given up go one at a time" {
+  eight_items = Limits { budget: 8, head: 1, tail: 1, before: 1, after: 1 }
+  var capture = with_flags(eight_items, 12, [(3, 1), (7, 1), (11, 5)])
+  expect capture.held_flags().map(flag => flag.position) == [3, 11]
+  expect capture.sketch() == "[0] 1 [2 3 4] 2 [7 8] 1 [10 11]"
+
+  for position in 12..14 { capture.append(position, 1) }
+  expect capture.sketch() == "[0] 1 [2 3 4] 5 [10 11 12 13]"
+}
+
+test "a window that's given up because there are too many leaves its items" {
+  var capture = with_flags(two_windows, 6, [(2, 1)])
+  for position in 6..15 { capture.append(position, 1000, priority: 2) }
+  expect capture.held_flags().all(flag => flag.priority == 2)
+  expect capture.sketch() == "[0 1 2 3 4 5] 9"
+}
+
+// Room is made one append at a time, and nothing comes back. The owner has accepted these.
 
 test "a heavy item can cost a lone window its farther items, and then not be kept either" {
   var capture =
     with_flags(Limits { budget: 12, head: 0, tail: 3, before: 3, after: 3 }, 11, [(10, 1)])
   capture.append(11, 9)
   for position in 12..20 { capture.append(position, 1) }
-  expect capture.sketch() == "9 [9 10] 1 [12 13] 3 [17 18 19]"
+  expect capture.sketch() == "9 [9 10] 1 [12 13 14 15 16 17 18 19]"
 }
 
 test "a heavy window can cost the lower ones their place, and then not be held either" {

@@ -1,10 +1,8 @@
-// The items that are kept only because a window covers them, or the next flag's would.
+// The items outside the head and the tail that a window covers, or that the next flag's would. The
+// latter are spare, and wait here so that opening a window moves nothing, however far it reaches.
 import sorted { SortedMap }
-import ./pieces { Item, includes, is_ascending }
-import ./windows { Span, is_nearer }
-
-// Until room is made, the middle can exceed the largest budget by one item that fits in it.
-type Load = Int where 0 <= it <= 1 << 57
+import ./pieces { Item, Load, includes, is_ascending }
+import ./windows { is_nearer }
 
 pub type Middle<T: Owned> { by_position: SortedMap<Int, Item<T>>, pub readonly weight: Load }
   claim @by_position.is_valid()
@@ -29,19 +27,6 @@ pub fn Middle.add(edit self, take item: Item<T>) {
 
   @weight += item.weight
   _ = @by_position.put(item.position, item)
-}
-
-// This doesn't use the map's remove_range, which visits all of the map's blocks.
-pub fn Middle.remove_span(edit self, span: Span) {
-  claim @weight <= old @weight
-  claim every kept in @items() { (old self).holds(kept) and not span.has(kept.position) }
-  claim every earlier in (old self).items() { span.has(earlier.position) or @holds(earlier) }
-
-  while @first_position_from(span.start) is some(position) and position < span.end {
-    decreases @weight
-
-    _ = @remove(position)
-  }
 }
 
 // Removes the item that's farthest from a position, or the later one if two are as far.

@@ -3,6 +3,9 @@
 // Nothing is free, or a budget couldn't limit how many items are kept.
 pub type Weight = Int where it >= 1
 
+// Until room is made, what's kept can exceed the largest budget by one item that fits in it.
+pub type Load = Int where 0 <= it <= 1 << 57
+
 // Positions count from 0. Only an item that was flagged has a priority.
 pub data Item<T: Owned> { position: Size, value: T, weight: Weight, priority: Int? = none }
 

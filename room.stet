@@ -1,4 +1,4 @@
-// Brings a capture back within its budget, by shedding the lead-up, giving up windows, and then
+// Brings a capture back within its budget, by shedding spare items, giving up windows, and then
 // trimming the last one.
 part proofs/candidates
 
@@ -8,34 +8,36 @@ import ./windows { Flag, Windows, is_lowest, outranks }
 
 pub fn make_room<T: Owned>(edit stored: Store<T>, edit held: Windows) {
   proved require stored.limits.problem() is none and held.count() <= stored.limits.budget + 1
-  proved require stored.follows(held)
-  claim stored.has_same_ends(old stored)
+  proved require stored.follows(held, stored.appended)
+  claim stored.has_same_ends(old stored) and stored.follows(held, stored.appended)
   claim held.before == old held.before and held.after == old held.after
   claim stored.weight() <= stored.limits.budget and held.count() <= stored.limits.budget
   claim gave_up_lowest(old held.flags(), held.flags())
   claim every flag in old held.flags() {
     held.flags().has(flag)
-      or had_to_go(flag, old held.flags(), (old stored).middle_items(), old stored)
+      or had_to_go(flag, old held.flags(), (old stored).inner_items(), old stored)
   }
 
   claim if (old stored).weight() <= stored.limits.budget
       and (old held).count() <= stored.limits.budget {
     held.count() == (old held).count()
-      and every item in (old stored).middle_items() { not stored.lacks(item, held) }
   }
 
-  claim every item in stored.middle_items() {
-    includes((old stored).middle_items(), item) and stored.is_wanted(item, held)
+  claim if (old stored).weight() <= stored.limits.budget {
+    stored.weight() == (old stored).weight()
+      and every item in (old stored).inner_items() { includes(stored.inner_items(), item) }
   }
 
-  claim every item in (old stored).middle_items() {
-    if is_spared(item, stored, held) { includes(stored.middle_items(), item) }
+  claim every item in stored.inner_items() { includes((old stored).inner_items(), item) }
+
+  claim every item in (old stored).inner_items() {
+    if is_protected(item, stored, held) { includes(stored.inner_items(), item) }
   }
 
-  claim was_trimmed_least((old stored).middle_items(), stored, held)
-  claim every item in (old stored).middle_items() {
-    if stored.lacks_in_lead_up(item) {
-      was_crowded_out(item, old held.flags(), (old stored).middle_items(), old stored)
+  claim was_trimmed_least((old stored).inner_items(), stored, held)
+  claim every item in (old stored).inner_items() {
+    if not stored.holds(item) {
+      was_crowded_out(item, old held.flags(), (old stored).inner_items(), old stored)
     }
   }
 
@@ -48,28 +50,31 @@ pub fn make_room<T: Owned>(edit stored: Store<T>, edit held: Windows) {
     invariant stored.has_same_ends(old stored)
     invariant held.before == old held.before and held.after == old held.after
     invariant held.count() <= budget or identical(held, old held)
-    invariant every item in stored.middle_items() {
-      includes((old stored).middle_items(), item) and stored.is_wanted(item, held)
+    invariant stored.follows(held, stored.appended)
+    invariant every item in stored.inner_items() { includes((old stored).inner_items(), item) }
+    invariant if (old stored).weight() <= budget {
+      stored.weight() == (old stored).weight()
+        and every item in (old stored).inner_items() { includes(stored.inner_items(), item) }
     }
 
     invariant stored.weight() <= budget or stored.has_only(held)
-    invariant every item in (old stored).middle_items() {
-      if stored.lacks_in_lead_up(item) {
-        was_crowded_out(item, old held.flags(), (old stored).middle_items(), old stored)
+    invariant every item in (old stored).inner_items() {
+      if not stored.holds(item) {
+        was_crowded_out(item, old held.flags(), (old stored).inner_items(), old stored)
       }
     }
 
     invariant every flag in old held.flags() {
       held.flags().has(flag)
-        or had_to_go(flag, old held.flags(), (old stored).middle_items(), old stored)
+        or had_to_go(flag, old held.flags(), (old stored).inner_items(), old stored)
     }
 
     invariant if (old stored).weight() <= budget and (old held).count() <= budget {
       held.count() == (old held).count() and stored.weight() <= budget
     }
 
-    invariant every item in (old stored).middle_items() {
-      if held.is_covered(item.position) { includes(stored.middle_items(), item) }
+    invariant every item in (old stored).inner_items() {
+      if stored.belongs_in_window(item, held) { includes(stored.inner_items(), item) }
     }
 
     decreases held.count()
@@ -77,26 +82,26 @@ pub fn make_room<T: Owned>(edit stored: Store<T>, edit held: Windows) {
     // The held windows are the lowest one and those that outrank it, and they're too much.
     prove every flag in held.flags() {
       if is_lowest(flag, held.flags()) {
-        had_to_go(flag, old held.flags(), (old stored).middle_items(), old stored)
+        had_to_go(flag, old held.flags(), (old stored).inner_items(), old stored)
       }
     } by {
       if stored.weight() > budget {
-        needed = needed_down_to(flag, old held.flags(), (old stored).middle_items(), old stored)
-        prove every item in stored.middle_items() {
+        needed = needed_down_to(flag, old held.flags(), (old stored).inner_items(), old stored)
+        prove every item in stored.inner_items() {
           is_needed_down_to(flag, old held.flags(), item, old stored)
         }
 
-        stored.middle_adds_up()
-        part_weighs_no_more(stored.middle_items(), needed)
+        stored.inner_adds_up()
+        part_weighs_no_more(stored.inner_items(), needed)
       }
     }
 
     stored.release(held.give_up_lowest() else never)
     spec released = stored
     stored.shed(held)
-    prove every item in released.middle_items() {
-      if stored.lacks_in_lead_up(item) {
-        was_crowded_out(item, old held.flags(), (old stored).middle_items(), old stored)
+    prove every item in released.inner_items() {
+      if not stored.holds(item) {
+        was_crowded_out(item, old held.flags(), (old stored).inner_items(), old stored)
       }
     } by {
       crowded_out_of_more(
@@ -104,7 +109,7 @@ pub fn make_room<T: Owned>(edit stored: Store<T>, edit held: Windows) {
         held.flags(),
         released,
         old held.flags(),
-        (old stored).middle_items(),
+        (old stored).inner_items(),
         old stored,
       )
     }
@@ -112,15 +117,15 @@ pub fn make_room<T: Owned>(edit stored: Store<T>, edit held: Windows) {
 
   // The last window is the most important of the whole stream, so part of it is better than none.
   if stored.weight() > budget {
-    spec untrimmed = stored.middle_items()
+    spec untrimmed = stored.inner_items()
     prove every item in untrimmed {
-      was_crowded_out(item, old held.flags(), (old stored).middle_items(), old stored)
+      was_crowded_out(item, old held.flags(), (old stored).inner_items(), old stored)
     } by {
-      crowds_out(item, stored, old held.flags(), (old stored).middle_items(), old stored)
+      crowds_out(item, stored, old held.flags(), (old stored).inner_items(), old stored)
     }
 
     stored.trim(held)
-    proof trimmed_least_of_more(untrimmed, (old stored).middle_items(), stored, held)
+    proof trimmed_least_of_more(untrimmed, (old stored).inner_items(), stored, held)
   }
 }
 
@@ -155,7 +160,7 @@ pub spec fn needed_down_to<T: Owned>(
   candidates.filter(item => is_needed_down_to(lowest, offered, item, stored))
 }
 
-// Whether the middle would need an item, if `lowest` and all that outrank it were held.
+// Whether the windows would need an item, if `lowest` and all that outrank it were held.
 spec fn is_needed_down_to<T: Owned>(
   lowest: Flag,
   offered: [Flag],
@@ -173,7 +178,7 @@ spec fn is_needed_down_to<T: Owned>(
 
 // Whether making room has to leave an item alone. Only a window that's held by itself can lose an
 // item, and even then not the flagged one.
-pub spec fn is_spared<T: Owned>(item: Item<T>, stored: Store<T>, held: Windows) -> Bool {
+pub spec fn is_protected<T: Owned>(item: Item<T>, stored: Store<T>, held: Windows) -> Bool {
   stored.belongs_in_window(item, held)
     and (held.count() > 1 or any flag in held.flags() { flag.position == item.position })
 }

@@ -1,4 +1,5 @@
 // Holds the kept items. Each is in just one part, so it's stored and charged once.
+import ./leftovers { Leftovers, goes_before }
 import ./limits { Limits }
 import ./middle { Middle }
 import ./pieces { Item, includes, is_ascending, part_weighs_no_more, weight_of }
@@ -10,26 +11,33 @@ pub type Store<T: Owned> {
   pub readonly appended: Size = 0,
   head: Run<T>,
   middle: Middle<T>,
+  leftovers: Leftovers<T>,
   tail: Run<T>,
   is_head_closed: Bool = false,
 }
   claim @head.weight <= @limits.head and @tail.weight <= @limits.tail
+  claim @weight() <= 2 * @limits.budget and @leftovers.window_share == @limits.window_share()
   claim every item in @middle.items() { item.weight <= @limits.window_share() }
 
   // Every position has been appended, and none is in two parts.
   claim are_below(@head.items(), @appended) and are_below(@middle.items(), @appended)
-  claim are_below(@tail.items(), @appended)
+  claim are_below(@tail.items(), @appended) and are_below(@leftovers.items(), @appended)
   claim are_apart(@head.items(), @middle.items()) and are_apart(@head.items(), @tail.items())
-  claim are_apart(@middle.items(), @tail.items())
+  claim are_apart(@middle.items(), @tail.items()) and are_apart(@head.items(), @leftovers.items())
+  claim are_apart(@middle.items(), @leftovers.items())
+  claim are_apart(@tail.items(), @leftovers.items())
 
 pub fn Store.new(limits: Limits) -> Store<T> {
-  Store { limits, head: Run.new(), middle: Middle.new(), tail: Run.new() }
+  leftovers = Leftovers<T>.new(limits.window_share())
+  Store { limits, head: Run.new(), middle: Middle.new(), leftovers, tail: Run.new() }
 }
 
-pub fn Store.weight(self) -> Int { @head.weight + @middle.weight + @tail.weight }
+pub fn Store.weight(self) -> Int {
+  @head.weight + @middle.weight + @leftovers.weight + @tail.weight
+}
 
-// The lead-up is the items that would be in the next item's window, if that were flagged.
-pub fn Store.lead_up_start(self) -> Int { @appended - @limits.before }
+// The earliest position that a flag that's still to come could reach.
+fn Store.reach_start(self) -> Int { @appended - @limits.before }
 
 // Returns copies of the items, in order of position.
 pub fn Store.items<T: Owned + Copy>(self) -> List<Item<T>> {
@@ -37,41 +45,45 @@ pub fn Store.items<T: Owned + Copy>(self) -> List<Item<T>> {
   claim is_ascending(result) and every item in result { item.position < @appended }
   claim result.sum(item => item.weight) == @weight()
 
-  var items = @head.copies() + @middle.copies() + @tail.copies()
+  var items = @head.copies() + @middle.copies() + @leftovers.copies() + @tail.copies()
 
   // The parts can interleave, since each passes over the items that are too heavy for it.
   items.sort_by_int(item => item.position)
   items
 }
 
-// Puts the stream's next item in the first part that can take it, if any can. The items that it
-// pushes out of the tail move to the middle if they're in a window or the lead-up. That may exceed
-// the budget, so the caller has to make room afterward.
+// Adds the stream's next item, and loses nothing. That may exceed the budget, so the caller has to
+// make room afterward.
 pub fn Store.add(edit self, take item: Item<T>, windows: Windows) {
   proved require item.position == @appended and @weight() <= @limits.budget
-  claim @appended == old @appended + 1 and @weight() <= (old self).weight() + old item.weight
+  proved require @follows(windows, @appended + 1)
+  spec is_kept = old item.weight <= old @limits.budget
+  claim @appended == old @appended + 1 and @follows(windows, @appended)
+  claim @weight() == (old self).weight() + if is_kept { old item.weight } else { 0 }
   claim @ends_follow(old self, old item)
   claim every kept in @kept() { identical(kept, old item) or (old self).holds(kept) }
-  claim every kept in @middle_items() {
-    includes((old self).middle_items(), kept) or @is_wanted(kept, windows)
-  }
-
-  claim if @is_wanted(old item, windows) { @holds(old item) }
-  claim every earlier in (old self).kept() {
-    if @is_wanted(earlier, windows) { @holds(earlier) }
-  }
+  claim if is_kept { @holds(old item) }
+  claim every earlier in (old self).kept() { @holds(earlier) }
 
   @appended = count_one_more(@appended)
+
+  // Each append puts one more position out of the next flag's reach.
+  @release(Span { start: windows.end(), end: @appended })
+
+  // Such an item would be the first to go, and could overflow the total until it did.
+  if item.weight > @limits.budget { return }
+
   if not @is_head_closed and item.weight <= @limits.head {
     if item.weight <= @limits.head - @head.weight { return @head.push(item) }
     @is_head_closed = true
   }
 
-  if item.weight > @limits.tail { return @keep_if_wanted(item, windows) }
+  if item.weight > @limits.tail { return @keep_between_ends(item, windows) }
   while item.weight > @limits.tail - @tail.weight {
-    invariant @appended == old @appended + 1 and @weight() <= (old self).weight()
+    invariant @appended == old @appended + 1 and @weight() == (old self).weight()
     invariant identical(@head, old @head) and @limits == old @limits
     invariant are_below(@middle.items(), item.position) and are_below(@tail.items(), item.position)
+    invariant are_below(@leftovers.items(), item.position)
     invariant @tail.items().size <= old @tail.items().size
     invariant identical(
       @tail.items(),
@@ -82,19 +94,13 @@ pub fn Store.add(edit self, take item: Item<T>, windows: Windows) {
           + (old @tail.items())[old @tail.items().size - @tail.items().size - 1].weight
           + item.weight
         > @limits.tail
-    invariant every kept in @middle.items() { (old self).holds(kept) }
-    invariant every kept in @middle.items() {
-      includes((old self).middle_items(), kept) or @is_wanted(kept, windows)
-    }
-
-    invariant every earlier in (old self).kept() {
-      if @is_wanted(earlier, windows) { @holds(earlier) }
-    }
-
+    invariant @follows(windows, @appended)
+    invariant every kept in @inner_items() { (old self).holds(kept) }
+    invariant every earlier in (old self).kept() { @holds(earlier) }
     decreases @tail.weight
 
     oldest = @tail.pop_oldest()
-    @keep_if_wanted(oldest, windows)
+    @keep_between_ends(oldest, windows)
   }
 
   @tail.push(item)
@@ -105,82 +111,111 @@ pub fn count_one_more(appended: Size) -> Size {
   Size.of(appended + 1) else panic("a stream can't have more than 2^56 items")
 }
 
-// An item that outweighs the windows' share could push out every window, and still not fit.
-fn Store.keep_if_wanted(edit self, take item: Item<T>, windows: Windows) {
-  proved require item.position < @appended and @middle.weight <= @limits.budget
+// No window holds an item that outweighs their share, which could push them all out and not fit.
+fn Store.keep_between_ends(edit self, take item: Item<T>, windows: Windows) {
+  proved require item.position < @appended and @weight() + item.weight <= 2 * @limits.budget
   proved require every other in @kept() { other.position != item.position }
 
-  if item.weight > @limits.window_share() { return }
-  if item.position >= @lead_up_start() or windows.covers(item.position) { @middle.add(item) }
+  if item.weight <= @limits.window_share()
+      and (item.position >= @reach_start() or windows.covers(item.position)) {
+    @middle.add(item)
+  } else {
+    @leftovers.add(item)
+  }
 }
 
-// Drops the middle's items that come after every window, oldest first, until the rest are in the
-// lead-up and fit the budget. They're only there in case a flag comes, so they cost no window.
+// Drops spare items in their order, until the rest fits the budget or none is left.
 pub fn Store.shed(edit self, windows: Windows) {
-  proved require @follows(windows)
-  spec unshed = (old self).middle_items()
-  claim @has_same_ends(old self) and @weight() <= (old self).weight()
-  claim every kept in @middle_items() { includes(unshed, kept) and @is_wanted(kept, windows) }
+  proved require @follows(windows, @appended)
+  spec unshed = (old self).inner_items()
+  claim @has_same_ends(old self) and @follows(windows, @appended)
   claim @weight() <= @limits.budget or @has_only(windows)
+  claim if (old self).weight() <= @limits.budget { identical(self, old self) }
+  claim every kept in @inner_items() { includes(unshed, kept) }
   claim every earlier in unshed {
-    if windows.is_covered(earlier.position) { includes(@middle_items(), earlier) }
+    includes(@inner_items(), earlier)
+      or (not @belongs_in_window(earlier, windows)
+        and was_crowded_out(earlier, windows.flags(), unshed, old self))
   }
 
-  claim every earlier in unshed {
-    if @lacks_in_lead_up(earlier) { was_crowded_out(earlier, windows.flags(), unshed, old self) }
-  }
-
-  while @middle.first_position_from(windows.end()) is some(position)
-      and (position < @lead_up_start() or @weight() > @limits.budget) {
-    invariant every kept in @middle_items() { includes(unshed, kept) }
+  while @weight() > @limits.budget {
+    invariant @has_same_ends(old self) and @follows(windows, @appended)
+    invariant if (old self).weight() <= @limits.budget { identical(self, old self) }
+    invariant every kept in @inner_items() { includes(unshed, kept) }
     invariant every earlier in unshed {
-      if @lacks_in_lead_up(earlier) { was_crowded_out(earlier, windows.flags(), unshed, old self) }
+      includes(@inner_items(), earlier)
+        or (not @belongs_in_window(earlier, windows)
+          and was_crowded_out(earlier, windows.flags(), unshed, old self))
     }
 
-    decreases @middle.weight
+    decreases @middle.weight + @leftovers.weight
 
     spec crowded = self
-    oldest = @middle.remove(position)
-    proof crowds_out(oldest, crowded, windows.flags(), unshed, old self)
+    dropped = @remove_first_spare(windows) else return
+    proof crowds_out(dropped, crowded, windows.flags(), unshed, old self)
   }
 }
 
-// Drops the items of a window that was given up, apart from those in the head, the tail or the
-// lead-up.
+fn Store.remove_first_spare(edit self, windows: Windows) -> Item<T>? {
+  proved require @follows(windows, @appended)
+  claim @has_same_ends(old self) and @follows(windows, @appended)
+  claim if result is none { identical(self, old self) and @has_only(windows) }
+  claim every kept in @inner_items() { includes((old self).inner_items(), kept) }
+  claim if result is some(first) { @weight() == (old self).weight() - first.weight }
+  claim if result is some(first) {
+    includes((old self).inner_items(), first)
+      and not @belongs_in_window(first, windows)
+      and (every earlier in (old self).inner_items() {
+        identical(earlier, first) or includes(@inner_items(), earlier)
+      })
+      and every kept in @inner_items() {
+        @belongs_in_window(kept, windows) or goes_before(first, kept, @limits.window_share())
+      }
+  }
+
+  if @leftovers.weight > 0 { return @leftovers.remove_first_to_go() }
+
+  // The middle's spare items are light, and newer than any light leftover, so they go last.
+  @middle.remove(try @middle.first_position_from(windows.end()))
+}
+
+// Given positions that no window covers, makes leftovers of the items there that no flag can reach.
 pub fn Store.release(edit self, span: Span) {
-  claim @has_same_ends(old self) and @weight() <= (old self).weight()
-  claim every kept in @middle_items() {
-    includes((old self).middle_items(), kept)
-      and (kept.position >= @lead_up_start() or not span.has(kept.position))
+  claim @has_same_ends(old self) and @weight() == (old self).weight()
+  claim @has_released(span, old self)
+  claim every kept in @middle.items() {
+    kept.position >= @reach_start() or not span.has(kept.position)
   }
 
-  claim every earlier in (old self).middle_items() {
-    includes(@middle_items(), earlier)
-      or (earlier.position < @lead_up_start() and span.has(earlier.position))
-  }
+  end = min(span.end, @reach_start())
+  while @middle.first_position_from(span.start) is some(position) and position < end {
+    invariant @has_same_ends(old self) and @weight() == (old self).weight()
+    invariant @has_released(span, old self)
+    decreases @middle.weight
 
-  @middle.remove_span(Span { ..span, end: min(span.end, @lead_up_start()) })
+    @leftovers.add(@middle.remove(position))
+  }
 }
 
 // Drops the edges of the only window, until what's left fits the budget.
 pub fn Store.trim(edit self, windows: Windows) {
   proved require @limits.problem() is none and @weight() > @limits.budget and windows.count() == 1
-  proved require @has_only(windows)
-  spec untrimmed = (old self).middle_items()
-  claim @has_same_ends(old self) and @weight() <= @limits.budget
-  claim every kept in @middle_items() { includes(untrimmed, kept) }
+  proved require @has_only(windows) and @follows(windows, @appended)
+  spec untrimmed = (old self).inner_items()
+  claim @has_same_ends(old self) and @weight() <= @limits.budget and @follows(windows, @appended)
+  claim every kept in @inner_items() { includes(untrimmed, kept) }
   claim any edge in untrimmed { @was_cut_at(edge, untrimmed, windows) }
   claim every earlier in untrimmed {
-    earlier.position != windows.flags()[0].position or includes(@middle_items(), earlier)
+    earlier.position != windows.flags()[0].position or includes(@inner_items(), earlier)
   }
 
   center = windows.only_flag().position
   loop {
     invariant @weight() > @limits.budget
-    invariant every kept in @middle_items() { includes(untrimmed, kept) }
+    invariant every kept in @inner_items() { includes(untrimmed, kept) }
     invariant every earlier in untrimmed {
-      includes(@middle_items(), earlier)
-        or every kept in @middle_items() { is_nearer(kept.position, earlier.position, center) }
+      includes(@inner_items(), earlier)
+        or every kept in @inner_items() { is_nearer(kept.position, earlier.position, center) }
     }
 
     decreases @middle.weight
@@ -197,21 +232,22 @@ pub fn Store.trim(edit self, windows: Windows) {
 // The claims above are written in terms of these definitions.
 
 pub spec fn Store.head_items(self) -> List<Item<T>> { @head.items() }
-pub spec fn Store.middle_items(self) -> List<Item<T>> { @middle.items() }
+pub spec fn Store.inner_items(self) -> List<Item<T>> { @middle.items() + @leftovers.items() }
 pub spec fn Store.tail_items(self) -> List<Item<T>> { @tail.items() }
 pub spec fn Store.has_closed_head(self) -> Bool { @is_head_closed }
-pub spec fn Store.kept(self) -> List<Item<T>> { @head.items() + @middle.items() + @tail.items() }
+pub spec fn Store.kept(self) -> List<Item<T>> { @head.items() + @inner_items() + @tail.items() }
 pub spec fn Store.ends_weight(self) -> Int { weight_of(@head.items()) + weight_of(@tail.items()) }
 
 pub spec fn Store.holds(self, item: Item<T>) -> Bool {
-  includes(@head.items(), item) or includes(@middle.items(), item) or includes(@tail.items(), item)
+  includes(@head.items(), item) or includes(@inner_items(), item) or includes(@tail.items(), item)
 }
 
 pub spec fn Store.belongs_in_window(self, item: Item<T>, windows: Windows) -> Bool {
   item.weight <= @limits.budget - @limits.head - @limits.tail and windows.is_covered(item.position)
 }
 
-pub spec fn Store.is_wanted(self, item: Item<T>, windows: Windows) -> Bool {
+// Whether a window would hold the item, if the next one were flagged.
+spec fn Store.is_wanted(self, item: Item<T>, windows: Windows) -> Bool {
   item.weight <= @limits.budget - @limits.head - @limits.tail
     and (windows.is_covered(item.position) or item.position >= @appended - @limits.before)
 }
@@ -220,28 +256,34 @@ pub spec fn Store.lacks(self, item: Item<T>, windows: Windows) -> Bool {
   @belongs_in_window(item, windows) and not @holds(item)
 }
 
-pub spec fn Store.lacks_in_lead_up(self, item: Item<T>) -> Bool {
-  item.weight <= @limits.budget - @limits.head - @limits.tail
-    and item.position >= @appended - @limits.before
-    and not @holds(item)
-}
-
-// The middle has nothing but these windows' items.
+// Nothing is spare.
 pub spec fn Store.has_only(self, windows: Windows) -> Bool {
-  every item in @middle_items() { windows.is_covered(item.position) }
+  every item in @inner_items() { @belongs_in_window(item, windows) }
 }
 
-// The windows are this stream's, and the middle's other items were in the lead-up one item ago.
-pub spec fn Store.follows(self, windows: Windows) -> Bool {
+// The windows are this stream's, with flags below `end`, and each item is in the right part.
+pub spec fn Store.follows(self, windows: Windows, end: Int) -> Bool {
   windows.before == @limits.before
     and windows.after == @limits.after
-    and (every flag in windows.flags() { flag.position < @appended })
-    and every item in @middle_items() {
-      windows.is_covered(item.position) or item.position >= @appended - 1 - @limits.before
+    and (every flag in windows.flags() { flag.position < end })
+    and (every item in @middle.items() { @is_wanted(item, windows) })
+    and every item in @leftovers.items() { not @is_wanted(item, windows) }
+}
+
+// The items are the same, and any that became leftovers are in the span and out of a flag's reach.
+pub spec fn Store.has_released(self, span: Span, earlier: Store<T>) -> Bool {
+  (every item in earlier.inner_items() { includes(@inner_items(), item) })
+    and (every item in @middle.items() { earlier.middle.holds(item) })
+    and every item in @leftovers.items() {
+      earlier.leftovers.holds(item)
+        or (earlier.middle.holds(item)
+          and span.has(item.position)
+          and item.position < @appended - @limits.before)
     }
 }
 
-// The item doesn't fit beside the head, the tail, the offered windows and the items after it.
+// The item doesn't fit beside the head, the tail, the offered windows and the spare items that go
+// after it.
 pub spec fn was_crowded_out<T: Owned>(
   item: Item<T>,
   offered: [Flag],
@@ -251,29 +293,30 @@ pub spec fn was_crowded_out<T: Owned>(
   stored.ends_weight() + weight_of(crowd(item, offered, candidates, stored)) > stored.limits.budget
 }
 
-// The candidates that the middle would need, to hold the offered windows and all from `oldest` on.
+// The candidates between the ends that are in the offered windows, or don't go before `first`.
 pub spec fn crowd<T: Owned>(
-  oldest: Item<T>,
+  first: Item<T>,
   offered: [Flag],
   candidates: [Item<T>],
   stored: Store<T>,
 ) -> List<Item<T>> {
-  candidates.filter(item => is_in_crowd(oldest, offered, item, stored))
+  candidates.filter(item => is_in_crowd(first, offered, item, stored))
 }
 
 pub spec fn is_in_crowd<T: Owned>(
-  oldest: Item<T>,
+  first: Item<T>,
   offered: [Flag],
   item: Item<T>,
   stored: Store<T>,
 ) -> Bool {
   limits = stored.limits
+  share = limits.budget - limits.head - limits.tail
   not includes(stored.head_items(), item)
     and not includes(stored.tail_items(), item)
-    and item.weight <= limits.budget - limits.head - limits.tail
-    and (item.position >= oldest.position or any flag in offered {
-      -limits.before <= item.position - flag.position <= limits.after
-    })
+    and (not goes_before(item, first, share)
+      or (item.weight <= share and any flag in offered {
+        -limits.before <= item.position - flag.position <= limits.after
+      }))
 }
 
 // An item is crowded out if a store that has nothing but its crowd is over budget.
@@ -285,7 +328,7 @@ pub proof fn crowds_out<T: Owned>(
   stored: Store<T>,
 ) {
   require crowded.has_same_ends(stored)
-  require every each in crowded.middle_items() {
+  require every each in crowded.inner_items() {
     includes(candidates, each) and is_in_crowd(item, offered, each, stored)
   }
 
@@ -293,7 +336,7 @@ pub proof fn crowds_out<T: Owned>(
     was_crowded_out(item, offered, candidates, stored)
   }
 
-  part_weighs_no_more(crowded.middle_items(), crowd(item, offered, candidates, stored))
+  part_weighs_no_more(crowded.inner_items(), crowd(item, offered, candidates, stored))
 }
 
 // There's one window, and the edge is the nearest of the candidates that it lacks. The edge doesn't
@@ -304,13 +347,13 @@ pub spec fn Store.was_cut_at(self, edge: Item<T>, candidates: [Item<T>], windows
   @lacks(edge, windows)
     and @weight() + edge.weight > @limits.budget
     and @has_only(windows)
-    and (every kept in @middle_items() { is_nearer(kept.position, edge.position, center) })
+    and (every kept in @inner_items() { is_nearer(kept.position, edge.position, center) })
     and every item in candidates {
       if @lacks(item, windows) { not is_nearer(item.position, edge.position, center) }
     }
 }
 
-// Nothing but the middle differs.
+// Only the items between the head and the tail differ.
 pub spec fn Store.has_same_ends(self, other: Store<T>) -> Bool {
   identical(@head, other.head)
     and identical(@tail, other.tail)
@@ -353,7 +396,7 @@ spec fn are_apart<T: Owned>(left: [Item<T>], right: [Item<T>]) -> Bool {
   }
 }
 
-pub proof fn Store.middle_adds_up(self) {
-  claim @weight() == @ends_weight() + weight_of(@middle_items())
-  claim @middle_items().all_distinct(item => item.position)
+pub proof fn Store.inner_adds_up(self) {
+  claim @weight() == @ends_weight() + weight_of(@inner_items())
+  claim @inner_items().all_distinct(item => item.position)
 }

@@ -11,10 +11,10 @@ test "blank lines are kept like any other" {
   expect shortened("a\n\nwarning: b\n") == "  1: a\n  2: \n> 3: warning: b\n"
 }
 
-test "a long log is cut down to its ends and its error" {
+test "a long log is cut down to its start, its error and as much of its finish as fits" {
   filler = "x".repeat(199)
   lines = List<Text>.filled_by(1000, at => if at == 499 { "error: no room" } else { filler })
-  expect shortened(lines.join("\n")).replace(filler, "x").lines() == [
+  start_and_error: List<Text> = [
     "  1: x",
     "... 496 lines left out",
     "  498: x",
@@ -22,10 +22,12 @@ test "a long log is cut down to its ends and its error" {
     "> 500: error: no room",
     "  501: x",
     "  502: x",
-    "... 496 lines left out",
-    "  999: x",
-    "  1000: x",
+    "... 484 lines left out",
   ]
+
+  finish = List<Text>.filled_by(14, at => "  {987 + at}: x")
+  expect shortened(lines.join("\n")).replace(filler, "x")
+    == "{(start_and_error + finish).join("\n")}\n"
 }
 
 test "a long command is kept with the error that it caused" {

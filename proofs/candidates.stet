@@ -27,18 +27,18 @@ pub proof fn had_to_go_of_more<T: Owned>(
   stored: Store<T>,
 ) {
   require is_permutation(opened, offered)
-  require had_to_go(flag, opened, crowded.middle_items(), crowded) and stored.has_same_ends(crowded)
-  require every item in crowded.middle_items() { includes(more, item) }
+  require had_to_go(flag, opened, crowded.inner_items(), crowded) and stored.has_same_ends(crowded)
+  require every item in crowded.inner_items() { includes(more, item) }
   claim had_to_go(flag, offered, more, stored)
 
-  crowded.middle_adds_up()
+  crowded.inner_adds_up()
   part_weighs_no_more(
-    needed_down_to(flag, opened, crowded.middle_items(), crowded),
+    needed_down_to(flag, opened, crowded.inner_items(), crowded),
     needed_down_to(flag, offered, more, stored),
   )
 }
 
-// The same goes for an item of the lead-up, and for more windows.
+// The same goes for an item that was crowded out, and for more windows.
 pub proof fn crowded_out_of_more<T: Owned>(
   item: Item<T>,
   opened: [Flag],
@@ -48,14 +48,14 @@ pub proof fn crowded_out_of_more<T: Owned>(
   stored: Store<T>,
 ) {
   require every flag in opened { offered.has(flag) }
-  require was_crowded_out(item, opened, crowded.middle_items(), crowded)
+  require was_crowded_out(item, opened, crowded.inner_items(), crowded)
   require stored.has_same_ends(crowded)
-  require every each in crowded.middle_items() { includes(more, each) }
+  require every each in crowded.inner_items() { includes(more, each) }
   claim was_crowded_out(item, offered, more, stored)
 
-  crowded.middle_adds_up()
+  crowded.inner_adds_up()
   part_weighs_no_more(
-    crowd(item, opened, crowded.middle_items(), crowded),
+    crowd(item, opened, crowded.inner_items(), crowded),
     crowd(item, offered, more, stored),
   )
 }

@@ -187,7 +187,7 @@ proof fn owed_item_is_not_trimmed(
   flag: Flag,
   item: Item<Int>,
 ) {
-  require are_from(stream, candidates) and are_from(stream, log.stored().middle_items())
+  require are_from(stream, candidates) and are_from(stream, log.stored().inner_items())
   require was_trimmed_least(candidates, log.stored(), log.held()) and includes(candidates, item)
   require log.flags().has(flag) and is_owed(stream, log.limits(), flag, item)
   claim log.stored().holds(item)
@@ -196,12 +196,12 @@ proof fn owed_item_is_not_trimmed(
   distance = max(item.position - flag.position, flag.position - item.position)
   start = flag.position - min(distance, stored.limits.before)
   end = flag.position + min(distance, stored.limits.after) + 1
-  stored.middle_adds_up()
+  stored.inner_adds_up()
   prove every edge in candidates {
     if stored.was_cut_at(edge, candidates, log.held()) { stored.holds(item) }
   } by {
     if not stored.holds(item) {
-      overflows(stream, start, end, window_share(stored.limits), stored.middle_items(), edge)
+      overflows(stream, start, end, window_share(stored.limits), stored.inner_items(), edge)
     }
   }
 }

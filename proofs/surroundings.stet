@@ -56,17 +56,17 @@ proof fn no_window_is_cut(
   edge: Item<Int>,
 ) {
   require is_roomy(stream, log.stored(), log.flags(), candidates) and includes(candidates, edge)
-  require are_from(stream, log.stored().middle_items())
+  require are_from(stream, log.stored().inner_items())
   claim not log.stored().was_cut_at(edge, candidates, log.held())
 
   stored = log.stored()
-  stored.middle_adds_up()
+  stored.inner_adds_up()
   if stored.was_cut_at(edge, candidates, log.held()) {
-    leave_room(stream, stored, stored.middle_items() + [edge])
+    leave_room(stream, stored, stored.inner_items() + [edge])
   }
 }
 
-// A flag that's still to come, and reaches the item, reaches all of the lead-up after it too.
+// A flag that's still to come, and reaches the item, reaches all of the items after it too.
 proof fn is_not_crowded_out(
   stream: [Item<Int>],
   stored: Store<Int>,
@@ -77,6 +77,7 @@ proof fn is_not_crowded_out(
 ) {
   require is_roomy(stream, stored, offered, candidates)
   require includes(stream, coming) and coming.priority is not none
+  require item.weight <= window_share(stored.limits)
   require coming.position <= item.position + stored.limits.before
   require every each in candidates { each.position < coming.position }
   claim not was_crowded_out(item, offered, candidates, stored)
@@ -103,7 +104,7 @@ proof fn surroundings_are_kept(earlier: Capture<Int>, later: Capture<Int>, strea
 
   require was_trimmed_least(candidates, stored, later.held())
   require every item in candidates {
-    if stored.lacks_in_lead_up(item) { was_crowded_out(item, offered, candidates, stored) }
+    if not stored.holds(item) { was_crowded_out(item, offered, candidates, stored) }
   }
 
   claim keeps_surroundings(later, stream)

@@ -5,6 +5,7 @@ import random
 
 type Model {
   limits: Limits,
+  is_frugal: Bool = false,  // Whether it keeps no spare item that a window couldn't take in.
   stream: List<Item<Int>> = [],
   kept: List<Item<Int>> = [],
   flags: List<Flag> = [],
@@ -28,14 +29,17 @@ fn Model.ends(self) -> List<Item<Int>> {
   head + filling(@limits.tail, @stream.filter(item => not head.has(item)).reversed())
 }
 
-fn Model.is_in_window(self, item: Item<Int>) -> Bool {
-  @flags.any(flag => -@limits.before <= item.position - flag.position <= @limits.after)
+fn Model.is_heavy(self, item: Item<Int>) -> Bool {
+  item.weight > @limits.budget - @limits.head - @limits.tail
 }
 
-// Whether a window has a use for the item, or would have if the next item were flagged.
-fn Model.is_wanted(self, item: Item<Int>) -> Bool {
-  item.weight <= @limits.budget - @limits.head - @limits.tail
-    and (@is_in_window(item) or @stream.last_items(@limits.before).has(item))
+fn Model.is_in_window(self, item: Item<Int>) -> Bool {
+  not @is_heavy(item)
+    and @flags.any(flag => -@limits.before <= item.position - flag.position <= @limits.after)
+}
+
+fn Model.could_join_window(self, item: Item<Int>) -> Bool {
+  not @is_heavy(item) and @stream.last_items(@limits.before).has(item)
 }
 
 fn Model.append(edit self, item: Item<Int>) {
@@ -45,12 +49,17 @@ fn Model.append(edit self, item: Item<Int>) {
 
   ends = @ends()
   loop {
-    @kept = @kept.filter(each => ends.has(each) or @is_wanted(each))
+    if @is_frugal {
+      @kept =
+        @kept.filter(each => ends.has(each) or @is_in_window(each) or @could_join_window(each))
+    }
+
     if weight_of(@kept) <= @limits.budget and @flags.size <= @limits.budget { return }
 
-    unclaimed = @kept.find_where(each => not ends.has(each) and not @is_in_window(each))
-    if weight_of(@kept) > @limits.budget and unclaimed is some(at) {
-      @kept.remove(at)
+    spare = @kept.filter(each => not ends.has(each) and not @is_in_window(each))
+    if weight_of(@kept) > @limits.budget and not spare.is_empty() {
+      first_to_go = spare.last_where(each => @is_heavy(each)) else spare[0]
+      @kept.retain(each => each != first_to_go)
     } else if @flags.size > 1 {
       @flags.remove(@flags.find_min_by(flag => (flag.priority, -flag.position)) else panic("none"))
     } else {
@@ -75,6 +84,7 @@ fn Model.pieces(self) -> List<Piece<Int>> {
 
 fn expect_agreement(limits: Limits, steps: [(Int, Int?)]) {
   var real = Capture<Int>.new(limits), model = Model { limits }
+  var frugal = Model { limits, is_frugal: true }
   for position, (weight, priority) in steps {
     real.append(position * 7, weight, priority)
     model.append(Item { position, value: position * 7, weight, priority })
@@ -83,6 +93,11 @@ fn expect_agreement(limits: Limits, steps: [(Int, Int?)]) {
     expect real.held_flags() == model.flags
     expect real.kept_weight() == weight_of(model.kept) and real.kept_weight() <= limits.budget
     expect real.appended() == position + 1
+
+    // Spare items never cost the head, the tail or a window anything.
+    frugal.append(model.stream[position])
+    kept = kept_by(real)
+    expect real.held_flags() == frugal.flags and frugal.kept.all(item => kept.has(item))
   }
 }
 

@@ -1,0 +1,67 @@
+// The spare items that no window can take in: they're too heavy, or too old for a flag to reach.
+import sorted { SortedMap }
+import ./pieces { Item, Load, includes }
+
+pub type Leftovers<T: Owned> {
+  pub readonly window_share: Int,
+  by_turn: SortedMap<Int, Item<T>>,
+  pub readonly weight: Load = 0,
+}
+  claim @by_turn.is_valid()
+  claim every entry in @by_turn.entries() { entry.key == turn_of(entry.value, @window_share) }
+  claim @weight == @by_turn.entries().sum(entry => entry.value.weight)
+  claim @items().all_distinct(item => item.position)
+
+pub fn Leftovers.new(window_share: Int) -> Leftovers<T> {
+  Leftovers { window_share, by_turn: SortedMap.new() }
+}
+
+// Returns the items in the order that they'd go.
+pub fn Leftovers.copies<T: Owned + Copy>(self) -> List<Item<T>> {
+  claim identical(result, @items())
+
+  @by_turn.values()
+}
+
+pub fn Leftovers.add(edit self, take item: Item<T>) {
+  proved require every other in @items() { other.position != item.position }
+  proved require @weight + item.weight <= 1 << 57
+  claim @weight == old @weight + old item.weight and @window_share == old @window_share
+  claim @holds(old item) and every earlier in (old self).items() { @holds(earlier) }
+  claim every kept in @items() { identical(kept, old item) or (old self).holds(kept) }
+
+  @weight += item.weight
+  _ = @by_turn.put(turn_of(item, @window_share), item)
+}
+
+pub fn Leftovers.remove_first_to_go(edit self) -> Item<T> {
+  proved require @weight > 0
+  claim @weight == old @weight - result.weight and @window_share == old @window_share
+  claim (old self).holds(result)
+  claim every earlier in (old self).items() { identical(earlier, result) or @holds(earlier) }
+  claim every kept in @items() {
+    (old self).holds(kept) and goes_before(result, kept, @window_share)
+  }
+
+  first = @by_turn.pop_first() else never
+  @weight -= first.value.weight
+  take first.value
+}
+
+// The lowest turn goes first. Heavy items have the negative ones, which count down as they come.
+fn turn_of<T: Owned>(item: Item<T>, window_share: Int) -> Int {
+  if item.weight > window_share { -1 - item.position } else { item.position }
+}
+
+pub spec fn Leftovers.items(self) -> List<Item<T>> { @by_turn.entries().map(entry => entry.value) }
+pub spec fn Leftovers.holds(self, item: Item<T>) -> Bool { includes(@items(), item) }
+
+// The order in which spare items go: those that are heavier than the windows' share, the newest
+// first, and then the others, the oldest first.
+pub spec fn goes_before<T: Owned>(a: Item<T>, b: Item<T>, window_share: Int) -> Bool {
+  if a.weight > window_share {
+    b.weight <= window_share or a.position > b.position
+  } else {
+    b.weight <= window_share and a.position < b.position
+  }
+}
