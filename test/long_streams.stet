@@ -2,24 +2,48 @@
 // how long each took. An argument sets the number of items in each stream.
 import capture { Capture, Flag, Limits, Piece }
 
-type Shape = quiet | rare_flags | all_tied | all_rising | all_scattered | scattered_windows
+type Shape =
+  | quiet
+  | rare_flags
+  | all_tied
+  | all_rising
+  | all_scattered
+  | scattered_windows
+  | all_heavy       // The windows have no share, so every spare item is heavy.
+  | behind_windows  // The oldest spare item comes after many windows.
+  | far_reach       // Each flag reaches a great many spare items, and is given up at once.
 
 data Mismatch { shape: Text }
 
 const heaviest = 3
 
-fn priority_at(shape: Shape, position: Int) -> Int? {
+fn limits_for(shape: Shape, budget: Size) -> Limits {
+  usual = Limits { budget, head: budget / 10, tail: budget / 10, before: 20, after: 20 }
+  match shape {
+    :all_heavy => Limits { ..usual, head: budget / 2, tail: budget - budget / 2 }
+    :far_reach => Limits { ..usual, tail: budget / 4, before: budget / 4 }
+    else => usual
+  }
+}
+
+fn priority_at(shape: Shape, position: Int, budget: Size) -> Int? {
   scattered = position * 7919 % 10_007
   match shape {
-    :quiet => none
+    :quiet | :all_heavy => none
     :rare_flags => if position % 1000 == 0 { scattered } else { none }
     :all_tied => 1
     :all_rising => position
     :all_scattered => scattered
     :scattered_windows => if position % 50 == 0 { scattered } else { none }
+    :behind_windows => if position < budget / 4 { 1 } else { none }
+
+    // The low flags only get part of what they reach, so they stop in time for all to be given up.
+    :far_reach if 2 * budget <= position < 4 * budget => 1
+    :far_reach => if position == budget { 2 } else { none }
   }
 }
 
+// Whether the pieces are true, and leave no room for another item.
 fn reads_back(trace: Capture<Int>, count: Int, budget: Int) -> Bool {
   var next = 0, weight = 0
   for piece in trace.pieces() {
@@ -36,7 +60,7 @@ fn reads_back(trace: Capture<Int>, count: Int, budget: Int) -> Bool {
     }
   }
 
-  next == count and weight == trace.kept_weight() and weight <= budget
+  next == count and weight == trace.kept_weight() and budget - heaviest < weight <= budget
 }
 
 // Whether the positions from `start` up to `end` are all in one stretch.
@@ -53,7 +77,7 @@ fn keeps_what_matters(trace: Capture<Int>, shape: Shape, limits: Limits) -> Bool
   count = trace.appended()
   var worst: Flag? = none
   for position in 0..count {
-    priority = priority_at(shape, position) else continue
+    priority = priority_at(shape, position, limits.budget) else continue
     if worst is some(flag) and flag.priority >= priority { continue }
     worst = Flag { position, priority }
   }
@@ -79,12 +103,12 @@ fn main() {
   }
 
   budget = Size(count / 5)
-  limits = Limits { budget, head: budget / 10, tail: budget / 10, before: 20, after: 20 }
   for shape in Shape.all {
+    limits = limits_for(shape, budget)
     start = Clock.monotonic()
     var trace = Capture<Int>.new(limits)
     for position in 0..count {
-      trace.append(-position, 1 + position % heaviest, priority_at(shape, position))
+      trace.append(-position, 1 + position % heaviest, priority_at(shape, position, budget))
     }
 
     if not reads_back(trace, count, budget) { fail Mismatch { shape: shape.name } }
