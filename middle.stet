@@ -20,7 +20,7 @@ pub fn Middle.copies<T: Owned + Copy>(self) -> List<Item<T>> {
 
 pub fn Middle.add(edit self, take item: Item<T>) {
   proved require every other in @items() { other.position != item.position }
-  proved require @weight <= 1 << 56 and item.weight <= 1 << 56
+  proved require @weight + item.weight <= 1 << 57
   claim @weight == old @weight + old item.weight
   claim @holds(old item) and every earlier in (old self).items() { @holds(earlier) }
   claim every kept in @items() { identical(kept, old item) or (old self).holds(kept) }

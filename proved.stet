@@ -117,6 +117,7 @@ fn replay(limits: Limits, stream: [Item<Int>]) -> Capture<Int> {
   }
 
   claim if succeeds and has_room(stream, limits) { keeps_surroundings(result, stream) }
+  claim if succeeds and weight_of(stream) <= limits.budget { keeps_all(result, stream) }
 
   var log = Capture<Int>.new(limits)
   for at, item in stream {
@@ -126,8 +127,10 @@ fn replay(limits: Limits, stream: [Item<Int>]) -> Capture<Int> {
     invariant keeps_start(log.stored(), stream) and keeps_finish(log.stored(), stream)
     invariant keeps_worst(log, stream) and keeps_windows(log, stream)
     invariant if has_room(stream, limits) { keeps_surroundings(log, stream) }
+    invariant if weight_of(stream) <= limits.budget { keeps_all(log, stream) }
 
     spec earlier = log
+    proof part_weighs_no_more(stream[..at + 1], stream)
     log.append(item.value, item.weight, item.priority)
     prove follows(log, limits, stream)
     proof start_is_kept(earlier.stored(), log.stored(), stream)

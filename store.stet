@@ -56,7 +56,7 @@ pub fn Store.items<T: Owned + Copy>(self) -> List<Item<T>> {
 // make room afterward.
 pub fn Store.add(edit self, take item: Item<T>, windows: Windows) {
   proved require item.position == @appended and @weight() <= @limits.budget
-  proved require @follows(windows, @appended + 1)
+  proved require @limits.problem() is none and @follows(windows, @appended + 1)
   spec is_kept = old item.weight <= old @limits.budget
   claim @appended == old @appended + 1 and @follows(windows, @appended)
   claim @weight() == (old self).weight() + if is_kept { old item.weight } else { 0 }
@@ -399,4 +399,11 @@ spec fn are_apart<T: Owned>(left: [Item<T>], right: [Item<T>]) -> Bool {
 pub proof fn Store.inner_adds_up(self) {
   claim @weight() == @ends_weight() + weight_of(@inner_items())
   claim @inner_items().all_distinct(item => item.position)
+}
+
+pub proof fn Store.keeps_each_once(self) {
+  claim @kept().all_distinct(item => item.position)
+  claim every item in @kept() { item.position < @appended }
+
+  @inner_adds_up()
 }

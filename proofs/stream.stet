@@ -9,6 +9,14 @@ spec fn follows(log: Capture<Int>, limits: Limits, stream: [Item<Int>]) -> Bool 
     and every flag in log.flags() { is_flag_of(stream, flag) }
 }
 
+spec fn keeps_all(log: Capture<Int>, stream: [Item<Int>]) -> Bool {
+  log.appended() <= stream.size
+    and log.kept_weight() == weight_of(stream[..log.appended()])
+    and every item in stream {
+      if item.position < log.appended() { log.stored().holds(item) }
+    }
+}
+
 spec fn keeps_worst(log: Capture<Int>, stream: [Item<Int>]) -> Bool {
   every worst: Flag {
     if is_worst(stream, worst) and worst.position < log.appended() {

@@ -109,6 +109,7 @@ proof fn surroundings_are_kept(earlier: Capture<Int>, later: Capture<Int>, strea
 
   claim keeps_surroundings(later, stream)
 
+  earlier.stored().keeps_each_once()
   prove candidates.all_distinct(item => item.position) and are_from(stream, candidates)
   prove every flag in offered { is_flag_of(stream, flag) }
 
@@ -123,7 +124,10 @@ proof fn surroundings_are_kept(earlier: Capture<Int>, later: Capture<Int>, strea
   prove every item in surroundings(stream, stored.limits) {
     if item.position < later.appended() { stored.holds(item) }
   } by {
-    prove includes(candidates, item) and item.weight <= window_share(stored.limits)
+    prove item == stream[earlier.appended()] or earlier.stored().holds(item)
+    prove includes(candidates, item)
+    part_weighs_no_more([item], surroundings(stream, stored.limits))
+    prove item.weight <= window_share(stored.limits)
     prove every other in stream {
       if other.priority is not none
           and -stored.limits.before <= item.position - other.position <= stored.limits.after {
