@@ -7,7 +7,7 @@ must only panic explicitly
 
 import sorted
 import ./limits
-import ./pieces { kept_items, length, tiles }
+import ./pieces { includes, kept_items, length, tiles }
 import ./room { gave_up_lowest, had_to_go, is_protected, make_room, was_trimmed_least }
 import ./store { Store, was_crowded_out }
 import ./windows { Windows }
@@ -94,6 +94,14 @@ pub fn Capture.append(edit self, take value: T, weight: Weight, priority: Int? =
     if not @store.holds(each) { was_crowded_out(each, offered, candidates, @store) }
   }
 
+  // Spare items go in their order, only until the rest fits, and before any window goes for weight.
+  claim @store.has_only(@windows) or @store.lost_in_order(offered, candidates)
+  claim (old self).kept_weight() + weight <= @store.limits.budget
+    or @store.has_no_room_for_one_of(candidates)
+  claim @windows.count() == offered.size
+    or offered.size > @store.limits.budget
+    or @store.has_only_items_of(offered)
+
   position = @store.appended
 
   // The window opens first, so that it catches the items that this one pushes out of the tail.
@@ -101,8 +109,12 @@ pub fn Capture.append(edit self, take value: T, weight: Weight, priority: Int? =
   @store.add(Item { position, value, weight, priority }, @windows)
   spec crowded = @store
   spec opened = @windows.flags()
-  prove every each in crowded.inner_items() { pieces.includes(candidates, each) }
+  prove every each in crowded.inner_items() { includes(candidates, each) }
+  prove crowded.lost_in_order(offered, candidates)
+  prove weight <= crowded.limits.budget or not crowded.holds(item)
   make_room(edit @store, edit @windows)
+  prove gave_up_lowest(offered, @windows.flags())
+  proof room.losses_add_up(offered, candidates, crowded, opened, crowded.inner_items(), @store)
   proof room.trimmed_least_of_more(crowded.inner_items(), candidates, @store, @windows)
   prove every flag in offered {
     if not @windows.flags().has(flag) { had_to_go(flag, offered, candidates, @store) }
@@ -113,7 +125,12 @@ pub fn Capture.append(edit self, take value: T, weight: Weight, priority: Int? =
   prove every each in candidates {
     if not @store.holds(each) { was_crowded_out(each, offered, candidates, @store) }
   } by {
-    room.crowded_out_of_more(each, opened, crowded, offered, candidates, @store)
+    if includes(crowded.inner_items(), each) {
+      room.crowded_out_of_more(each, opened, crowded, offered, candidates, @store)
+    } else {
+      prove not crowded.holds(each) and each.weight > @store.limits.budget
+      room.too_heavy_is_crowded_out(each, offered, candidates, @store)
+    }
   }
 }
 

@@ -41,6 +41,13 @@ pub fn make_room<T: Owned>(edit stored: Store<T>, edit held: Windows) {
     }
   }
 
+  claim stored.has_only(held) or stored.lost_in_order(old held.flags(), (old stored).inner_items())
+  claim (old stored).weight() <= stored.limits.budget
+    or stored.has_no_room_for_one_of((old stored).inner_items())
+  claim held.count() == (old held).count()
+    or (old held).count() > stored.limits.budget
+    or stored.has_only_items_of(old held.flags())
+
   budget = stored.limits.budget
   stored.shed(held)
 
@@ -77,6 +84,14 @@ pub fn make_room<T: Owned>(edit stored: Store<T>, edit held: Windows) {
       if stored.belongs_in_window(item, held) { includes(stored.inner_items(), item) }
     }
 
+    invariant stored.lost_in_order(old held.flags(), (old stored).inner_items())
+    invariant (old stored).weight() <= budget
+      or stored.weight() > budget
+      or stored.has_no_room_for_one_of((old stored).inner_items())
+    invariant held.count() == (old held).count()
+      or (old held).count() > budget
+      or stored.has_only_items_of(old held.flags())
+
     decreases held.count()
 
     // The held windows are the lowest one and those that outrank it, and they're too much.
@@ -96,9 +111,19 @@ pub fn make_room<T: Owned>(edit stored: Store<T>, edit held: Windows) {
       }
     }
 
+    prove if stored.weight() > budget { stored.has_only_items_of(old held.flags()) }
+    spec earlier = stored
     stored.release(held.give_up_lowest() else never)
     spec released = stored
     stored.shed(held)
+    proof losses_add_up(
+      old held.flags(),
+      (old stored).inner_items(),
+      earlier,
+      held.flags(),
+      released.inner_items(),
+      stored,
+    )
     prove every item in released.inner_items() {
       if not stored.holds(item) {
         was_crowded_out(item, old held.flags(), (old stored).inner_items(), old stored)

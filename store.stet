@@ -138,7 +138,12 @@ pub fn Store.shed(edit self, windows: Windows) {
         and was_crowded_out(earlier, windows.flags(), unshed, old self))
   }
 
+  claim @lost_in_order(windows.flags(), unshed)
+  claim identical(self, old self) or @has_no_room_for_one_of(unshed)
+
   while @weight() > @limits.budget {
+    invariant @lost_in_order(windows.flags(), unshed)
+    invariant identical(self, old self) or @has_no_room_for_one_of(unshed)
     invariant @has_same_ends(old self) and @follows(windows, @appended)
     invariant if (old self).weight() <= @limits.budget { identical(self, old self) }
     invariant every kept in @inner_items() { includes(unshed, kept) }
@@ -290,6 +295,7 @@ pub spec fn was_crowded_out<T: Owned>(
   candidates: [Item<T>],
   stored: Store<T>,
 ) -> Bool {
+  opaque
   stored.ends_weight() + weight_of(crowd(item, offered, candidates, stored)) > stored.limits.budget
 }
 
@@ -309,14 +315,52 @@ pub spec fn is_in_crowd<T: Owned>(
   item: Item<T>,
   stored: Store<T>,
 ) -> Bool {
-  limits = stored.limits
-  share = limits.budget - limits.head - limits.tail
   not includes(stored.head_items(), item)
     and not includes(stored.tail_items(), item)
-    and (not goes_before(item, first, share)
-      or (item.weight <= share and any flag in offered {
-        -limits.before <= item.position - flag.position <= limits.after
-      }))
+    and (not goes_before(
+      item,
+      first,
+      stored.limits.budget - stored.limits.head - stored.limits.tail,
+    ) or any flag in offered { is_in_window(item, flag, stored.limits) })
+}
+
+pub spec fn is_in_window<T: Owned>(item: Item<T>, flag: Flag, limits: Limits) -> Bool {
+  item.weight <= limits.budget - limits.head - limits.tail
+    and -limits.before <= item.position - flag.position <= limits.after
+}
+
+// A candidate is only lost while another stays if it's the earlier of the two to go, or if the
+// other is in an offered window that it isn't in.
+pub spec fn Store.lost_in_order(self, offered: [Flag], candidates: [Item<T>]) -> Bool {
+  every lost in candidates {
+    @holds(lost) or every kept in @inner_items() { may_outlast(kept, lost, offered, @limits) }
+  }
+}
+
+spec fn may_outlast<T: Owned>(
+  kept: Item<T>,
+  lost: Item<T>,
+  offered: [Flag],
+  limits: Limits,
+) -> Bool {
+  opaque
+  goes_before(lost, kept, limits.budget - limits.head - limits.tail) or any flag in offered {
+    is_in_window(kept, flag, limits) and not is_in_window(lost, flag, limits)
+  }
+}
+
+// One of the candidates is lost, and wouldn't fit in the room that's left.
+pub spec fn Store.has_no_room_for_one_of(self, candidates: [Item<T>]) -> Bool {
+  any lost in candidates {
+    not @holds(lost) and @weight() + lost.weight > @limits.budget
+  }
+}
+
+// Nothing is left that was already spare when these windows were offered.
+pub spec fn Store.has_only_items_of(self, offered: [Flag]) -> Bool {
+  every kept in @inner_items() {
+    any flag in offered { is_in_window(kept, flag, @limits) }
+  }
 }
 
 // An item is crowded out if a store that has nothing but its crowd is over budget.

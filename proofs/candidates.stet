@@ -59,3 +59,45 @@ pub proof fn crowded_out_of_more<T: Owned>(
     crowd(item, offered, more, stored),
   )
 }
+
+// An item that outweighs the whole budget is crowded out by itself.
+pub proof fn too_heavy_is_crowded_out<T: Owned>(
+  item: Item<T>,
+  offered: [Flag],
+  candidates: [Item<T>],
+  stored: Store<T>,
+) {
+  require includes(candidates, item) and not stored.holds(item)
+  require item.weight > stored.limits.budget
+  claim was_crowded_out(item, offered, candidates, stored)
+
+  part_weighs_no_more([item], crowd(item, offered, candidates, stored))
+}
+
+// What held of an earlier store's losses still holds after a step that lost more, if it holds of
+// that step's own flags and candidates.
+pub proof fn losses_add_up<T: Owned>(
+  offered: [Flag],
+  candidates: [Item<T>],
+  earlier: Store<T>,
+  opened: [Flag],
+  fewer: [Item<T>],
+  stored: Store<T>,
+) {
+  require stored.has_same_ends(earlier) and every flag in opened { offered.has(flag) }
+  require every item in stored.inner_items() { includes(earlier.inner_items(), item) }
+  require every item in earlier.inner_items() { includes(fewer, item) }
+  require every item in fewer { includes(candidates, item) }
+  claim if earlier.lost_in_order(offered, candidates) and stored.lost_in_order(opened, fewer) {
+    stored.lost_in_order(offered, candidates)
+  }
+
+  claim if stored.has_no_room_for_one_of(fewer)
+      or (earlier.has_no_room_for_one_of(candidates) and stored.weight() == earlier.weight()) {
+    stored.has_no_room_for_one_of(candidates)
+  }
+
+  claim if earlier.has_only_items_of(offered) or stored.has_only_items_of(opened) {
+    stored.has_only_items_of(offered)
+  }
+}
