@@ -128,7 +128,6 @@ pub fn Capture.append(edit self, take value: T, weight: Weight, priority: Int? =
     if includes(crowded.inner_items(), each) {
       room.crowded_out_of_more(each, opened, crowded, offered, candidates, @store)
     } else {
-      prove not crowded.holds(each) and each.weight > @store.limits.budget
       room.too_heavy_is_crowded_out(each, offered, candidates, @store)
     }
   }

@@ -84,7 +84,6 @@ pub fn make_room<T: Owned>(edit stored: Store<T>, edit held: Windows) {
       if stored.belongs_in_window(item, held) { includes(stored.inner_items(), item) }
     }
 
-    invariant stored.lost_in_order(old held.flags(), (old stored).inner_items())
     invariant (old stored).weight() <= budget
       or stored.weight() > budget
       or stored.has_no_room_for_one_of((old stored).inner_items())

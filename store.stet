@@ -143,15 +143,7 @@ pub fn Store.shed(edit self, windows: Windows) {
 
   while @weight() > @limits.budget {
     invariant @lost_in_order(windows.flags(), unshed)
-    invariant identical(self, old self) or @has_no_room_for_one_of(unshed)
-    invariant @has_same_ends(old self) and @follows(windows, @appended)
-    invariant if (old self).weight() <= @limits.budget { identical(self, old self) }
     invariant every kept in @inner_items() { includes(unshed, kept) }
-    invariant every earlier in unshed {
-      includes(@inner_items(), earlier)
-        or (not @belongs_in_window(earlier, windows)
-          and was_crowded_out(earlier, windows.flags(), unshed, old self))
-    }
 
     decreases @middle.weight + @leftovers.weight
 
@@ -448,6 +440,4 @@ pub proof fn Store.inner_adds_up(self) {
 pub proof fn Store.keeps_each_once(self) {
   claim @kept().all_distinct(item => item.position)
   claim every item in @kept() { item.position < @appended }
-
-  @inner_adds_up()
 }

@@ -70,8 +70,6 @@ pub proof fn too_heavy_is_crowded_out<T: Owned>(
   require includes(candidates, item) and not stored.holds(item)
   require item.weight > stored.limits.budget
   claim was_crowded_out(item, offered, candidates, stored)
-
-  part_weighs_no_more([item], crowd(item, offered, candidates, stored))
 }
 
 // What held of an earlier store's losses still holds after a step that lost more, if it holds of

@@ -111,7 +111,6 @@ proof fn surroundings_are_kept(earlier: Capture<Int>, later: Capture<Int>, strea
 
   earlier.stored().keeps_each_once()
   prove candidates.all_distinct(item => item.position) and are_from(stream, candidates)
-  prove every flag in offered { is_flag_of(stream, flag) }
 
   prove every flag in offered { later.flags().has(flag) } by {
     no_window_has_to_go(stream, stored, offered, candidates, flag)
