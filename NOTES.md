@@ -13,14 +13,15 @@ None.
 7. A window that's held has its surroundings: the earlier items that were still kept when its flag
    came, and the later ones. Only the last window loses any, and only when it's over budget.
 8. If all of my windows fit in their share together, I get all of them whole.
-9. An append leaves nothing out if the new item fits in the budget beside what's kept. So if my whole
-   stream fits in the budget, I read all of it back.
+9. An append leaves nothing out if the new item fits in the budget beside what's kept. So if my
+   whole stream fits in the budget, I read all of it back.
 10. Spare items never cost the head, the tail or a window anything.
 11. A valid append never stops or hangs the program that I'm recording.
 
 ## Other rules
 - Windows that touch are joined when they're read, but each keeps its own priority and is given up
   alone. So a long run of warnings beside an error doesn't take the error with it.
+- The head and the tail are weights, and a window's reach is a number of items.
 - The last window is trimmed from its far ends, even where a heavy item near the flag costs it the
   lighter ones beyond, and then goes too.
 - When a trimmed window has two items equally far from its flag, the later one goes first.

@@ -78,7 +78,9 @@ seq 100000 | sed 's/^5000$/error: disk full/' | tmp/shorten
   instead, starting with the items farthest from its flag.
 
 Memory depends on the budget, and not on the length of the stream. With a budget of 200,000, an
-append took about 35 ns in a stream with no flags, and up to 450 ns with every item flagged.
+append took about 120 ns in a stream with no flags, and up to 650 ns with every item flagged. With
+a budget of 2 million, those took about 130 ns and up to 1 µs. The slowest stream that was tried
+held 2 million windows of one item, and took 2.6 µs.
 
 ## What's proved
 **What you read back is true.**
@@ -88,6 +90,17 @@ append took about 35 ns in a stream with no flags, and up to 450 ns with every i
   counted once.
 - An item that's read back has the value, weight and priority that were appended at its position.
   `held_flags()` lists only flags that you raised, once each and in order.
+
+**Nothing is left out while there's room for it.**
+- An append leaves nothing out if the new item fits in the budget beside what's kept. If your whole
+  stream fits in the budget, you read all of it back.
+- An item is only left out if it doesn't fit beside the head, the tail, the windows and the spare
+  items that would go after it. That counts any window that the same append gives up. After an
+  append that leaves items out, there's too little room for at least one of them.
+- An item is only left out while a spare one stays if it's the earlier of the two to go, or if the
+  other was in a window that it wasn't in.
+- Spare items have no effect on the head or the tail. A window is only given up for weight once
+  every item that was already spare has gone, and it's only trimmed when none is spare.
 
 **The start and the finish are kept.** Here and below, an item that's too heavy for a part's whole
 share isn't promised by that part, and doesn't count against it.
@@ -107,10 +120,8 @@ went.
 
 **A held window has its surroundings.**
 - If all of a stream's windows fit in the windows' share together, they're all read back whole.
-- An item of the lead-up is only dropped if it doesn't fit beside the head, the tail, the windows
-  and the items after it.
 - A window starts with every item in its reach that's still kept when its flag comes, and gains the
-  later ones. Nothing is kept but the head, the tail, the held windows and the lead-up.
+  later ones.
 - It loses none of them, unless it's the only one left and they exceed the budget. Then it keeps
   those nearest to its flag, up to the first that doesn't fit. It still gains later items that fit,
   so it can have holes.
@@ -128,12 +139,14 @@ panic, apart from the limits that are checked at run time, below. A program that
 stream (proved.stet) for Int. They take Stet's own collections on trust, and say nothing about
 running out of memory.
 
-**Only tested:** the demo, and that a program can add the package and record a type of its own.
-Speed and memory are only measured. The package is also tested against a slow model that remembers
-the whole stream, and on streams of a million items.
+**Only tested:** the demo; that a program can add the package and record a type of its own; exactly
+how many of a given-up window's items stay; and that a whole stream holds the same flags as it would
+if no spare item were kept beyond the next flag's reach. Speed and memory are only measured. The
+package is also tested against a slow model that remembers the whole stream, and on streams of a
+million items.
 
 **Checked at run time:**
 - A weight below 1, or a limit that's negative or above 2^56, panics in the caller.
-- Appending to a stream that already has 2^56 items panics. At 35 ns each, that takes 80 years. It's
-  the package's only `panic`, though `stet add` counts it as two.
+- Appending to a stream that already has 2^56 items panics. At 100 ns each, that takes 200 years.
+  It's the package's only `panic`, though `stet add` counts it as two.
 - Stet's sorted map panics at 2^48 entries, which is more items or windows than memory can hold.

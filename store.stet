@@ -52,8 +52,8 @@ pub fn Store.items<T: Owned + Copy>(self) -> List<Item<T>> {
   items
 }
 
-// Adds the stream's next item, and loses nothing. That may exceed the budget, so the caller has to
-// make room afterward.
+// Adds the stream's next item, unless it outweighs the whole budget, and keeps all of the others.
+// That may exceed the budget, so the caller has to make room afterward.
 pub fn Store.add(edit self, take item: Item<T>, windows: Windows) {
   proved require item.position == @appended and @weight() <= @limits.budget
   proved require @limits.problem() is none and @follows(windows, @appended + 1)
@@ -144,7 +144,6 @@ pub fn Store.shed(edit self, windows: Windows) {
   while @weight() > @limits.budget {
     invariant @lost_in_order(windows.flags(), unshed)
     invariant every kept in @inner_items() { includes(unshed, kept) }
-
     decreases @middle.weight + @leftovers.weight
 
     spec crowded = self

@@ -156,7 +156,7 @@ test "with just enough room for all of its windows, a stream loses none of their
   }
 }
 
-// Nor does this. The budget's room for windows is drawn, so it runs out partway through a stream.
+// Nor does this. Its budgets are larger, so that a stream goes on for a while before it's full.
 test "an append leaves nothing out if its item fits beside what's kept" (
   head: Small,
   tail: Small,
