@@ -66,13 +66,14 @@ seq 100000 | sed 's/^5000$/error: disk full/' | tmp/shorten
   that touch are read as one stretch, and an item that they share is charged once.
 - **A spare item** is one that's still kept, though the head, the tail and the held windows don't
   hold it. It's charged and read back like any other, and stays until its room is needed. A new
-  window takes in the spare items that it reaches. A full capture may have none, so make `tail` large
-  enough for `before` of your usual items.
+  window takes in the spare items that it reaches. A full capture may have none, so make `tail`
+  large enough for `before` of your usual items.
 - **An item that's too heavy** for a part's whole share is passed over by that part, and disturbs
   nothing there. The windows' share is `budget - head - tail`. If no part takes the item, it's spare,
   and if it was flagged, its surroundings are still kept.
-- **Over budget,** spare items go one at a time, until the rest fits. First go those that are heavier
-  than the windows' share, the newest first, flagged or not. Then go the others, the oldest first.
+- **Over budget,** spare items go one at a time, until the rest fits. First go those that are
+  heavier than the windows' share, the newest first, flagged or not. Then go the others, the oldest
+  first.
 - **When no spare item is left,** a window is given up: the lowest priority first, and the newest on
   a tie. Its items that nothing else holds become spare, and go as above. The last window is trimmed
   instead, starting with the items farthest from its flag.
