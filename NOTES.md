@@ -17,6 +17,13 @@ None.
    whole stream fits in the budget, I read all of it back.
 10. Spare items never cost the head, the tail or a window anything.
 11. A valid append never stops or hangs the program that I'm recording.
+12. Repeats cost me nothing: the capture keeps the same items and holds the same windows as if those
+    items hadn't been flagged. A repeat has no window, so the rules about windows are for the other
+    flags.
+13. No flag vanishes unreported: each marker's count of flagged items, and its highest priority, are
+    those of exactly the items that it stands for.
+14. A held flag's count and latest position are those of exactly the repeats that were counted on it.
+15. Memory depends only on the budget, however many kinds or gaps the stream has had.
 
 ## Other rules
 - Windows that touch are joined when they're read, but each keeps its own priority and is given up
@@ -36,3 +43,7 @@ None.
   items go before the window does.
 - A window is given up in its turn even if that frees nothing, as when its items are in the tail.
 - Windows and spare items may use the weight that the head and the tail don't, until those need it.
+- A repeat is judged before its append makes room. So it stays a repeat, with no window, even if
+  that same append gives up the window that it was counted on.
+- The demo prints a flag's repeats on the flag's own line. If that line was too long to keep, the
+  count isn't printed, and only the markers tell of the repeats that were left out.
