@@ -141,7 +141,7 @@ pub fn Capture.pieces<T: Owned + Copy>(self) -> List<Piece<T>> {
   claim is_permutation(kept_items(result), @store.kept())
   claim kept_items(result).sum(item => item.weight) == @kept_weight() <= @store.limits.budget
 
-  pieces.split(@store.items(), @store.appended)
+  pieces.split(@store.items(), @store.gaps, @store.appended)
 }
 
 // Returns the flags whose windows haven't been given up, in order of position.

@@ -274,6 +274,35 @@ test "a window that's given up because there are too many leaves its items" {
   expect capture.sketch() == "[0 1 2 3 4 5] 9"
 }
 
+fn Capture.markers<T: Owned + Copy>(self) -> List<Marker> {
+  @pieces().filter_map(piece => if piece is :elided(gap) { gap } else { none })
+}
+
+fn marker(first: Size, last: Size, flagged: Size = 0, highest: Int? = none) -> Marker {
+  Marker { position: first, count: last - first + 1, flagged, highest_priority: highest }
+}
+
+const twelve_items = Limits { ..ten_items, budget: 12 }
+
+test "a marker counts the flags whose windows were given up" {
+  capture = with_flags(twelve_items, 40, [(5, 2), (10, 2), (15, 2), (20, 2), (30, 2)])
+  expect capture.held_flags().map(flag => flag.position) == [5, 10]
+  expect capture.markers() == [marker(2, 3), marker(7, 8), marker(12, 35, flagged: 3, highest: 2)]
+}
+
+test "gaps that join add up their flags and take the higher priority, even below 0" {
+  three_items = Limits { budget: 3, head: 1, tail: 1, before: 0, after: 0 }
+  flags = [(2, -3), (4, -1), (6, -2), (9, 0)]
+  apart = with_flags(three_items, 8, flags)
+  expect apart.sketch() == "[0] 3 [4] 2 [7]"
+  expect apart.markers()
+    == [marker(1, 3, flagged: 1, highest: -3), marker(5, 6, flagged: 1, highest: -2)]
+
+  joined = with_flags(three_items, 12, flags)
+  expect joined.sketch() == "[0] 8 [9] 1 [11]"
+  expect joined.markers() == [marker(1, 8, flagged: 3, highest: -1), marker(10, 10)]
+}
+
 // Room is made one append at a time, and nothing comes back. The owner has accepted these.
 
 test "a heavy item can cost a lone window its farther items, and then not be kept either" {

@@ -1,4 +1,5 @@
 // What a reader gets back: stretches of kept items, and markers for what was left out between them.
+import ./gaps { Gaps }
 
 // Nothing is free, or a budget couldn't limit how many items are kept.
 pub type Weight = Int where it >= 1
@@ -10,12 +11,17 @@ pub type Load = Int where 0 <= it <= 1 << 57
 pub data Item<T: Owned> { position: Size, value: T, weight: Weight, priority: Int? = none }
 
 // Stands for `count` items that were left out, the first of which was at `position`.
-pub data Marker { position: Size, count: Size }
+pub data Marker {
+  position: Size,
+  count: Size,
+  flagged: Size = 0,  // How many of them had a priority.
+  highest_priority: Int? = none,
+}
 
 pub type Piece<T: Owned> = kept(List<Item<T>>) | elided(Marker)
 
 // Groups the items that were kept from a stream into stretches, and marks each gap.
-pub fn split<T: Owned>(take items: List<Item<T>>, appended: Size) -> List<Piece<T>> {
+pub fn split<T: Owned>(take items: List<Item<T>>, gaps: Gaps, appended: Size) -> List<Piece<T>> {
   proved require is_ascending(items) and every item in items { item.position < appended }
   claim result.sum(piece => length(piece)) == appended
   claim identical(kept_items(result), old items)
@@ -33,7 +39,7 @@ pub fn split<T: Owned>(take items: List<Item<T>>, appended: Size) -> List<Piece<
 
     if item.position > next {
       end_stretch(edit pieces, replace(edit stretch, []))
-      pieces.push(:elided(Marker { position: next, count: item.position - next }))
+      pieces.push(:elided(gaps.starting_at(next)))
     }
 
     next = item.position + 1
@@ -41,9 +47,7 @@ pub fn split<T: Owned>(take items: List<Item<T>>, appended: Size) -> List<Piece<
   }
 
   end_stretch(edit pieces, stretch)
-  if appended > next {
-    pieces.push(:elided(Marker { position: next, count: appended - next }))
-  }
+  if appended > next { pieces.push(:elided(gaps.starting_at(next))) }
 
   pieces
 }

@@ -1,4 +1,5 @@
 // Holds the kept items. Each is in just one part, so it's stored and charged once.
+import ./gaps { Gaps }
 import ./leftovers { Leftovers, goes_before }
 import ./limits { Limits }
 import ./middle { Middle }
@@ -14,6 +15,7 @@ pub type Store<T: Owned> {
   leftovers: Leftovers<T>,
   tail: Run<T>,
   is_head_closed: Bool = false,
+  pub readonly gaps: Gaps,
 }
   claim @head.weight <= @limits.head and @tail.weight <= @limits.tail
   claim @weight() <= 2 * @limits.budget and @leftovers.window_share == @limits.window_share()
@@ -29,7 +31,14 @@ pub type Store<T: Owned> {
 
 pub fn Store.new(limits: Limits) -> Store<T> {
   leftovers = Leftovers<T>.new(limits.window_share())
-  Store { limits, head: Run.new(), middle: Middle.new(), leftovers, tail: Run.new() }
+  Store {
+    limits,
+    head: Run.new(),
+    middle: Middle.new(),
+    leftovers,
+    tail: Run.new(),
+    gaps: Gaps.new(),
+  }
 }
 
 pub fn Store.weight(self) -> Int {
@@ -71,7 +80,7 @@ pub fn Store.add(edit self, take item: Item<T>, windows: Windows) {
   @release(Span { start: windows.end(), end: @appended })
 
   // Such an item would be the first to go, and could overflow the total until it did.
-  if item.weight > @limits.budget { return }
+  if item.weight > @limits.budget { return @gaps.add(item.position, item.priority) }
 
   if not @is_head_closed and item.weight <= @limits.head {
     if item.weight <= @limits.head - @head.weight { return @head.push(item) }
@@ -148,6 +157,7 @@ pub fn Store.shed(edit self, windows: Windows) {
 
     spec crowded = self
     dropped = @remove_first_spare(windows) else return
+    @gaps.add(dropped.position, dropped.priority)
     proof crowds_out(dropped, crowded, windows.flags(), unshed, old self)
   }
 }
@@ -217,6 +227,7 @@ pub fn Store.trim(edit self, windows: Windows) {
     decreases @middle.weight
 
     edge = @middle.remove_farthest_from(center)
+    @gaps.add(edge.position, edge.priority)
     if @weight() <= @limits.budget {
       prove @lacks(edge, windows)
       prove @was_cut_at(edge, untrimmed, windows)

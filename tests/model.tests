@@ -77,7 +77,13 @@ fn Model.pieces(self) -> List<Piece<Int>> {
     if @kept.has(run[0]) {
       Piece<Int>.kept(copy run)
     } else {
-      Piece<Int>.elided(Marker { position: run[0].position, count: run.size })
+      priorities = run.filter_map(item => item.priority)
+      Piece<Int>.elided(Marker {
+        position: run[0].position,
+        count: run.size,
+        flagged: priorities.size,
+        highest_priority: priorities.max(),
+      })
     }
   })
 }
