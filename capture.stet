@@ -6,6 +6,7 @@ pub module
 must only panic explicitly
 
 import sorted
+import ./kinds
 import ./limits
 import ./pieces { includes, kept_items, length, tiles }
 import ./room { gave_up_lowest, had_to_go, is_protected, make_room, was_trimmed_least }
@@ -19,7 +20,7 @@ pub type BadLimits = limits.BadLimits
 // An item weighs at least 1.
 pub type Weight = pieces.Weight
 pub type Item<T: Owned> = pieces.Item<T>
-pub type Flag = windows.Flag
+pub type Flag = kinds.HeldFlag
 pub type Marker = pieces.Marker
 
 // Either `:kept(items)`, a stretch with no holes, or `:elided(marker)`, which counts a gap.
@@ -44,12 +45,21 @@ pub fn Capture.new(wanted: Limits) -> Capture<T> fails BadLimits {
 }
 
 // Adds the stream's next item. Giving it a priority flags it, and a higher one is held longer.
-pub fn Capture.append(edit self, take value: T, weight: Weight, priority: Int? = none) {
+// A flag is a repeat if a held one has the same kind and at least its priority. A repeat opens no
+// window, and is counted on the held flag of its kind with the highest priority.
+pub fn Capture.append(
+  edit self,
+  take value: T,
+  weight: Weight,
+  priority: Int? = none,
+  kind: Int? = none,
+) {
   spec item = Item { position: old @store.appended, value: old value, weight, priority }
   spec candidates = (old @store).kept() + [item]
-  spec offered = old @windows.flags() + match priority {
-    some(level) => [Flag { position: old @store.appended, priority: level }]
-    none => []
+  spec offered = match priority {
+    some(level) =>
+      (old @windows).offered(windows.Flag { position: old @store.appended, priority: level }, kind)
+    none => old @windows.flags()
   }
 
   // It always returns, unless the stream already has 2^56 items, or 2^48 are in memory at once.
@@ -105,7 +115,10 @@ pub fn Capture.append(edit self, take value: T, weight: Weight, priority: Int? =
   position = @store.appended
 
   // The window opens first, so that it catches the items that this one pushes out of the tail.
-  if priority is some(level) { @windows.open(Flag { position, priority: level }) }
+  if priority is some(level) {
+    @windows.offer(windows.Flag { position, priority: level }, kind)
+  }
+
   @store.add(Item { position, value, weight, priority }, @windows)
   spec crowded = @store
   spec opened = @windows.flags()
@@ -148,10 +161,10 @@ pub fn Capture.pieces<T: Owned + Copy>(self) -> List<Piece<T>> {
 pub fn Capture.held_flags(self) -> List<Flag> {
   claim terminates
   claim never panics
-  claim is_permutation(result, @windows.flags())
+  claim is_permutation(result, @flags())
   claim every i in 1..result.size { result[i - 1].position < result[i].position }
 
-  @windows.flags().sorted_by(flag => flag.position)
+  @windows.flags().sorted_by(flag => flag.position).map(flag => @windows.describe(flag))
 }
 
 // The number of items that were ever appended, which is also the next one's position.
@@ -162,7 +175,11 @@ pub fn Capture.kept_weight(self) -> Int { @store.weight() }
 // The claims above, and those in proved.stet, are written in terms of these definitions.
 
 pub spec fn Capture.kept(self) -> List<Item<T>> { @store.kept() }
-pub spec fn Capture.flags(self) -> [Flag] { @windows.flags() }
+
+pub spec fn Capture.flags(self) -> List<Flag> {
+  @windows.flags().map(flag => @windows.describe(flag))
+}
+
 pub spec fn Capture.limits(self) -> Limits { @store.limits }
 internal spec fn Capture.stored(self) -> Store<T> { @store }
 internal spec fn Capture.held(self) -> Windows { @windows }

@@ -303,6 +303,98 @@ test "gaps that join add up their flags and take the higher priority, even below
   expect joined.markers() == [marker(1, 8, flagged: 3, highest: -1), marker(10, 10)]
 }
 
+// A flag is its position, its priority and its kind. An item weighs 1, unless `weights` has its
+// position.
+fn with_kinds(
+  wanted: Limits,
+  count: Size,
+  flags: [(Int, Int?, Int)],
+  weights: Map<Int, Int> = Map(),
+) -> Capture<Int> {
+  var capture = Capture<Int>.new(wanted)
+  for position in 0..count {
+    flag = flags.first_where(each => each.0 == position)
+    capture.append(position, weights.get(position) else 1, flag?.1, flag?.2)
+  }
+
+  capture
+}
+
+test "repeats are counted, and leave the room to a flag of another kind" {
+  capture =
+    with_kinds(twelve_items, 40, [(5, 2, 7), (10, 2, 7), (15, 2, 7), (20, 2, 7), (30, 2, 8)])
+  expect capture.sketch() == "[0 1] 2 [4 5 6] 22 [29 30 31] 4 [36 37 38 39]"
+  expect capture.held_flags() == [
+    Flag { position: 5, priority: 2, kind: 7, repeats: 3, latest_repeat: 20 },
+    Flag { position: 30, priority: 2, kind: 8 },
+  ]
+  expect capture.markers() == [marker(2, 3), marker(7, 28, flagged: 3, highest: 2), marker(32, 35)]
+}
+
+test "a higher priority of the same kind opens its own window, and gets the later repeats" {
+  capture =
+    with_kinds(twelve_items, 40, [(5, 1, 7), (10, 1, 7), (15, 3, 7), (20, 1, 7), (25, 3, 7)])
+  expect capture.sketch() == "[0 1] 2 [4 5 6] 7 [14 15 16] 19 [36 37 38 39]"
+  expect capture.held_flags() == [
+    Flag { position: 5, priority: 1, kind: 7, repeats: 1, latest_repeat: 10 },
+    Flag { position: 15, priority: 3, kind: 7, repeats: 2, latest_repeat: 25 },
+  ]
+  expect capture.markers()
+    == [marker(2, 3), marker(7, 13, flagged: 1, highest: 1), marker(17, 35, flagged: 2, highest: 3)]
+}
+
+test "a repeat lengthens no window but keeps its priority, and a kind alone flags nothing" {
+  two_after = Limits { budget: 10, head: 1, tail: 1, before: 0, after: 2 }
+  capture = with_kinds(two_after, 20, [(3, none, 7), (5, 2, 7), (7, 2, 7), (19, 2, 7)])
+  expect capture.sketch() == "[0] 4 [5 6 7] 6 [14 15 16 17 18 19]"
+  expect capture.held_flags()
+    == [Flag { position: 5, priority: 2, kind: 7, repeats: 2, latest_repeat: 19 }]
+  expect capture.markers() == [marker(1, 4), marker(8, 13)]
+  expect capture.pieces()[2] is :kept(window) and window.last()?.priority == 2
+  expect capture.pieces()[4] is :kept(finish) and finish.last()?.priority == 2
+}
+
+test "a count goes with its window, and then the kind starts afresh" {
+  six_items = Limits { budget: 6, head: 1, tail: 1, before: 0, after: 0 }
+  flags: List<(Int, Int?, Int)> = [(2, 1, 7), (4, 1, 7), (6, 2, 8), (9, 1, 7)]
+  weights = Map.of_pairs([(2, 3), (6, 2)])
+  counted = with_kinds(six_items, 6, flags, weights)
+  expect counted.sketch() == "[0] 1 [2] 1 [4 5]"
+  expect counted.held_flags()
+    == [Flag { position: 2, priority: 1, kind: 7, repeats: 1, latest_repeat: 4 }]
+  expect counted.markers() == [marker(1, 1), marker(3, 3)]
+
+  other = Flag { position: 6, priority: 2, kind: 8 }
+  expect with_kinds(six_items, 8, flags, weights).held_flags() == [other]
+
+  afresh = with_kinds(six_items, 12, flags, weights)
+  expect afresh.sketch() == "[0] 5 [6] 2 [9 10 11]"
+  expect afresh.held_flags() == [other, Flag { position: 9, priority: 1, kind: 7 }]
+  expect afresh.markers() == [marker(1, 5, flagged: 2, highest: 1), marker(7, 8)]
+}
+
+test "a flag that's too heavy to keep is in a marker, and still has its repeats counted" {
+  capture = with_kinds(ten_items, 20, [(5, 3, 7), (10, -1, 7)], Map.of_pairs([(5, 1000)]))
+  expect capture.sketch() == "[0 1] 2 [4] 1 [6] 7 [14 15 16 17 18 19]"
+  expect capture.held_flags()
+    == [Flag { position: 5, priority: 3, kind: 7, repeats: 1, latest_repeat: 10 }]
+  expect capture.markers()
+    == [marker(2, 3), marker(5, 5, flagged: 1, highest: 3), marker(7, 13, flagged: 1, highest: -1)]
+}
+
+test "a kind isn't forgotten when just its lower window is given up" {
+  capture = with_kinds(two_windows, 50, [(10, 1, 7), (20, 3, 7), (30, 2, 8), (40, 3, 7)])
+  expect capture.held_flags().map(flag => (flag.position, flag.repeats)) == [(20, 1), (30, 0)]
+}
+
+test "a repeat gets no window even if its own append gives up the one that it was counted on" {
+  flags: List<(Int, Int?, Int)> = [(10, 5, 1), (20, 5, 2), (30, 1, 7), (31, 1, 7)]
+  expect with_kinds(two_windows, 31, flags).held_flags().last()?.position == 30
+  expect with_kinds(two_windows, 32, flags).held_flags().last()?.position == 20
+  expect with_kinds(two_windows, 50, flags).markers().last()
+    == marker(22, 47, flagged: 2, highest: 1)
+}
+
 // Room is made one append at a time, and nothing comes back. The owner has accepted these.
 
 test "a heavy item can cost a lone window its farther items, and then not be kept either" {

@@ -1,13 +1,14 @@
 // Laws about a whole stream, as its user sees it. This file is only here for its proofs.
 part proofs/stream, proofs/surroundings
 
-import ./capture { Capture, Flag, Item, Limits, Piece }
+import ./capture { Capture, Item, Limits, Piece }
+import ./kinds { HeldFlag }
 import ./pieces { includes, kept_items, length, part_weighs_no_more, weight_of }
 import ./room { had_to_go, needed_down_to, was_trimmed_least }
 import ./store { Store, crowd, was_crowded_out }
-import ./windows { Windows, outranks }
+import ./windows { Flag, Windows, outranks }
 
-pub data Reading { pieces: List<Piece<Int>>, flags: List<Flag> }
+pub data Reading { pieces: List<Piece<Int>>, held: List<HeldFlag> }
 
 // Records any stream, which is given as its items under the positions that they'll get.
 pub fn record(limits: Limits, stream: [Item<Int>]) -> Reading {
@@ -21,7 +22,7 @@ pub fn record(limits: Limits, stream: [Item<Int>]) -> Reading {
 
   claim if succeeds { are_from(stream, kept_items(result.pieces)) }
   claim if succeeds {
-    every flag in result.flags { is_flag_of(stream, flag) }
+    every flag in result.flags() { is_flag_of(stream, flag) }
   }
 
   // The start and the finish are there, whatever was flagged.
@@ -35,7 +36,7 @@ pub fn record(limits: Limits, stream: [Item<Int>]) -> Reading {
 
   // Each window that's still held has its surroundings.
   claim if succeeds {
-    every flag in result.flags {
+    every flag in result.flags() {
       every item in stream {
         if is_owed(stream, limits, flag, item) { result.has(item) }
       }
@@ -47,7 +48,7 @@ pub fn record(limits: Limits, stream: [Item<Int>]) -> Reading {
   claim if succeeds {
     every worst: Flag {
       if is_worst(stream, worst) {
-        result.flags.has(worst) and every item in stream {
+        result.flags().has(worst) and every item in stream {
           if is_owed(stream, limits, worst, item)
               or (item.position == worst.position and item.weight <= window_share(limits)) {
             result.has(item)
@@ -58,7 +59,7 @@ pub fn record(limits: Limits, stream: [Item<Int>]) -> Reading {
   }
 
   log = replay(limits, stream)
-  Reading { pieces: log.pieces(), flags: log.held_flags() }
+  Reading { pieces: log.pieces(), held: log.held_flags() }
 }
 
 // The commonest case, stated without `is_owed`, so that a slip there can't hollow out the law. The
@@ -88,7 +89,7 @@ pub fn record_with_room(limits: Limits, stream: [Item<Int>]) -> Reading {
   }
 
   log = replay(limits, stream)
-  Reading { pieces: log.pieces(), flags: log.held_flags() }
+  Reading { pieces: log.pieces(), held: log.held_flags() }
 }
 
 // A stream that fits in the budget is read back whole, whatever the other limits and the flags are.
@@ -99,7 +100,7 @@ pub fn record_within_budget(limits: Limits, stream: [Item<Int>]) -> Reading {
   }
 
   log = replay(limits, stream)
-  Reading { pieces: log.pieces(), flags: log.held_flags() }
+  Reading { pieces: log.pieces(), held: log.held_flags() }
 }
 
 fn replay(limits: Limits, stream: [Item<Int>]) -> Capture<Int> {
@@ -140,9 +141,9 @@ fn replay(limits: Limits, stream: [Item<Int>]) -> Capture<Int> {
 
     // Only a flag that outranks it could have been held in its place, and there's none.
     prove every worst: Flag {
-      if is_worst(stream, worst) and worst.position <= at { log.flags().has(worst) }
+      if is_worst(stream, worst) and worst.position <= at { log.held().flags().has(worst) }
     } by {
-      prove log.flags().size > 0 and not outranks(log.flags()[0], worst)
+      prove log.held().flags().size > 0 and not outranks(log.held().flags()[0], worst)
     }
   }
 
@@ -160,6 +161,10 @@ pub fn count_below_limit(appended: Size) -> Size {
 // The laws are written in terms of these definitions, which only look at the stream and the limits.
 
 spec fn Reading.has(self, item: Item<Int>) -> Bool { includes(kept_items(@pieces), item) }
+
+spec fn Reading.flags(self) -> List<Flag> {
+  @held.map(flag => Flag { position: flag.position, priority: flag.priority })
+}
 
 spec fn window_share(limits: Limits) -> Int { limits.budget - limits.head - limits.tail }
 

@@ -1,6 +1,7 @@
 // The windows that are still held. They all reach equally far, so a window is just its flag, and
 // which items it covers follows from its position.
 import sorted { SortedMap }
+import ./kinds { HeldFlag, Kinds }
 
 pub data Flag { position: Size, priority: Int }
 
@@ -12,6 +13,7 @@ pub type Windows {
   pub readonly after: Size,
   positions: SortedMap<Int, ()>,
   ranking: Heap<Flag>,
+  kinds: Kinds,
 }
   // The map and the heap have the same flags, once each.
   claim @positions.is_valid() and is_heap(@ranking.items(), goes_first)
@@ -22,7 +24,7 @@ pub type Windows {
   }
 
 pub fn Windows.new(before: Size, after: Size) -> Windows {
-  Windows { before, after, positions: SortedMap.new(), ranking: Heap() }
+  Windows { before, after, positions: SortedMap.new(), ranking: Heap(), kinds: Kinds.new() }
 }
 
 pub fn Windows.count(self) -> Size { @ranking.size }
@@ -37,9 +39,17 @@ pub fn Windows.only_flag(self) -> Flag {
   @flags()[0]
 }
 
-pub fn Windows.open(edit self, flag: Flag) {
+pub fn Windows.describe(self, flag: Flag) -> HeldFlag { @kinds.describe(flag) }
+
+// Opens a window for the flag, or just counts it if it's a repeat.
+pub fn Windows.offer(edit self, flag: Flag, kind: Int?) {
   proved require every held in @flags() { held.position < flag.position }
-  claim is_permutation(@flags(), (old self).flags() + [flag])
+  claim is_permutation(@flags(), (old self).offered(flag, kind))
+
+  if kind is some(code) {
+    if @kinds.count_repeat(flag, code) { return }
+    @kinds.add(flag, code)
+  }
 
   _ = @positions.put(flag.position, ())
   @ranking.push(flag, goes_first)
@@ -84,6 +94,7 @@ pub fn Windows.give_up_lowest(edit self) -> Span? {
 
   flag = try @ranking.pop(goes_first)
   _ = @positions.remove(flag.position)
+  @kinds.remove(flag)
 
   // Any other window that overlaps this one does so from one side, and no more than the nearest.
   var start = flag.position - @before, end = flag.position + @after + 1
@@ -129,6 +140,17 @@ pub spec fn Windows.is_covered(self, position: Int) -> Bool {
   any flag in @flags() {
     flag.position - @before <= position <= flag.position + @after
   }
+}
+
+pub spec fn Windows.is_repeat(self, flag: Flag, kind: Int?) -> Bool {
+  kind is not none and any held in @flags() {
+    @describe(held).kind == kind and held.priority >= flag.priority
+  }
+}
+
+// The flags that have a window once this one has come, until room is made.
+pub spec fn Windows.offered(self, flag: Flag, kind: Int?) -> List<Flag> {
+  @flags() + if @is_repeat(flag, kind) { [] } else { [flag] }
 }
 
 // Whether a's window should outlast b's.

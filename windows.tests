@@ -1,7 +1,7 @@
 // Each window reaches 2 items back and 1 forward. A flag is its position and its priority.
 fn windows_at(flags: [(Size, Int)]) -> Windows {
   var windows = Windows.new(2, 1)
-  for (position, priority) in flags { windows.open(Flag { position, priority }) }
+  for (position, priority) in flags { windows.offer(Flag { position, priority }, none) }
   windows
 }
 

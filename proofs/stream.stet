@@ -6,7 +6,7 @@ part of proved
 spec fn follows(log: Capture<Int>, limits: Limits, stream: [Item<Int>]) -> Bool {
   log.limits() == limits
     and are_from(stream, log.kept())
-    and every flag in log.flags() { is_flag_of(stream, flag) }
+    and every flag in log.held().flags() { is_flag_of(stream, flag) }
 }
 
 spec fn keeps_all(log: Capture<Int>, stream: [Item<Int>]) -> Bool {
@@ -20,7 +20,7 @@ spec fn keeps_all(log: Capture<Int>, stream: [Item<Int>]) -> Bool {
 spec fn keeps_worst(log: Capture<Int>, stream: [Item<Int>]) -> Bool {
   every worst: Flag {
     if is_worst(stream, worst) and worst.position < log.appended() {
-      log.flags().has(worst)
+      log.held().flags().has(worst)
         and (includes(log.kept(), stream[worst.position])
           or stream[worst.position].weight > window_share(log.limits()))
     }
@@ -47,7 +47,7 @@ spec fn keeps_finish(stored: Store<Int>, stream: [Item<Int>]) -> Bool {
 }
 
 spec fn keeps_windows(log: Capture<Int>, stream: [Item<Int>]) -> Bool {
-  every flag in log.flags() {
+  every flag in log.held().flags() {
     every item in stream {
       if item.position < log.appended() and is_owed(stream, log.limits(), flag, item) {
         log.stored().holds(item)
@@ -162,8 +162,8 @@ proof fn finish_is_kept(earlier: Store<Int>, later: Store<Int>, stream: [Item<In
 proof fn windows_are_kept(earlier: Capture<Int>, later: Capture<Int>, stream: [Item<Int>]) {
   require is_next(earlier.stored(), later.stored(), stream)
   require keeps_finish(earlier.stored(), stream) and keeps_windows(earlier, stream)
-  require every flag in later.flags() {
-    earlier.flags().has(flag) or flag.position == earlier.appended()
+  require every flag in later.held().flags() {
+    earlier.held().flags().has(flag) or flag.position == earlier.appended()
   }
 
   require was_trimmed_least(
@@ -174,7 +174,7 @@ proof fn windows_are_kept(earlier: Capture<Int>, later: Capture<Int>, stream: [I
   claim keeps_windows(later, stream)
 
   candidates = earlier.kept() + [stream[earlier.appended()]]
-  prove every flag in later.flags() {
+  prove every flag in later.held().flags() {
     every item in stream {
       if item.position < later.appended() and is_owed(stream, later.limits(), flag, item) {
         later.stored().holds(item)
@@ -197,7 +197,7 @@ proof fn owed_item_is_not_trimmed(
 ) {
   require are_from(stream, candidates) and are_from(stream, log.stored().inner_items())
   require was_trimmed_least(candidates, log.stored(), log.held()) and includes(candidates, item)
-  require log.flags().has(flag) and is_owed(stream, log.limits(), flag, item)
+  require log.held().flags().has(flag) and is_owed(stream, log.limits(), flag, item)
   claim log.stored().holds(item)
 
   stored = log.stored()

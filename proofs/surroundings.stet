@@ -3,7 +3,7 @@ part of proved
 
 spec fn keeps_surroundings(log: Capture<Int>, stream: [Item<Int>]) -> Bool {
   (every flag: Flag {
-    if is_flag_of(stream, flag) and flag.position < log.appended() { log.flags().has(flag) }
+    if is_flag_of(stream, flag) and flag.position < log.appended() { log.held().flags().has(flag) }
   })
     and every item in surroundings(stream, log.limits()) {
       if item.position < log.appended() { log.stored().holds(item) }
@@ -55,7 +55,8 @@ proof fn no_window_is_cut(
   candidates: [Item<Int>],
   edge: Item<Int>,
 ) {
-  require is_roomy(stream, log.stored(), log.flags(), candidates) and includes(candidates, edge)
+  require is_roomy(stream, log.stored(), log.held().flags(), candidates)
+    and includes(candidates, edge)
   require are_from(stream, log.stored().inner_items())
   claim not log.stored().was_cut_at(edge, candidates, log.held())
 
@@ -92,14 +93,14 @@ proof fn surroundings_are_kept(earlier: Capture<Int>, later: Capture<Int>, strea
 
   spec stored = later.stored()
   spec candidates = earlier.kept() + [stream[earlier.appended()]]
-  spec offered = earlier.flags() + match stream[earlier.appended()].priority {
+  spec offered = earlier.held().flags() + match stream[earlier.appended()].priority {
     some(priority) => [Flag { position: earlier.appended(), priority }]
     none => []
   }
 
   // These are what `append` claims of each way to lose an item.
   require every flag in offered {
-    later.flags().has(flag) or had_to_go(flag, offered, candidates, stored)
+    later.held().flags().has(flag) or had_to_go(flag, offered, candidates, stored)
   }
 
   require was_trimmed_least(candidates, stored, later.held())
@@ -112,7 +113,7 @@ proof fn surroundings_are_kept(earlier: Capture<Int>, later: Capture<Int>, strea
   earlier.stored().keeps_each_once()
   prove candidates.all_distinct(item => item.position) and are_from(stream, candidates)
 
-  prove every flag in offered { later.flags().has(flag) } by {
+  prove every flag in offered { later.held().flags().has(flag) } by {
     no_window_has_to_go(stream, stored, offered, candidates, flag)
   }
 
@@ -136,7 +137,7 @@ proof fn surroundings_are_kept(earlier: Capture<Int>, later: Capture<Int>, strea
       if other.position >= later.appended() {
         is_not_crowded_out(stream, stored, offered, candidates, item, other)
       } else if other.priority is some(priority) {
-        prove later.flags().has(Flag { position: other.position, priority })
+        prove later.held().flags().has(Flag { position: other.position, priority })
       }
     }
   }

@@ -42,10 +42,23 @@ fn Model.could_join_window(self, item: Item<Int>) -> Bool {
   not @is_heavy(item) and @stream.last_items(@limits.before).has(item)
 }
 
-fn Model.append(edit self, item: Item<Int>) {
+fn Model.raise(edit self, flag: Flag) {
+  same_kind = @flags.filter(held => held.kind is not none and held.kind == flag.kind)
+  if not same_kind.any(held => held.priority >= flag.priority) { return @flags.push(flag) }
+
+  highest = same_kind.max_by(held => held.priority)
+  for edit held in @flags {
+    if highest == held {
+      held.repeats += 1
+      held.latest_repeat = flag.position
+    }
+  }
+}
+
+fn Model.append(edit self, item: Item<Int>, kind: Int?) {
   @stream.push(item)
   @kept.push(item)
-  if item.priority is some(priority) { @flags.push(Flag { position: item.position, priority }) }
+  if item.priority is some(priority) { @raise(Flag { position: item.position, priority, kind }) }
 
   ends = @ends()
   loop {
@@ -88,12 +101,12 @@ fn Model.pieces(self) -> List<Piece<Int>> {
   })
 }
 
-fn expect_agreement(limits: Limits, steps: [(Int, Int?)]) {
+fn expect_agreement(limits: Limits, steps: [(Int, Int?, Int?)]) {
   var real = Capture<Int>.new(limits), model = Model { limits }
   var frugal = Model { limits, is_frugal: true }
-  for position, (weight, priority) in steps {
-    real.append(position * 7, weight, priority)
-    model.append(Item { position, value: position * 7, weight, priority })
+  for position, (weight, priority, kind) in steps {
+    real.append(position * 7, weight, priority, kind)
+    model.append(Item { position, value: position * 7, weight, priority }, kind)
 
     expect real.pieces() == model.pieces()
     expect real.held_flags() == model.flags
@@ -101,7 +114,7 @@ fn expect_agreement(limits: Limits, steps: [(Int, Int?)]) {
     expect real.appended() == position + 1
 
     // Spare items never cost the head, the tail or a window anything.
-    frugal.append(model.stream[position])
+    frugal.append(model.stream[position], kind)
     kept = kept_by(real)
     expect real.held_flags() == frugal.flags and frugal.kept.all(item => kept.has(item))
   }
@@ -128,7 +141,24 @@ test "it agrees with the model on short streams" (
 ) {
   expect_agreement(
     limits_with(head, tail, spare, before, after),
-    steps.map(((weight, priority)) => (Int(weight), priority)),
+    steps.map(((weight, priority)) => (Int(weight), priority, none)),
+  )
+}
+
+// Few priorities and kinds, so that they're often the same.
+type Few = Int where -1 <= it <= 2
+
+test "it agrees with the model on short streams with kinds" (
+  head: Small,
+  tail: Small,
+  spare: Small,
+  before: Small,
+  after: Small,
+  steps: List<(SmallWeight, Few?, Few?)>,
+) {
+  expect_agreement(
+    limits_with(head, tail, spare, before, after),
+    steps.map(((weight, priority, kind)) => (weight, priority, kind)),
   )
 }
 
@@ -180,18 +210,51 @@ test "an append leaves nothing out if its item fits beside what's kept" (
   }
 }
 
+// Nor does this, which runs the package twice.
+test "a capture keeps the same items and windows as if its repeats hadn't been flagged" (
+  head: Small,
+  tail: Small,
+  spare: Small,
+  before: Small,
+  after: Small,
+  steps: List<(SmallWeight, Few?, Few?)>,
+) {
+  limits = limits_with(head, tail, spare * 3, before, after)
+  var real = Capture<Int>.new(limits), unrepeated = Capture<Int>.new(limits)
+  for position, (weight, priority, kind) in steps {
+    is_repeat = priority is some(level)
+      and kind is not none
+      and real.held_flags().any(held => held.kind == kind and held.priority >= level)
+    real.append(position, weight, priority, kind)
+    unrepeated.append(position, weight, if is_repeat { none } else { priority })
+
+    expect kept_by(real).map(item => item.position)
+      == kept_by(unrepeated).map(item => item.position)
+    expect real.held_flags().map(flag => Flag { position: flag.position, priority: flag.priority })
+      == unrepeated.held_flags()
+  }
+}
+
 // Generated lists are short and busy, so these have quiet spells, many ties and a few huge items.
-test "it agrees with the model on long streams" {
-  var rng = random.new(each(0..150))
+fn expect_long_agreement(seed: Int, kinds: Size) {
+  var rng = random.new(seed)
   limits = limits_with(rng.below(12), rng.below(16), rng.below(50), rng.below(5), rng.below(5))
   flag_rarity = 1 + rng.below(12)
   heaviest = 1 + rng.below(5)
 
-  var steps = List<(Int, Int?)>()
+  var steps = List<(Int, Int?, Int?)>()
   for _ in 0..100 {
     weight = 1 + rng.below(if rng.below(15) == 0 { 60 } else { heaviest })
-    steps.push((weight, if rng.below(flag_rarity) == 0 { rng.below(4) - 1 } else { none }))
+    priority = if rng.below(flag_rarity) == 0 { rng.below(4) - 1 } else { none }
+    kind = if kinds > 0 and rng.below(8) > 0 { rng.below(kinds) } else { none }
+    steps.push((weight, priority, kind))
   }
 
   expect_agreement(limits, steps)
+}
+
+test "it agrees with the model on long streams" { expect_long_agreement(each(0..150), kinds: 0) }
+
+test "it agrees with the model on long streams with kinds" {
+  expect_long_agreement(each(0..75), kinds: each(3, 12))
 }
