@@ -1,21 +1,52 @@
 // Shortens a build log on standard input to its start, its finish, and the lines around trouble.
-import capture { Capture, Limits }
+import capture { Capture, Flag, Limits, Marker }
+import fnv
 import io
 
 const limits = Limits { budget: 4000, head: 200, tail: 400, before: 2, after: 2 }
+const warning_priority = 1
+const error_priority = 2
 
 fn priority_of(line: Str) -> Int? {
-  if line.contains("error") { 2 } else if line.contains("warning") { 1 } else { none }
+  if line.contains("error") {
+    error_priority
+  } else if line.contains("warning") {
+    warning_priority
+  } else {
+    none
+  }
+}
+
+// This is a hash, since a table of the lines that have been seen would grow with the log.
+fn kind_of(line: [u8]) -> Int {
+  Int.wrap(fnv.hash_64(line.filter(byte => not byte.is_digit())))
+}
+
+fn repeats_note(flags: [Flag], position: Int) -> Text {
+  flag = flags.first_where(held => held.position == position) else return ""
+  latest = flag.latest_repeat else return ""
+  " ({flag.repeats.with_commas()} more, the last at line {latest + 1})"
+}
+
+fn trouble_note(marker: Marker) -> Text {
+  highest = marker.highest_priority else return ""
+  worst = if highest == error_priority { "error" } else { "warning" }
+  " ({marker.flagged.with_commas()} flagged, worst: {worst})"
 }
 
 fn print(log: Capture<Text>) {
+  flags = log.held_flags()
   for piece in log.pieces() {
     match piece {
       :kept(lines) => for line in lines {
         mark = if line.priority is none { " " } else { ">" }
-        Console.print("{mark} {line.position + 1}: {line.value}")
+        Console.print(
+          "{mark} {line.position + 1}: {line.value}{repeats_note(flags, line.position)}"
+        )
       }
-      :elided(marker) => Console.print("... {marker.count.with_noun("line", "lines")} left out")
+      :elided(marker) => Console.print(
+        "... {marker.count.with_noun("line", "lines")} left out{trouble_note(marker)}"
+      )
     }
   }
 }
@@ -24,9 +55,11 @@ fn main() {
   var log = Capture<Text>.new(limits)
   io.each_stdin_line(bytes => {
     line = bytes.utf8_lossy()
+    priority = priority_of(line)
+    kind = if priority is none { none } else { kind_of(bytes) }
 
     // Counting the line's ending gives even a blank line some weight.
-    log.append(line, line.size + 1, priority_of(line))
+    log.append(line, line.size + 1, priority, kind)
   })
 
   print(log)

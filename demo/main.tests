@@ -46,3 +46,61 @@ test "a log that fits in the budget is printed whole" {
   expect shortened("{line}\n".repeat(60)).replace(line, "x")
     == List<Text>.filled_by(60, at => "  {at + 1}: x\n").join("")
 }
+
+fn retry_line(number: Int) -> Text {
+  match number {
+    1000..=10950 if number % 50 == 0 => "error: retry {number} refused"
+    12000 => "warning: slow disk"
+    15000 => "error: disk full"
+    else => "step {number}"
+  }
+}
+
+fn steps(first: Int, last: Int) -> Text {
+  List<Text>.filled_by(last - first + 1, at => "  {first + at}: step {first + at}").join("\n")
+}
+
+test "a flood of one error is printed once with its count, and hides no other trouble" {
+  expected: List<Text> = [
+    steps(1, 26),
+    "... 971 lines left out",
+    steps(998, 999),
+    "> 1000: error: retry 1000 refused (199 more, the last at line 10950)",
+    steps(1001, 1002),
+    "... 10,995 lines left out (199 flagged, worst: error)",
+    steps(11998, 11999),
+    "> 12000: warning: slow disk",
+    steps(12001, 12002),
+    "... 2,995 lines left out",
+    steps(14998, 14999),
+    "> 15000: error: disk full",
+    steps(15001, 15002),
+    "... 4,670 lines left out",
+    steps(19673, 20000),
+  ]
+
+  lines = List<Text>.filled_by(20_000, at => retry_line(at + 1))
+  expect shortened(lines.join("\n")) == "{expected.join("\n")}\n"
+}
+
+test "counts have commas and line numbers don't, and a repeat that's kept has no count" {
+  printed = shortened("warning: a\n".repeat(2000)).lines()
+  expect printed[0] == "> 1: warning: a (1,999 more, the last at line 2000)"
+  expect printed[1] == "> 2: warning: a"
+  expect printed[18] == "... 1,637 lines left out (1,637 flagged, worst: warning)"
+}
+
+test "lines are of one kind only if they're the same without their digits" {
+  expect shortened("error 404\nerror 5\n7error \nerror\nerror 0xf\n").lines() == [
+    "> 1: error 404 (2 more, the last at line 3)",
+    "> 2: error 5",
+    "> 3: 7error ",
+    "> 4: error",
+    "> 5: error 0xf",
+  ]
+}
+
+test "an error that's too long to keep is told of in its marker" {
+  expect shortened("error: {"x".repeat(4000)}\n")
+    == "... 1 line left out (1 flagged, worst: error)\n"
+}
