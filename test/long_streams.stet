@@ -9,13 +9,17 @@ type Shape =
   | all_rising
   | all_scattered
   | scattered_windows
-  | all_heavy       // The windows have no share, so every spare item is heavy.
-  | behind_windows  // The oldest spare item comes after many windows.
-  | far_reach       // Each flag reaches a great many spare items, and is given up at once.
+  | all_heavy        // The windows have no share, so every spare item is heavy.
+  | behind_windows   // The oldest spare item comes after many windows.
+  | far_reach        // Each flag reaches a great many spare items, and is given up at once.
+  | all_different    // As all_scattered, but every flag has a kind of its own.
+  | one_rising_kind  // As all_rising, but every window is of the same kind.
+  | all_repeats      // After the first of each kind, every item is a repeat.
 
 data Mismatch { shape: Text }
 
 const heaviest = 3
+const repeated_kinds = 1000
 
 fn limits_for(shape: Shape, budget: Size) -> Limits {
   usual = Limits { budget, head: budget / 10, tail: budget / 10, before: 20, after: 20 }
@@ -31,15 +35,24 @@ fn priority_at(shape: Shape, position: Int, budget: Size) -> Int? {
   match shape {
     :quiet | :all_heavy => none
     :rare_flags => if position % 1000 == 0 { scattered } else { none }
-    :all_tied => 1
-    :all_rising => position
-    :all_scattered => scattered
+    :all_tied | :all_repeats => 1
+    :all_rising | :one_rising_kind => position
+    :all_scattered | :all_different => scattered
     :scattered_windows => if position % 50 == 0 { scattered } else { none }
     :behind_windows => if position < budget / 4 { 1 } else { none }
 
     // The low flags only get part of what they reach, so they stop in time for all to be given up.
     :far_reach if 2 * budget <= position < 4 * budget => 1
     :far_reach => if position == budget { 2 } else { none }
+  }
+}
+
+fn kind_at(shape: Shape, position: Int) -> Int? {
+  match shape {
+    :all_different => position *% 6_364_136_223_846_793_005  // These are spread out like hashes.
+    :one_rising_kind => 7
+    :all_repeats => position % repeated_kinds
+    else => none
   }
 }
 
@@ -84,7 +97,11 @@ fn keeps_what_matters(trace: Capture<Int>, shape: Shape, limits: Limits) -> Bool
 
   pieces = trace.pieces()
   flags = trace.held_flags()
-  if worst is some(flag) and not flags.has(flag) { return false }
+  if worst is some(flag)
+      and not flags.any(held => held.position == flag.position and held.priority == flag.priority) {
+    return false
+  }
+
   has_stretch(pieces, 0, limits.head / heaviest)
     and has_stretch(pieces, count - limits.tail / heaviest, count)
     and flags.all(
@@ -94,6 +111,30 @@ fn keeps_what_matters(trace: Capture<Int>, shape: Shape, limits: Limits) -> Bool
         min(flag.position + limits.after + 1, count),
       )
     )
+}
+
+// Whether each marker tells of the flags that it hides, and each held flag of its repeats.
+fn reports_every_flag(trace: Capture<Int>, shape: Shape, budget: Size) -> Bool {
+  for piece in trace.pieces() {
+    :elided(marker) = piece else continue
+    var flagged = 0, highest: Int? = none
+    for position in marker.position..marker.position + marker.count {
+      priority = priority_at(shape, position, budget) else continue
+      flagged += 1
+      highest = max(priority, highest else priority)
+    }
+
+    if marker.flagged != flagged or marker.highest_priority != highest { return false }
+  }
+
+  trace.held_flags().all(flag => {
+    later = trace.appended() - 1 - flag.position
+    repeats = if shape is :all_repeats { later / repeated_kinds } else { 0 }
+    flag.kind == kind_at(shape, flag.position)
+      and flag.repeats == repeats
+      and flag.latest_repeat
+        == if repeats == 0 { none } else { flag.position + repeats * repeated_kinds }
+  })
 }
 
 fn main() {
@@ -108,11 +149,13 @@ fn main() {
     start = Clock.monotonic()
     var trace = Capture<Int>.new(limits)
     for position in 0..count {
-      trace.append(-position, 1 + position % heaviest, priority_at(shape, position, budget))
+      priority = priority_at(shape, position, budget)
+      trace.append(-position, 1 + position % heaviest, priority, kind_at(shape, position))
     }
 
     if not reads_back(trace, count, budget) { fail Mismatch { shape: shape.name } }
     Console.print("{shape.name}: {count} items in {Clock.monotonic() - start}")
     if not keeps_what_matters(trace, shape, limits) { fail Mismatch { shape: shape.name } }
+    if not reports_every_flag(trace, shape, budget) { fail Mismatch { shape: shape.name } }
   }
 }
