@@ -8,7 +8,7 @@ must only panic explicitly
 import sorted
 import ./kinds
 import ./limits
-import ./pieces { includes, kept_items, length, tiles }
+import ./pieces { has_exact_markers, includes, kept_items, length, tiles }
 import ./room { gave_up_lowest, had_to_go, is_protected, make_room, was_trimmed_least }
 import ./store { Store, was_crowded_out }
 import ./windows { Windows }
@@ -29,7 +29,7 @@ pub type Piece<T: Owned> = pieces.Piece<T>
 pub type Capture<T: Owned> { store: Store<T>, windows: Windows }
   claim @store.weight() <= @store.limits.budget and @windows.count() <= @store.limits.budget
   claim @store.limits.problem() is none
-  claim @store.follows(@windows, @store.appended)
+  claim @store.follows(@windows, @store.appended) and @store.accounts_for_all()
 
 pub fn Capture.new(wanted: Limits) -> Capture<T> fails BadLimits {
   claim terminates
@@ -70,6 +70,7 @@ pub fn Capture.append(
   claim @appended() == (old self).appended() + 1 and @store.limits == old @store.limits
   claim every kept in @store.kept() { identical(kept, item) or (old @store).holds(kept) }
   claim @store.ends_follow(old @store, item)
+  claim @priorities() == (old self).priorities() + [priority]
 
   // Nothing is left out if the new item fits in the budget beside what's kept.
   claim if (old self).kept_weight() + weight <= @store.limits.budget {
@@ -153,6 +154,7 @@ pub fn Capture.pieces<T: Owned + Copy>(self) -> List<Piece<T>> {
   claim result.sum(piece => length(piece)) == @appended() and tiles(result, @appended())
   claim is_permutation(kept_items(result), @store.kept())
   claim kept_items(result).sum(item => item.weight) == @kept_weight() <= @store.limits.budget
+  claim has_exact_markers(result, @priorities())
 
   pieces.split(@store.items(), @store.gaps, @store.appended)
 }
@@ -181,5 +183,6 @@ pub spec fn Capture.flags(self) -> List<Flag> {
 }
 
 pub spec fn Capture.limits(self) -> Limits { @store.limits }
+pub spec fn Capture.priorities(self) -> List<Int?> { @store.gaps.priorities }
 internal spec fn Capture.stored(self) -> Store<T> { @store }
 internal spec fn Capture.held(self) -> Windows { @windows }

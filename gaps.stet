@@ -1,30 +1,80 @@
 // The marker for each gap, brought up to date as items are left out. Gaps that touch are joined, so
 // there's at most one more of them than there are kept items.
 import sorted { SortedMap }
-import ./pieces { Marker }
+import ./pieces { Item, Marker, is_exact }
 
-pub type Gaps { by_position: SortedMap<Int, Marker> }
+pub type Gaps {
+  by_position: SortedMap<Int, Marker>,
+
+  // The priority of each item in the stream. Only proofs have this, so it takes no memory.
+  pub readonly priorities: ProofOnly<List<Int?>> = proof_only([]),
+}
+  claim @by_position.is_valid() and @priorities.size <= 1 << 56
+  claim every entry in @by_position.entries() {
+    entry.key == entry.value.position < entry.value.end() <= @priorities.size
+      and entry.value.flagged <= entry.value.count
+      and is_exact(entry.value, @priorities)
+  }
+
+  claim every a in @by_position.entries() {
+    every b in @by_position.entries() { a.key >= b.key or a.value.end() < b.key }
+  }
 
 pub fn Gaps.new() -> Gaps { Gaps { by_position: SortedMap.new() } }
 
+// Tells the proofs of the stream's next item. It does nothing at run time.
+pub fn Gaps.note_next(edit self, priority: ProofOnly<Int?>) {
+  proved require @priorities.size < 1 << 56
+  claim @priorities == old @priorities + [priority]
+  claim every position: Int { @has(position) == (old self).has(position) }
+
+  @priorities = proof_only(@priorities + [priority])
+}
+
 // Records that the item at a position was left out.
 pub fn Gaps.add(edit self, position: Size, priority: Int?) {
+  proved require position < @priorities.size and @priorities[position] == priority
+  proved require not @has(position)
+  claim @priorities == old @priorities
+  claim every other: Int { @has(other) == (other == position or (old self).has(other)) }
+
   flagged = if priority is none { 0 } else { 1 }
   var gap = Marker { position, count: 1, flagged, highest_priority: priority }
-  if @by_position.remove(position + 1) is some(next) { gap = joined(gap, next) }
-  if @ending_at(position) is some(previous) { gap = joined(previous, gap) }
+  prove is_exact(gap, @priorities)
+  if @by_position.remove(position + 1) is some(next) { gap = joined(gap, next, @priorities) }
+  if @ending_at(position) is some(previous) { gap = joined(previous, gap, @priorities) }
   _ = @by_position.put(gap.position, gap)
 }
 
-pub fn Gaps.starting_at(self, position: Int) -> Marker { @by_position.get(position) else never }
+// Returns the marker of a whole gap.
+pub fn Gaps.marker(self, start: Size, end: ProofOnly<Int>) -> Marker {
+  proved require start < end and every position in start..end { @has(position) }
+  proved require not @has(start - 1) and not @has(end)
+  claim result.position == start and result.end() == end and is_exact(result, @priorities)
+
+  prove @has(start)
+  @by_position.get(start) else never
+}
 
 fn Gaps.ending_at(self, end: Int) -> Marker? {
+  claim if result is some(found) {
+    found.end() == end and any entry in @by_position.entries() { entry.value == found }
+  }
+
+  claim if result is none {
+    every entry in @by_position.entries() { entry.value.end() != end }
+  }
+
   var earlier = @by_position.iter().less_than(end).descending()
   nearest = (try earlier.next()).value
   if nearest.position + nearest.count == end { nearest } else { none }
 }
 
-fn joined(first: Marker, second: Marker) -> Marker {
+fn joined(first: Marker, second: Marker, priorities: ProofOnly<List<Int?>>) -> Marker {
+  proved require first.end() == second.position and second.end() <= 1 << 56
+  proved require is_exact(first, priorities) and is_exact(second, priorities)
+  claim is_exact(result, priorities)
+
   Marker {
     position: first.position,
     count: first.count + second.count,
@@ -35,4 +85,26 @@ fn joined(first: Marker, second: Marker) -> Marker {
 
 fn higher(a: Int?, b: Int?) -> Int? {
   if a is some(first) and b is some(second) { max(first, second) } else { a else b }
+}
+
+pub spec fn Gaps.has(self, position: Int) -> Bool {
+  opaque
+
+  claim if result { 0 <= position < @priorities.size }
+
+  any entry in @by_position.entries() { entry.key <= position < entry.value.end() }
+}
+
+// The items are from the stream, and the gaps are at just the positions that they aren't.
+pub spec fn Gaps.complement<T: Owned>(self, items: [Item<T>], appended: Int) -> Bool {
+  opaque
+  @priorities.size == appended
+    and (every item in items {
+      item.position < appended
+        and @priorities[item.position] == item.priority
+        and not @has(item.position)
+    })
+    and every position in 0..appended {
+      @has(position) or any item in items { item.position == position }
+    }
 }

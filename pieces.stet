@@ -23,9 +23,10 @@ pub type Piece<T: Owned> = kept(List<Item<T>>) | elided(Marker)
 // Groups the items that were kept from a stream into stretches, and marks each gap.
 pub fn split<T: Owned>(take items: List<Item<T>>, gaps: Gaps, appended: Size) -> List<Piece<T>> {
   proved require is_ascending(items) and every item in items { item.position < appended }
+  proved require gaps.complement(items, appended)
   claim result.sum(piece => length(piece)) == appended
   claim identical(kept_items(result), old items)
-  claim tiles(result, appended)
+  claim tiles(result, appended) and has_exact_markers(result, gaps.priorities)
 
   var pieces = List<Piece<T>>(), stretch = List<Item<T>>(), next = 0
   for at, item in take items {
@@ -33,13 +34,13 @@ pub fn split<T: Owned>(take items: List<Item<T>>, gaps: Gaps, appended: Size) ->
     invariant identical(kept_items(pieces) + stretch, (old items)[..at])
     invariant next == if at == 0 { 0 } else { (old items)[at - 1].position + 1 }
     invariant (at == 0) == stretch.is_empty()
-    invariant tiles(pieces, next - stretch.size)
+    invariant tiles(pieces, next - stretch.size) and has_exact_markers(pieces, gaps.priorities)
     invariant pieces.size == 0 or (at > 0 and pieces[pieces.size - 1] is :elided(_))
     invariant every i in 0..stretch.size { stretch[i].position == next - stretch.size + i }
 
     if item.position > next {
       end_stretch(edit pieces, replace(edit stretch, []))
-      pieces.push(:elided(gaps.starting_at(next)))
+      pieces.push(:elided(gaps.marker(next, proof_only(item.position))))
     }
 
     next = item.position + 1
@@ -47,7 +48,9 @@ pub fn split<T: Owned>(take items: List<Item<T>>, gaps: Gaps, appended: Size) ->
   }
 
   end_stretch(edit pieces, stretch)
-  if appended > next { pieces.push(:elided(gaps.starting_at(next))) }
+  if appended > next {
+    pieces.push(:elided(gaps.marker(next, proof_only(appended))))
+  }
 
   pieces
 }
@@ -113,5 +116,28 @@ pub spec fn starts_at<T: Owned>(piece: Piece<T>, start: Int) -> Bool {
   length(piece) > 0 and match piece {
     :kept(items) => every i in 0..items.size { items[i].position == start + i }
     :elided(marker) => marker.position == start
+  }
+}
+
+pub spec fn Marker.end(self) -> Int { @position + @count }
+
+// The marker's figures are those of the items that it stands for, in a stream with these
+// priorities.
+pub spec fn is_exact(marker: Marker, priorities: [Int?]) -> Bool {
+  opaque
+  if marker.end() > priorities.size { return false }
+  hidden = priorities[marker.position..marker.end()]
+  marker.flagged == hidden.count(priority => priority is not none)
+    and match marker.highest_priority {
+      some(highest) => hidden.has(highest) and every priority in hidden {
+        if priority is some(level) { level <= highest }
+      }
+      none => every priority in hidden { priority is none }
+    }
+}
+
+pub spec fn has_exact_markers<T: Owned>(pieces: [Piece<T>], priorities: [Int?]) -> Bool {
+  every piece in pieces {
+    if piece is :elided(marker) { is_exact(marker, priorities) }
   }
 }

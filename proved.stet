@@ -3,7 +3,7 @@ part proofs/stream, proofs/surroundings
 
 import ./capture { Capture, Item, Limits, Piece }
 import ./kinds { HeldFlag }
-import ./pieces { includes, kept_items, length, part_weighs_no_more, weight_of }
+import ./pieces { has_exact_markers, includes, kept_items, length, part_weighs_no_more, weight_of }
 import ./room { had_to_go, needed_down_to, was_trimmed_least }
 import ./store { Store, crowd, was_crowded_out }
 import ./windows { Flag, Windows, outranks }
@@ -23,6 +23,11 @@ pub fn record(limits: Limits, stream: [Item<Int>]) -> Reading {
   claim if succeeds { are_from(stream, kept_items(result.pieces)) }
   claim if succeeds {
     every flag in result.flags() { is_flag_of(stream, flag) }
+  }
+
+  // No flag vanishes unreported.
+  claim if succeeds {
+    has_exact_markers(result.pieces, stream.map(item => item.priority))
   }
 
   // The start and the finish are there, whatever was flagged.
@@ -117,12 +122,14 @@ fn replay(limits: Limits, stream: [Item<Int>]) -> Capture<Int> {
     keeps_worst(result, stream) and keeps_windows(result, stream)
   }
 
+  claim if succeeds { result.priorities() == stream.map(item => item.priority) }
   claim if succeeds and has_room(stream, limits) { keeps_surroundings(result, stream) }
   claim if succeeds and weight_of(stream) <= limits.budget { keeps_all(result, stream) }
 
   var log = Capture<Int>.new(limits)
   for at, item in stream {
     invariant follows(log, limits, stream) and log.appended() == at
+    invariant log.priorities() == stream[..at].map(each => each.priority)
 
     // Each law holds of the part of the stream that has been appended.
     invariant keeps_start(log.stored(), stream) and keeps_finish(log.stored(), stream)

@@ -8,7 +8,8 @@ import ./windows { Flag, Windows, is_lowest, outranks }
 
 pub fn make_room<T: Owned>(edit stored: Store<T>, edit held: Windows) {
   proved require stored.limits.problem() is none and held.count() <= stored.limits.budget + 1
-  proved require stored.follows(held, stored.appended)
+  proved require stored.follows(held, stored.appended) and stored.accounts_for_all()
+  claim stored.accounts_for_all()
   claim stored.has_same_ends(old stored) and stored.follows(held, stored.appended)
   claim held.before == old held.before and held.after == old held.after
   claim stored.weight() <= stored.limits.budget and held.count() <= stored.limits.budget
@@ -57,7 +58,7 @@ pub fn make_room<T: Owned>(edit stored: Store<T>, edit held: Windows) {
     invariant stored.has_same_ends(old stored)
     invariant held.before == old held.before and held.after == old held.after
     invariant held.count() <= budget or identical(held, old held)
-    invariant stored.follows(held, stored.appended)
+    invariant stored.follows(held, stored.appended) and stored.accounts_for_all()
     invariant every item in stored.inner_items() { includes((old stored).inner_items(), item) }
     invariant if (old stored).weight() <= budget {
       stored.weight() == (old stored).weight()

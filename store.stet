@@ -66,6 +66,7 @@ pub fn Store.items<T: Owned + Copy>(self) -> List<Item<T>> {
 pub fn Store.add(edit self, take item: Item<T>, windows: Windows) {
   proved require item.position == @appended and @weight() <= @limits.budget
   proved require @limits.problem() is none and @follows(windows, @appended + 1)
+  proved require @accounts_for_all()
   spec is_kept = old item.weight <= old @limits.budget
   claim @appended == old @appended + 1 and @follows(windows, @appended)
   claim @weight() == (old self).weight() + if is_kept { old item.weight } else { 0 }
@@ -73,8 +74,10 @@ pub fn Store.add(edit self, take item: Item<T>, windows: Windows) {
   claim every kept in @kept() { identical(kept, old item) or (old self).holds(kept) }
   claim if is_kept { @holds(old item) }
   claim every earlier in (old self).kept() { @holds(earlier) }
+  claim @accounts_for_all() and @gaps.priorities == old @gaps.priorities + [old item.priority]
 
   @appended = count_one_more(@appended)
+  @gaps.note_next(proof_only(item.priority))
 
   // Each append puts one more position out of the next flag's reach.
   @release(Span { start: windows.end(), end: @appended })
@@ -135,7 +138,7 @@ fn Store.keep_between_ends(edit self, take item: Item<T>, windows: Windows) {
 
 // Drops spare items in their order, until the rest fits the budget or none is left.
 pub fn Store.shed(edit self, windows: Windows) {
-  proved require @follows(windows, @appended)
+  proved require @follows(windows, @appended) and @accounts_for_all()
   spec unshed = (old self).inner_items()
   claim @has_same_ends(old self) and @follows(windows, @appended)
   claim @weight() <= @limits.budget or @has_only(windows)
@@ -149,15 +152,17 @@ pub fn Store.shed(edit self, windows: Windows) {
 
   claim @lost_in_order(windows.flags(), unshed)
   claim identical(self, old self) or @has_no_room_for_one_of(unshed)
+  claim @accounts_for_all()
 
   while @weight() > @limits.budget {
-    invariant @lost_in_order(windows.flags(), unshed)
+    invariant @lost_in_order(windows.flags(), unshed) and @accounts_for_all()
     invariant every kept in @inner_items() { includes(unshed, kept) }
     decreases @middle.weight + @leftovers.weight
 
     spec crowded = self
     dropped = @remove_first_spare(windows) else return
     @gaps.add(dropped.position, dropped.priority)
+    proof @accounts_for_loss(dropped, crowded)
     proof crowds_out(dropped, crowded, windows.flags(), unshed, old self)
   }
 }
@@ -207,9 +212,11 @@ pub fn Store.release(edit self, span: Span) {
 pub fn Store.trim(edit self, windows: Windows) {
   proved require @limits.problem() is none and @weight() > @limits.budget and windows.count() == 1
   proved require @has_only(windows) and @follows(windows, @appended)
+  proved require @accounts_for_all()
   spec untrimmed = (old self).inner_items()
   claim @has_same_ends(old self) and @weight() <= @limits.budget and @follows(windows, @appended)
   claim every kept in @inner_items() { includes(untrimmed, kept) }
+  claim @accounts_for_all()
   claim any edge in untrimmed { @was_cut_at(edge, untrimmed, windows) }
   claim every earlier in untrimmed {
     earlier.position != windows.flags()[0].position or includes(@inner_items(), earlier)
@@ -217,7 +224,7 @@ pub fn Store.trim(edit self, windows: Windows) {
 
   center = windows.only_flag().position
   loop {
-    invariant @weight() > @limits.budget
+    invariant @weight() > @limits.budget and @accounts_for_all()
     invariant every kept in @inner_items() { includes(untrimmed, kept) }
     invariant every earlier in untrimmed {
       includes(@inner_items(), earlier)
@@ -226,8 +233,10 @@ pub fn Store.trim(edit self, windows: Windows) {
 
     decreases @middle.weight
 
+    spec crowded = self
     edge = @middle.remove_farthest_from(center)
     @gaps.add(edge.position, edge.priority)
+    proof @accounts_for_loss(edge, crowded)
     if @weight() <= @limits.budget {
       prove @lacks(edge, windows)
       prove @was_cut_at(edge, untrimmed, windows)
@@ -262,6 +271,9 @@ spec fn Store.is_wanted(self, item: Item<T>, windows: Windows) -> Bool {
 pub spec fn Store.lacks(self, item: Item<T>, windows: Windows) -> Bool {
   @belongs_in_window(item, windows) and not @holds(item)
 }
+
+// Each item is either kept or in a gap.
+pub spec fn Store.accounts_for_all(self) -> Bool { @gaps.complement(@kept(), @appended) }
 
 // Nothing is spare.
 pub spec fn Store.has_only(self, windows: Windows) -> Bool {
@@ -406,6 +418,7 @@ pub spec fn Store.has_same_ends(self, other: Store<T>) -> Bool {
     and @is_head_closed == other.is_head_closed
     and @limits == other.limits
     and @appended == other.appended
+    and @gaps.priorities == other.gaps.priorities
 }
 
 // What one more item does to the head and the tail. It doesn't mention flags, which have no say.
@@ -450,4 +463,22 @@ pub proof fn Store.inner_adds_up(self) {
 pub proof fn Store.keeps_each_once(self) {
   claim @kept().all_distinct(item => item.position)
   claim every item in @kept() { item.position < @appended }
+}
+
+// Everything is still accounted for if just one item has gone, and it's now in a gap.
+proof fn Store.accounts_for_loss(self, lost: Item<T>, earlier: Store<T>) {
+  require earlier.accounts_for_all() and @has_same_ends(earlier)
+  require every item in @inner_items() { includes(earlier.inner_items(), item) }
+  require every item in earlier.inner_items() {
+    identical(item, lost) or includes(@inner_items(), item)
+  }
+
+  require every item in @kept() { item.position != lost.position }
+  require every position: Int {
+    @gaps.has(position) == (position == lost.position or earlier.gaps.has(position))
+  }
+
+  claim @accounts_for_all()
+
+  prove every item in earlier.kept() { identical(item, lost) or includes(@kept(), item) }
 }
