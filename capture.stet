@@ -30,6 +30,7 @@ pub type Capture<T: Owned> { store: Store<T>, windows: Windows }
   claim @store.weight() <= @store.limits.budget and @windows.count() <= @store.limits.budget
   claim @store.limits.problem() is none
   claim @store.follows(@windows, @store.appended) and @store.accounts_for_all()
+  claim @windows.has_counts_below(@store.appended)
 
 pub fn Capture.new(wanted: Limits) -> Capture<T> fails BadLimits {
   claim terminates
@@ -56,11 +57,7 @@ pub fn Capture.append(
 ) {
   spec item = Item { position: old @store.appended, value: old value, weight, priority }
   spec candidates = (old @store).kept() + [item]
-  spec offered = match priority {
-    some(level) =>
-      (old @windows).offered(windows.Flag { position: old @store.appended, priority: level }, kind)
-    none => old @windows.flags()
-  }
+  spec offered = (old @windows).offered(old @store.appended, priority, kind)
 
   // It always returns, unless the stream already has 2^56 items, or 2^48 are in memory at once.
   claim terminates
@@ -71,6 +68,10 @@ pub fn Capture.append(
   claim every kept in @store.kept() { identical(kept, item) or (old @store).holds(kept) }
   claim @store.ends_follow(old @store, item)
   claim @priorities() == (old self).priorities() + [priority]
+
+  // A repeat is counted on one held flag. It isn't among the offered ones, so the claims below say
+  // the same of it as of an item with no flag.
+  claim @windows.counts_follow(old @windows, old @store.appended, priority, kind)
 
   // Nothing is left out if the new item fits in the budget beside what's kept.
   claim if (old self).kept_weight() + weight <= @store.limits.budget {
@@ -123,6 +124,7 @@ pub fn Capture.append(
   @store.add(Item { position, value, weight, priority }, @windows)
   spec crowded = @store
   spec opened = @windows.flags()
+  prove is_permutation(opened, offered)
   prove every each in crowded.inner_items() { includes(candidates, each) }
   prove crowded.lost_in_order(offered, candidates)
   prove weight <= crowded.limits.budget or not crowded.holds(item)

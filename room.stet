@@ -9,7 +9,7 @@ import ./windows { Flag, Windows, is_lowest, outranks }
 pub fn make_room<T: Owned>(edit stored: Store<T>, edit held: Windows) {
   proved require stored.limits.problem() is none and held.count() <= stored.limits.budget + 1
   proved require stored.follows(held, stored.appended) and stored.accounts_for_all()
-  claim stored.accounts_for_all()
+  claim stored.accounts_for_all() and held.has_same_counts(old held)
   claim stored.has_same_ends(old stored) and stored.follows(held, stored.appended)
   claim held.before == old held.before and held.after == old held.after
   claim stored.weight() <= stored.limits.budget and held.count() <= stored.limits.budget
@@ -55,7 +55,7 @@ pub fn make_room<T: Owned>(edit stored: Store<T>, edit held: Windows) {
   // A window whose items were all too heavy weighs nothing, so windows are counted as well.
   while held.count() > 1 and (stored.weight() > budget or held.count() > budget) {
     invariant gave_up_lowest(old held.flags(), held.flags())
-    invariant stored.has_same_ends(old stored)
+    invariant stored.has_same_ends(old stored) and held.has_same_counts(old held)
     invariant held.before == old held.before and held.after == old held.after
     invariant held.count() <= budget or identical(held, old held)
     invariant stored.follows(held, stored.appended) and stored.accounts_for_all()

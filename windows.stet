@@ -23,6 +23,9 @@ pub type Windows {
     any flag in @ranking.items() { flag.position == entry.key }
   }
 
+  // A kind and its count are only remembered for as long as their window is held.
+  claim every _, held in @kinds.by_position { @ranking.items().has(held.bare()) }
+
 pub fn Windows.new(before: Size, after: Size) -> Windows {
   Windows { before, after, positions: SortedMap.new(), ranking: Heap(), kinds: Kinds.new() }
 }
@@ -39,12 +42,19 @@ pub fn Windows.only_flag(self) -> Flag {
   @flags()[0]
 }
 
-pub fn Windows.describe(self, flag: Flag) -> HeldFlag { @kinds.describe(flag) }
+pub fn Windows.describe(self, flag: Flag) -> HeldFlag {
+  claim if @flags().has(flag) { result.bare() == flag }
+
+  @kinds.describe(flag)
+}
 
 // Opens a window for the flag, or just counts it if it's a repeat.
 pub fn Windows.offer(edit self, flag: Flag, kind: Int?) {
   proved require every held in @flags() { held.position < flag.position }
-  claim is_permutation(@flags(), (old self).offered(flag, kind))
+  proved require @has_counts_below(flag.position)
+  claim is_permutation(@flags(), (old self).offered(flag.position, flag.priority, kind))
+  claim @counts_follow(old self, flag.position, flag.priority, kind)
+  claim @has_counts_below(flag.position + 1)
 
   if kind is some(code) {
     if @kinds.count_repeat(flag, code) { return }
@@ -78,6 +88,7 @@ pub fn Windows.give_up_lowest(edit self) -> Span? {
   claim (result is none) == ((old self).count() == 0)
   claim @count() == max((old self).count() - 1, 0)
   claim every held in @flags() { (old self).flags().has(held) }
+  claim @has_same_counts(old self)
   claim every earlier in (old self).flags() {
     @flags().has(earlier) or every held in @flags() { outranks(held, earlier) }
   }
@@ -142,15 +153,56 @@ pub spec fn Windows.is_covered(self, position: Int) -> Bool {
   }
 }
 
-pub spec fn Windows.is_repeat(self, flag: Flag, kind: Int?) -> Bool {
-  kind is not none and any held in @flags() {
-    @describe(held).kind == kind and held.priority >= flag.priority
+pub spec fn Windows.is_repeat(self, priority: Int?, kind: Int?) -> Bool {
+  priority is some(level)
+    and kind is not none
+    and any held in @flags() { @describe(held).kind == kind and held.priority >= level }
+}
+
+// Whether the held flag has this kind, and no other that has it has a higher priority.
+pub spec fn Windows.leads(self, held: Flag, kind: Int?) -> Bool {
+  @describe(held).kind == kind and every other in @flags() {
+    @describe(other).kind != kind or other.priority <= held.priority
   }
 }
 
-// The flags that have a window once this one has come, until room is made.
-pub spec fn Windows.offered(self, flag: Flag, kind: Int?) -> List<Flag> {
-  @flags() + if @is_repeat(flag, kind) { [] } else { [flag] }
+// The flags that have a window once one more item has come, until room is made for it.
+pub spec fn Windows.offered(self, position: Size, priority: Int?, kind: Int?) -> List<Flag> {
+  @flags() + match priority {
+    some(level) if not @is_repeat(priority, kind) => [Flag { position, priority: level }]
+    else => []
+  }
+}
+
+// What one more item does to the kinds and the counts of the flags that are still held.
+pub spec fn Windows.counts_follow(
+  self,
+  earlier: Windows,
+  position: Size,
+  priority: Int?,
+  kind: Int?,
+) -> Bool {
+  opaque
+  every held in @flags() {
+    was = earlier.describe(held)
+    now = @describe(held)
+    if held.position == position {
+      now.kind == kind and now.repeats == 0 and now.latest_repeat is none
+    } else if earlier.is_repeat(priority, kind) and earlier.leads(held, kind) {
+      now.kind == kind and now.repeats == was.repeats + 1 and now.latest_repeat == position
+    } else {
+      now == was
+    }
+  }
+}
+
+// Each flag that's still held has the kind and the count that it had.
+pub spec fn Windows.has_same_counts(self, earlier: Windows) -> Bool {
+  every held in @flags() { @describe(held) == earlier.describe(held) }
+}
+
+pub spec fn Windows.has_counts_below(self, limit: Int) -> Bool {
+  every held in @flags() { @describe(held).repeats < limit }
 }
 
 // Whether a's window should outlast b's.
