@@ -1,5 +1,5 @@
 // Laws about a whole stream, as its user sees it. This file is only here for its proofs.
-part proofs/stream, proofs/surroundings
+part proofs/stream, proofs/surroundings, proofs/repeats
 
 import ./capture { Capture, Item, Limits, Piece }
 import ./kinds { HeldFlag }
@@ -10,9 +10,10 @@ import ./windows { Flag, Windows, outranks }
 
 pub data Reading { pieces: List<Piece<Int>>, held: List<HeldFlag> }
 
-// Records any stream, which is given as its items under the positions that they'll get.
-pub fn record(limits: Limits, stream: [Item<Int>]) -> Reading {
-  proved require is_numbered(stream)
+// Records any stream, which is given as its items under the positions that they'll get, and
+// the kind that each is appended with.
+pub fn record(limits: Limits, stream: [Item<Int>], kinds: [Int?]) -> Reading {
+  proved require is_numbered(stream) and kinds.size == stream.size
 
   // Whatever is read back was appended at that position, and the totals are right.
   claim if succeeds { result.pieces.sum(piece => length(piece)) == stream.size }
@@ -63,14 +64,18 @@ pub fn record(limits: Limits, stream: [Item<Int>]) -> Reading {
     }
   }
 
-  log = replay(limits, stream)
-  Reading { pieces: log.pieces(), held: log.held_flags() }
+  read_back(replay(limits, stream, kinds))
 }
 
 // The commonest case, stated without `is_owed`, so that a slip there can't hollow out the law. The
 // worst flag's window is read back whole if it fits its share, and its earlier items fit the tail.
-pub fn record_with_worst(limits: Limits, stream: [Item<Int>], worst: Flag) -> Reading {
-  proved require is_numbered(stream) and is_worst(stream, worst)
+pub fn record_with_worst(
+  limits: Limits,
+  stream: [Item<Int>],
+  kinds: [Int?],
+  worst: Flag,
+) -> Reading {
+  proved require is_numbered(stream) and kinds.size == stream.size and is_worst(stream, worst)
   spec start = max(worst.position - limits.before, 0)
   spec end = min(worst.position + limits.after + 1, stream.size)
   claim if succeeds
@@ -81,35 +86,57 @@ pub fn record_with_worst(limits: Limits, stream: [Item<Int>], worst: Flag) -> Re
 
   proof parts_fit(stream, start, worst.position, limits.tail)
   proof parts_fit(stream, start, end, window_share(limits))
-  record(limits, stream)
+  record(limits, stream, kinds)
 }
 
-// Trouble is only cut short for lack of room. If the surroundings of all of the flags fit in the
-// windows' share, they're all read back, whatever else the stream has and however small the tail
-// is.
-pub fn record_with_room(limits: Limits, stream: [Item<Int>]) -> Reading {
-  proved require is_numbered(stream)
-  claim if succeeds and has_room(stream, limits) {
-    every item in surroundings(stream, limits) { result.has(item) }
+// Trouble is only cut short for lack of room. If the surroundings of all of the new flags fit in
+// the windows' share, they're all read back, however many repeats the stream has and however small
+// the tail is. Those are just the flags that are held.
+pub fn record_with_room(limits: Limits, stream: [Item<Int>], kinds: [Int?]) -> Reading {
+  proved require is_numbered(stream) and kinds.size == stream.size
+  claim if succeeds and has_room(stream, kinds, limits) {
+    every item in surroundings(stream, kinds, limits) { result.has(item) }
   }
 
-  log = replay(limits, stream)
-  Reading { pieces: log.pieces(), held: log.held_flags() }
+  claim if succeeds and has_room(stream, kinds, limits) {
+    every flag: Flag {
+      result.flags().has(flag)
+        == (is_flag_of(stream, flag) and is_new(stream, kinds, flag.position))
+    }
+  }
+
+  read_back(replay(limits, stream, kinds))
 }
 
 // A stream that fits in the budget is read back whole, whatever the other limits and the flags are.
-pub fn record_within_budget(limits: Limits, stream: [Item<Int>]) -> Reading {
-  proved require is_numbered(stream)
+pub fn record_within_budget(limits: Limits, stream: [Item<Int>], kinds: [Int?]) -> Reading {
+  proved require is_numbered(stream) and kinds.size == stream.size
   claim if succeeds and weight_of(stream) <= limits.budget {
     every item in stream { result.has(item) }
   }
 
-  log = replay(limits, stream)
-  Reading { pieces: log.pieces(), held: log.held_flags() }
+  read_back(replay(limits, stream, kinds))
 }
 
-fn replay(limits: Limits, stream: [Item<Int>]) -> Capture<Int> {
-  proved require is_numbered(stream)
+fn read_back(log: Capture<Int>) -> Reading {
+  claim every flag: Flag { result.flags().has(flag) == log.held().flags().has(flag) }
+  claim every item: Item<Int> { result.has(item) == log.stored().holds(item) }
+
+  held = log.held_flags()
+  prove every flag in held {
+    log.held().flags().has(flag.bare()) and log.held().describe(flag.bare()) == flag
+  } by {
+    prove log.flags().has(flag)
+    if log.held().flags().first_where(each => log.held().describe(each) == flag) is some(bare) {
+      prove log.held().flags().has(bare) and log.held().describe(bare).bare() == bare
+    }
+  }
+
+  Reading { pieces: log.pieces(), held }
+}
+
+fn replay(limits: Limits, stream: [Item<Int>], kinds: [Int?]) -> Capture<Int> {
+  proved require is_numbered(stream) and kinds.size == stream.size
   claim if succeeds {
     follows(result, limits, stream) and result.appended() == stream.size
   }
@@ -123,28 +150,32 @@ fn replay(limits: Limits, stream: [Item<Int>]) -> Capture<Int> {
   }
 
   claim if succeeds { result.priorities() == stream.map(item => item.priority) }
-  claim if succeeds and has_room(stream, limits) { keeps_surroundings(result, stream) }
+  claim if succeeds and has_room(stream, kinds, limits) {
+    keeps_surroundings(result, stream, kinds)
+  }
+
   claim if succeeds and weight_of(stream) <= limits.budget { keeps_all(result, stream) }
 
   var log = Capture<Int>.new(limits)
   for at, item in stream {
     invariant follows(log, limits, stream) and log.appended() == at
+    invariant has_kinds(log.held(), kinds)
     invariant log.priorities() == stream[..at].map(each => each.priority)
 
     // Each law holds of the part of the stream that has been appended.
     invariant keeps_start(log.stored(), stream) and keeps_finish(log.stored(), stream)
     invariant keeps_worst(log, stream) and keeps_windows(log, stream)
-    invariant if has_room(stream, limits) { keeps_surroundings(log, stream) }
+    invariant if has_room(stream, kinds, limits) { keeps_surroundings(log, stream, kinds) }
     invariant if weight_of(stream) <= limits.budget { keeps_all(log, stream) }
 
     spec earlier = log
     proof part_weighs_no_more(stream[..at + 1], stream)
-    log.append(item.value, item.weight, item.priority)
-    prove follows(log, limits, stream)
+    log.append(item.value, item.weight, item.priority, kinds[at])
+    prove follows(log, limits, stream) and has_kinds(log.held(), kinds)
     proof start_is_kept(earlier.stored(), log.stored(), stream)
     proof finish_is_kept(earlier.stored(), log.stored(), stream)
     proof windows_are_kept(earlier, log, stream)
-    proof if has_room(stream, limits) { surroundings_are_kept(earlier, log, stream) }
+    proof if has_room(stream, kinds, limits) { surroundings_are_kept(earlier, log, stream, kinds) }
 
     // Only a flag that outranks it could have been held in its place, and there's none.
     prove every worst: Flag {
@@ -169,9 +200,7 @@ pub fn count_below_limit(appended: Size) -> Size {
 
 spec fn Reading.has(self, item: Item<Int>) -> Bool { includes(kept_items(@pieces), item) }
 
-spec fn Reading.flags(self) -> List<Flag> {
-  @held.map(flag => Flag { position: flag.position, priority: flag.priority })
-}
+spec fn Reading.flags(self) -> List<Flag> { @held.map(flag => flag.bare()) }
 
 spec fn window_share(limits: Limits) -> Int { limits.budget - limits.head - limits.tail }
 
@@ -197,18 +226,38 @@ spec fn is_worst(stream: [Item<Int>], flag: Flag) -> Bool {
   }
 }
 
-spec fn is_near_flag(stream: [Item<Int>], limits: Limits, item: Item<Int>) -> Bool {
-  any other in stream {
-    other.priority is not none and -limits.before <= item.position - other.position <= limits.after
+// The priority of the item at a position, if it's flagged and of this kind.
+spec fn level_of(stream: [Item<Int>], kinds: [Int?], kind: Int?, at: Int) -> Int? {
+  if kind is not none and 0 <= at < min(stream.size, kinds.size) and kinds[at] == kind {
+    stream[at].priority
+  } else {
+    none
   }
 }
 
-spec fn surroundings(stream: [Item<Int>], limits: Limits) -> List<Item<Int>> {
-  stream.filter(item => is_near_flag(stream, limits, item))
+// The item at a position is flagged, and higher than every earlier flag of its kind, if it has one.
+spec fn is_new(stream: [Item<Int>], kinds: [Int?], position: Int) -> Bool {
+  opaque
+  0 <= position < min(stream.size, kinds.size)
+    and stream[position].priority is some(priority)
+    and every at in 0..position {
+      if level_of(stream, kinds, kinds[position], at) is some(level) { level < priority }
+    }
 }
 
-spec fn has_room(stream: [Item<Int>], limits: Limits) -> Bool {
-  weight_of(surroundings(stream, limits)) <= window_share(limits)
+spec fn is_near_flag(stream: [Item<Int>], kinds: [Int?], limits: Limits, item: Item<Int>) -> Bool {
+  any other in stream {
+    is_new(stream, kinds, other.position)
+      and -limits.before <= item.position - other.position <= limits.after
+  }
+}
+
+spec fn surroundings(stream: [Item<Int>], kinds: [Int?], limits: Limits) -> List<Item<Int>> {
+  stream.filter(item => is_near_flag(stream, kinds, limits, item))
+}
+
+spec fn has_room(stream: [Item<Int>], kinds: [Int?], limits: Limits) -> Bool {
+  weight_of(surroundings(stream, kinds, limits)) <= window_share(limits)
 }
 
 // The items from `start` up to `end`, apart from those that a share passes over as too heavy.
