@@ -4,7 +4,7 @@ part proofs/stream, proofs/surroundings, proofs/repeats
 import ./capture { Capture, Item, Limits, Piece }
 import ./kinds { HeldFlag }
 import ./pieces { has_exact_markers, includes, kept_items, length, part_weighs_no_more, weight_of }
-import ./room { had_to_go, needed_down_to, was_trimmed_least }
+import ./room { gave_up_lowest, had_to_go, needed_down_to, was_trimmed_least }
 import ./store { Store, crowd, was_crowded_out }
 import ./windows { Flag, Windows, outranks }
 
@@ -30,6 +30,13 @@ pub fn record(limits: Limits, stream: [Item<Int>], kinds: [Int?]) -> Reading {
   claim if succeeds {
     has_exact_markers(result.pieces, stream.map(item => item.priority))
   }
+
+  // A held flag tells of just its own repeats, and the same trouble is never held twice.
+  claim if succeeds {
+    every flag in result.held { has_exact_count(stream, kinds, flag, stream.size) }
+  }
+
+  claim if succeeds { has_no_repeat(kinds, result.flags()) }
 
   // The start and the finish are there, whatever was flagged.
   claim if succeeds {
@@ -120,6 +127,10 @@ pub fn record_within_budget(limits: Limits, stream: [Item<Int>], kinds: [Int?]) 
 
 fn read_back(log: Capture<Int>) -> Reading {
   claim every flag: Flag { result.flags().has(flag) == log.held().flags().has(flag) }
+  claim every flag in result.held {
+    log.held().flags().has(flag.bare()) and log.held().describe(flag.bare()) == flag
+  }
+
   claim every item: Item<Int> { result.has(item) == log.stored().holds(item) }
 
   held = log.held_flags()
@@ -149,6 +160,7 @@ fn replay(limits: Limits, stream: [Item<Int>], kinds: [Int?]) -> Capture<Int> {
     keeps_worst(result, stream) and keeps_windows(result, stream)
   }
 
+  claim if succeeds { keeps_counts(result.held(), stream, kinds, stream.size) }
   claim if succeeds { result.priorities() == stream.map(item => item.priority) }
   claim if succeeds and has_room(stream, kinds, limits) {
     keeps_surroundings(result, stream, kinds)
@@ -159,7 +171,7 @@ fn replay(limits: Limits, stream: [Item<Int>], kinds: [Int?]) -> Capture<Int> {
   var log = Capture<Int>.new(limits)
   for at, item in stream {
     invariant follows(log, limits, stream) and log.appended() == at
-    invariant has_kinds(log.held(), kinds)
+    invariant has_kinds(log.held(), kinds) and keeps_counts(log.held(), stream, kinds, at)
     invariant log.priorities() == stream[..at].map(each => each.priority)
 
     // Each law holds of the part of the stream that has been appended.
@@ -175,6 +187,7 @@ fn replay(limits: Limits, stream: [Item<Int>], kinds: [Int?]) -> Capture<Int> {
     proof start_is_kept(earlier.stored(), log.stored(), stream)
     proof finish_is_kept(earlier.stored(), log.stored(), stream)
     proof windows_are_kept(earlier, log, stream)
+    proof counts_are_kept(earlier.held(), log.held(), stream, kinds, at)
     proof if has_room(stream, kinds, limits) { surroundings_are_kept(earlier, log, stream, kinds) }
 
     // Only a flag that outranks it could have been held in its place, and there's none.
@@ -243,6 +256,51 @@ spec fn is_new(stream: [Item<Int>], kinds: [Int?], position: Int) -> Bool {
     and every at in 0..position {
       if level_of(stream, kinds, kinds[position], at) is some(level) { level < priority }
     }
+}
+
+// A higher flag of the same kind came after this one, and before `end`.
+spec fn is_surpassed(stream: [Item<Int>], kinds: [Int?], flag: Flag, kind: Int?, end: Int) -> Bool {
+  opaque
+  any at in flag.position + 1..end {
+    level_of(stream, kinds, kind, at) is some(level) and level > flag.priority
+  }
+}
+
+// The positions before `end` that are counted on a flag that's held throughout. They're the later
+// flags of its kind, until a higher one comes, whose window outlasts this one's.
+spec fn repeats_of(
+  stream: [Item<Int>],
+  kinds: [Int?],
+  flag: Flag,
+  kind: Int?,
+  end: Int,
+) -> List<Int> {
+  opaque
+  range_list(flag.position + 1, end).filter(
+    at => level_of(stream, kinds, kind, at) is not none
+      and not is_surpassed(stream, kinds, flag, kind, at + 1)
+  )
+}
+
+spec fn has_exact_count(stream: [Item<Int>], kinds: [Int?], flag: HeldFlag, end: Int) -> Bool {
+  repeats = repeats_of(stream, kinds, flag.bare(), flag.kind, end)
+  flag.position < kinds.size
+    and flag.kind == kinds[flag.position]
+    and flag.repeats == repeats.size
+    and flag.latest_repeat == repeats.last()
+}
+
+// Of two flags of one kind, the later has the higher priority.
+spec fn has_no_repeat(kinds: [Int?], flags: [Flag]) -> Bool {
+  every a in flags {
+    every b in flags {
+      if a.position < b.position < kinds.size
+          and kinds[a.position] is not none
+          and kinds[a.position] == kinds[b.position] {
+        a.priority < b.priority
+      }
+    }
+  }
 }
 
 spec fn is_near_flag(stream: [Item<Int>], kinds: [Int?], limits: Limits, item: Item<Int>) -> Bool {
