@@ -52,7 +52,6 @@ pub fn Gaps.marker(self, start: Size, end: ProofOnly<Int>) -> Marker {
   proved require not @has(start - 1) and not @has(end)
   claim result.position == start and result.end() == end and is_exact(result, @priorities)
 
-  prove @has(start)
   @by_position.get(start) else never
 }
 

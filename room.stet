@@ -77,10 +77,6 @@ pub fn make_room<T: Owned>(edit stored: Store<T>, edit held: Windows) {
         or had_to_go(flag, old held.flags(), (old stored).inner_items(), old stored)
     }
 
-    invariant if (old stored).weight() <= budget and (old held).count() <= budget {
-      held.count() == (old held).count() and stored.weight() <= budget
-    }
-
     invariant every item in (old stored).inner_items() {
       if stored.belongs_in_window(item, held) { includes(stored.inner_items(), item) }
     }

@@ -34,7 +34,6 @@ proof fn would_repeat(
   if earlier is some(at) {
     would_repeat(held, stream, kinds, end, kind, at)
   } else {
-    prove is_new(stream, kinds, position)
     prove held.flags().has(Flag { position, priority })
   }
 }
@@ -56,10 +55,6 @@ proof fn new_flags_are_offered(held: Windows, stream: [Item<Int>], kinds: [Int?]
   } by {
     would_repeat(held, stream, kinds, next, kinds[next], at)
   }
-
-  prove is_new(stream, kinds, next)
-    == (stream[next].priority is not none
-      and not held.is_repeat(stream[next].priority, kinds[next]))
 }
 
 spec fn keeps_counts(held: Windows, stream: [Item<Int>], kinds: [Int?], end: Int) -> Bool {
@@ -112,7 +107,6 @@ proof fn leaders_are_kept(
     kind = kinds[flag.position]
     if kind is not none and flag.position != next {
       is_next_higher = level_of(stream, kinds, kind, next) is some(level) and level > flag.priority
-      prove earlier.flags().has(flag)
       prove later.leads(flag, kind) == (earlier.leads(flag, kind) and not is_next_higher)
       prove is_surpassed(stream, kinds, flag, kind, next + 1)
         == (is_surpassed(stream, kinds, flag, kind, next) or is_next_higher)
