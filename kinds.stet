@@ -36,7 +36,7 @@ pub fn Kinds.count_repeat(edit self, flag: Flag, kind: Int) -> Bool {
   edit leader = @by_position[position]
   if leader.priority < flag.priority { return false }
 
-  leader.repeats += 1
+  leader.repeats = Size(leader.repeats + 1)
   leader.latest_repeat = flag.position
   true
 }
@@ -55,7 +55,7 @@ pub fn Kinds.add(edit self, flag: Flag, kind: Int) {
 // Forgets the flag with the lowest priority. If that's a leader, it's the last of its kind.
 pub fn Kinds.remove(edit self, lowest: Flag) {
   proved require every _, held in @by_position { held.priority >= @describe(lowest).priority }
-  claim not @by_position.has(lowest.position)
+  claim every position, _ in @by_position { position != lowest.position }
   claim every other: Int {
     other == lowest.position or @by_position.get(other) == (old @by_position).get(other)
   }

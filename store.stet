@@ -74,7 +74,8 @@ pub fn Store.add(edit self, take item: Item<T>, windows: Windows) {
   claim every kept in @kept() { identical(kept, old item) or (old self).holds(kept) }
   claim if is_kept { @holds(old item) }
   claim every earlier in (old self).kept() { @holds(earlier) }
-  claim @accounts_for_all() and @gaps.priorities == old @gaps.priorities + [old item.priority]
+  claim @gaps.priorities == old @gaps.priorities + [old item.priority]
+  claim @accounts_for_all() by { @accounts_for_next(old item, is_kept, old self) }
 
   @appended = count_one_more(@appended)
   @gaps.note_next(proof_only(item.priority))
@@ -465,7 +466,24 @@ pub proof fn Store.keeps_each_once(self) {
   claim every item in @kept() { item.position < @appended }
 }
 
-// Everything is still accounted for if just one item has gone, and it's now in a gap.
+// Everything is still accounted for if nothing has gone, and the next item is kept or in a gap.
+proof fn Store.accounts_for_next(self, next: Item<T>, is_kept: Bool, earlier: Store<T>) {
+  require earlier.accounts_for_all() and next.position == earlier.appended == @appended - 1
+  require @gaps.priorities == earlier.gaps.priorities + [next.priority]
+  require every item in @kept() { (is_kept and identical(item, next)) or earlier.holds(item) }
+  require (not is_kept or @holds(next)) and every item in earlier.kept() { @holds(item) }
+  require every position: Int {
+    @gaps.has(position)
+      == ((position == next.position and not is_kept) or earlier.gaps.has(position))
+  }
+
+  claim @accounts_for_all()
+
+  prove every item in earlier.kept() { includes(@kept(), item) }
+  prove every item in @kept() { identical(item, next) or includes(earlier.kept(), item) }
+}
+
+// It also is if just one item has gone, and that's now in a gap.
 proof fn Store.accounts_for_loss(self, lost: Item<T>, earlier: Store<T>) {
   require earlier.accounts_for_all() and @has_same_ends(earlier)
   require every item in @inner_items() { includes(earlier.inner_items(), item) }

@@ -107,6 +107,12 @@ pub fn Windows.give_up_lowest(edit self) -> Span? {
   _ = @positions.remove(flag.position)
   @kinds.remove(flag)
 
+  // A program that adds the package needs this step, though the proof here passes without it.
+  prove every position, held in @kinds.by_position { @ranking.items().has(held.bare()) } by {
+    prove (old @kinds).by_position.get(position) == held and held.position != flag.position
+    prove (old @ranking).items().has(held.bare())
+  }
+
   // Any other window that overlaps this one does so from one side, and no more than the nearest.
   var start = flag.position - @before, end = flag.position + @after + 1
   if @last_flag_below(flag.position) is some(earlier) { start = max(start, earlier + @after + 1) }

@@ -22,7 +22,7 @@ data Sample { volts: F64, tags: List<Text> }
 fn main() {
   var log = Capture<Sample>.new(Limits { budget: 9, head: 1, tail: 2, before: 1, after: 1 })
   for step in 0..1000 {
-    log.append(Sample { volts: 1.5, tags: [] }, 1, if step == 500 { 9 } else { none })
+    log.append(Sample { volts: 1.5, tags: [] }, 1, if step >= 500 { 9 } else { none }, kind: 7)
   }
 
   Console.print("{log.pieces().size} pieces, {log.held_flags().size} flag")
