@@ -36,6 +36,7 @@ pub fn Kinds.count_repeat(edit self, flag: Flag, kind: Int) -> Bool {
   edit leader = @by_position[position]
   if leader.priority < flag.priority { return false }
 
+  // With `+= 1`, Stet would leave a counter's guard unproved, and `stet add` would report it.
   leader.repeats = Size(leader.repeats + 1)
   leader.latest_repeat = flag.position
   true
