@@ -1,7 +1,8 @@
 # capture
 A bounded record of an endless stream, such as a build log or an instrument's trace. It keeps the
 beginning, the end and the surroundings of flagged items, all under their original positions. It
-keeps other items while there's room, and counts what it leaves out.
+keeps other items while there's room, and counts what it leaves out. Trouble that repeats is shown
+once, with how often it came.
 
 Add it to a project with `stet add PATH/TO/THIS/FOLDER logs/capture`.
 
@@ -11,50 +12,67 @@ import logs/capture { Capture, Limits }
 fn main() {
   var log = Capture<Text>.new(Limits { budget: 100, head: 14, tail: 20, before: 1, after: 1 })
   for step in 0..1000 {
-    line = if step == 500 { "disk full" } else { "step {step}" }
+    has_failed = step is 500 | 600 | 700
+    line = if has_failed { "disk full" } else { "step {step}" }
 
     // An item has to weigh at least 1, so count a line's ending, in case the line is blank.
-    log.append(line, weight: line.size + 1, priority: if step == 500 { 9 } else { none })
+    log.append(line, weight: line.size + 1, priority: if has_failed { 9 } else { none }, kind: 28)
   }
 
   for piece in log.pieces() {
     match piece {
       :kept(items) => for item in items { Console.print("{item.position}: {item.value}") }
-      :elided(marker) => Console.print("... {marker.count} left out")
+      :elided(marker) => Console.print("... {marker.count} left out, {marker.flagged} flagged")
     }
   }
+
+  for flag in log.held_flags() { Console.print("{flag.position} has {flag.repeats} repeats") }
 }
 ```
 ```text
 0: step 0
 1: step 1
-... 497 left out
+... 497 left out, 0 flagged
 499: step 499
 500: disk full
 501: step 501
-... 492 left out
+... 492 left out, 2 flagged
 994: step 994
 995: step 995
 996: step 996
 997: step 997
 998: step 998
 999: step 999
+500 has 2 repeats
 ```
 
 demo/main.stet shortens a log on standard input, and flags its errors and warnings:
 
 ```sh
 stet build demo/main.stet -o tmp/shorten
-seq 100000 | sed 's/^5000$/error: disk full/' | tmp/shorten
+seq 100000 | sed 's/^5.00$/error: retry & refused/' | tmp/shorten
 ```
+Among its lines are these:
+```text
+> 5000: error: retry 5000 refused (9 more, the last at line 5900)
+  5001: 5001
+  5002: 5002
+... 94,373 lines left out (9 flagged, worst: error)
+```
+
+It takes two flagged lines to be of one kind if they're the same once the digits 0 to 9 are removed.
+That lumps together retries, times and line numbers, but also troubles that only a number tells
+apart: `error 404` and `error 500`, or `error: sda1 failed` and `error: sda2 failed`. Lines that
+differ by a name or by the letters of a hexadecimal id stay apart. The kind is a 64-bit hash, so
+lines that were crafted to collide would be lumped together too.
 
 ## Calls
 | Call | What it does |
 |-|-|
 | `Capture<T>.new(limits)` | Makes an empty capture of any type of value. Fails with `BadLimits` if the budget is 0, `head + tail` exceeds it, or `before` exceeds `tail`. |
-| `append(value, weight, priority)` | Adds the next item. The weight is 1 or more, in a unit of your choice. A priority, which is any Int, flags the item. Leave it out for an ordinary one. |
-| `pieces()` | Returns a copy of the kept stretches and the markers, in order. An item has its `position` (from 0), `value`, `weight` and `priority`, and a marker has its `position` and `count`. You can go on appending. |
-| `held_flags()` | Returns the position and priority of each flag whose window hasn't been given up. |
+| `append(value, weight, priority, kind)` | Adds the next item. The weight is 1 or more, in a unit of your choice. A priority, which is any Int, flags the item. Leave it out for an ordinary one. A flag may also have a kind, which is any Int, such as an error code. A kind with no priority is ignored. |
+| `pieces()` | Returns a copy of the kept stretches and the markers, in order. An item has its `position` (from 0), `value`, `weight` and `priority`. A marker has its `position` and `count`, how many of its items were `flagged`, and their `highest_priority`, if there are any. You can go on appending. |
+| `held_flags()` | Returns each flag whose window hasn't been given up, with its `position`, `priority` and `kind`, the number of `repeats` that were counted on it, and the position of the `latest_repeat`, if there is one. |
 | `appended()`, `kept_weight()` | The number of items so far, and the weight of those that are kept. |
 
 ## What's kept
@@ -64,6 +82,11 @@ seq 100000 | sed 's/^5000$/error: disk full/' | tmp/shorten
   that fit in `tail`. Flags never take room from either.
 - **A window** is a flagged item, with `before` items before it and `after` items after it. Windows
   that touch are read as one stretch, and an item that they share is charged once.
+- **A repeat** is a flag that comes while a window is held whose flag has the same kind, and the
+  same or a higher priority. It has no window, and is counted on the held flag of its kind with the
+  highest priority. Its item is kept or left out as an unflagged one would be, and keeps its
+  priority. A flag with no kind is never a repeat. A count goes with its window, and once no window
+  of a kind is held, that kind's next flag opens one afresh.
 - **A spare item** is one that's still kept, though the head, the tail and the held windows don't
   hold it. It's charged and read back like any other, and stays until its room is needed. A new
   window takes in the spare items that it reaches. A full capture may have none, so make `tail`
@@ -78,10 +101,18 @@ seq 100000 | sed 's/^5000$/error: disk full/' | tmp/shorten
   a tie. Its items that nothing else holds become spare, and go as above. The last window is trimmed
   instead, starting with the items farthest from its flag.
 
-Memory depends on the budget, and not on the length of the stream. With a budget of 200,000, an
-append took about 120 ns in a stream with no flags, and up to 650 ns with every item flagged. With
-a budget of 2 million, those took about 130 ns and up to 1 µs. The slowest stream that was tried
-held 2 million windows of one item, and took 2.6 µs.
+Memory depends on the budget, and not on the length of the stream or on how many kinds or gaps it
+has had. An append took about this long, in the best of several runs of test/long_streams.stet:
+
+| Stream | Budget of 200,000 | Budget of 2 million |
+|-|-|-|
+| No flags | 60 ns | 75 ns |
+| Nearly every item a repeat | 65 ns | 100 ns |
+| Every item flagged, with no kinds | up to 300 ns | up to 600 ns |
+| Every item flagged, each with a different kind | 400 ns | 1 µs |
+
+The slowest stream that was tried held 2 million windows of one item, with a gap after each. It took
+2.3 µs with no kinds, and 3.2 µs and about 1 GB with a different kind for every flag.
 
 ## What's proved
 **What you read back is true.**
@@ -91,6 +122,14 @@ held 2 million windows of one item, and took 2.6 µs.
   counted once.
 - An item that's read back has the value, weight and priority that were appended at its position.
   `held_flags()` lists only flags that you raised, once each and in order.
+
+**Hidden trouble and repeats are counted exactly.**
+- Each marker's count of flagged items, and its highest priority, are those of exactly the items
+  that it stands for.
+- A held flag has the kind that you gave it. Its count and latest position are those of exactly the
+  later flags of that kind that came before any with a higher priority than its own.
+- A repeat opens no window, so two held flags only have the same kind if the later one is higher.
+  Every other flag opens one. What follows holds for streams with any kinds.
 
 **Nothing is left out while there's room for it.**
 - An append leaves nothing out if the new item fits in the budget beside what's kept. If your whole
@@ -121,6 +160,8 @@ went.
 
 **A held window has its surroundings.**
 - If all of a stream's windows fit in the windows' share together, they're all read back whole.
+  That takes room only for the flags that have no kind, or are higher than all earlier ones of their
+  kind, however many repeats there are.
 - A window starts with every item in its reach that's still kept when its flag comes, and gains the
   later ones.
 - It loses none of them, unless it's the only one left and they exceed the budget. Then it keeps
@@ -141,8 +182,9 @@ stream (proved.stet) for Int. They take Stet's own collections on trust, and say
 running out of memory.
 
 **Only tested:** the demo; that a program can add the package and record a type of its own; exactly
-how many of a given-up window's items stay; and that a whole stream holds the same flags as it would
-if no spare item were kept beyond the next flag's reach. Speed and memory are only measured. The
+how many of a given-up window's items stay; that a stream keeps exactly the same items and windows
+as it would with its repeats unflagged; and that a whole stream holds the same flags as it would if
+no spare item were kept beyond the next flag's reach. Speed and memory are only measured. The
 package is also tested against a slow model that remembers the whole stream, and on streams of a
 million items.
 
