@@ -22,7 +22,8 @@ None.
     flags.
 13. No flag vanishes unreported: each marker's count of flagged items, and its highest priority, are
     those of exactly the items that it stands for.
-14. A held flag's count and latest position are those of exactly the repeats that were counted on it.
+14. A held flag's count and latest position are those of exactly the repeats that were counted
+    on it.
 15. Memory depends only on the budget, however many kinds or gaps the stream has had.
 
 ## Other rules

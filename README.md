@@ -111,8 +111,8 @@ has had. An append took about this long, in the best of several runs of test/lon
 | Every item flagged, with no kinds | up to 300 ns | up to 600 ns |
 | Every item flagged, each with a different kind | 400 ns | 1 µs |
 
-The slowest stream that was tried held 2 million windows of one item, with a gap after each. It took
-2.3 µs with no kinds, and 3.2 µs and about 1 GB with a different kind for every flag.
+The slowest stream that was tried held 2 million windows of one item, with a gap after each. It
+took 2.3 µs with no kinds, and 3.2 µs and about 1 GB with a different kind for every flag.
 
 ## What's proved
 **What you read back is true.**
