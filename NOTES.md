@@ -1,7 +1,14 @@
 # Notes
 
 ## Open questions
-None.
+**What should a range give when its edge falls inside a marker that hides flagged items?** The
+ticket for ranges asks for every marker to be cut at the edge. But a capture has only a gap's
+totals, since remembering each hidden flag would break rule 15. So it can't tell how many flags are
+in a part of the gap, or their highest priority, and any guess would break rule 13.
+
+For now the rules win: **such a marker comes back whole,** as in a full read, and reaches outside
+the range. Every other piece is cut. If it has to be cut too, then either rule 13 must let a cut
+marker give its whole gap's figures as upper limits, with a new field to say so, or rule 15 must go.
 
 ## Rules that must always hold
 1. The kept items plus the counts in the markers equal the number appended.
@@ -25,6 +32,10 @@ None.
 14. A held flag's count and latest position are those of exactly the repeats that were counted
     on it.
 15. Memory depends only on the budget, however many kinds or gaps the stream has had.
+16. A range gives me exactly the kept items that a full read has at those positions, in order and
+    unaltered.
+17. The range from 0 to the number appended is the same as a full read.
+18. Reading a range changes nothing in the capture.
 
 ## Other rules
 - Windows that touch are joined when they're read, but each keeps its own priority and is given up
