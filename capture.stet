@@ -8,7 +8,7 @@ must only panic explicitly
 import sorted
 import ./kinds
 import ./limits
-import ./pieces { has_exact_markers, includes, kept_items, length, tiles }
+import ./pieces { covers, has_exact_markers, includes, kept_items, length, tiles }
 import ./room { gave_up_lowest, had_to_go, is_protected, make_room, was_trimmed_least }
 import ./store { Store, was_crowded_out }
 import ./windows { Windows }
@@ -153,12 +153,33 @@ pub fn Capture.append(
 pub fn Capture.pieces<T: Owned + Copy>(self) -> List<Piece<T>> {
   claim terminates
   claim never panics
-  claim result.sum(piece => length(piece)) == @appended() and tiles(result, @appended())
+  claim result.sum(piece => length(piece)) == @appended() and tiles(result, 0, @appended())
   claim is_permutation(kept_items(result), @store.kept())
   claim kept_items(result).sum(item => item.weight) == @kept_weight() <= @store.limits.budget
   claim has_exact_markers(result, @priorities())
+  claim identical(result, @pieces_in(0, @appended()))
 
-  pieces.split(@store.items(), @store.gaps, @store.appended)
+  all = @pieces_in(0, @appended())
+  prove identical(@kept().filter(item => 0 <= item.position < @appended()), @kept())
+  prove @kept().sum(item => item.weight) == @kept_weight()
+  proof pieces.whole_stream_is_tiled(all, @priorities())
+  proof pieces.reordering_keeps_weight(kept_items(all), @kept())
+  all
+}
+
+// Returns the pieces from `start` up to but not including `end`, cut at those edges. A marker that
+// hides flagged items is never cut, so it can reach outside the range.
+pub fn Capture.pieces_in<T: Owned + Copy>(self, start: Size, end: Size) -> List<Piece<T>> {
+  claim terminates
+  claim never panics
+  claim covers(result, start, min(end, @appended()))
+  claim is_permutation(
+    kept_items(result),
+    @store.kept().filter(item => start <= item.position < end),
+  )
+  claim has_exact_markers(result, @priorities())
+
+  pieces.split(@store.items_in(start, end), @store.gaps, start, min(end, @appended()))
 }
 
 // Returns the flags whose windows haven't been given up, in order of position.

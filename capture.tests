@@ -395,6 +395,88 @@ test "a repeat gets no window even if its own append gives up the one that it wa
     == marker(22, 47, flagged: 2, highest: 1)
 }
 
+// The stretch from `first` to `last`, of items that weigh 1. One of them may have priority 2.
+fn kept(first: Size, last: Size, flagged_at: Int? = none) -> Piece<Int> {
+  :kept(List.filled_by(last - first + 1, at => {
+    position = first + at
+    priority = if position == flagged_at { 2 } else { none }
+    Item { position, value: position, weight: 1, priority }
+  }))
+}
+
+fn elided(first: Size, last: Size, flagged: Size = 0, highest: Int? = none) -> Piece<Int> {
+  :elided(marker(first, last, flagged, highest))
+}
+
+// It keeps 0 to 1, 4 to 6, 29 to 31 and 36 to 39.
+fn forty_items() -> Capture<Int> {
+  with_kinds(twelve_items, 40, [(5, 2, 7), (10, 2, 7), (15, 2, 7), (20, 2, 7), (30, 2, 8)])
+}
+
+test "a range cuts the stretches at its edges" {
+  capture = forty_items()
+  expect capture.pieces_in(5, 31) == [
+    kept(5, 6, flagged_at: 5),
+    elided(7, 28, flagged: 3, highest: 2),
+    kept(29, 30, flagged_at: 30),
+  ]
+  expect capture.pieces_in(7, 29) == [elided(7, 28, flagged: 3, highest: 2)]
+  expect capture.pieces_in(30, 31) == [kept(30, 30, flagged_at: 30)]
+}
+
+test "a range cuts a marker that hides no flag" {
+  capture = forty_items()
+  expect capture.pieces_in(3, 34) == [
+    elided(3, 3),
+    kept(4, 6, flagged_at: 5),
+    elided(7, 28, flagged: 3, highest: 2),
+    kept(29, 31, flagged_at: 30),
+    elided(32, 33),
+  ]
+  expect capture.pieces_in(33, 35) == [elided(33, 34)]
+}
+
+test "a marker that hides flags comes back whole, so that its figures stay true" {
+  capture = forty_items()
+  whole = elided(7, 28, flagged: 3, highest: 2)
+  expect capture.pieces_in(6, 12) == [kept(6, 6), whole]
+  expect capture.pieces_in(28, 30) == [whole, kept(29, 29)]
+  expect capture.pieces_in(11, 14) == [whole]
+}
+
+test "a range stops at the end of the stream" {
+  capture = forty_items()
+  expect capture.pieces_in(38, each(1000, 1 << 56)) == [kept(38, 39)]
+  expect capture.pieces_in(0, 40) == capture.pieces() and capture.pieces().size == 7
+}
+
+test "a range with no positions has no pieces, even inside a marker that hides flags" {
+  (start, end) = each((5, 5), (6, 4), (40, 50), (15, 15), (20, 10), (1 << 56, 0))
+  expect forty_items().pieces_in(start, end).is_empty()
+}
+
+test "a range tells of a flag that was too heavy to keep" {
+  var capture = with_flags(ten_items, 5, [])
+  capture.append(5, 1000, priority: 3)
+  for position in 6..20 { capture.append(position, 1) }
+  expect capture.pieces_in(4, 9)
+    == [kept(4, 4), elided(5, 5, flagged: 1, highest: 3), kept(6, 6), elided(7, 8)]
+}
+
+test "a range can be read between appends" {
+  var capture = Capture<Int>.new(Limits { budget: 6, head: 2, tail: 2, before: 0, after: 0 })
+  expect capture.pieces_in(1, 5).is_empty()
+
+  for position in 0..3 { capture.append(position, 1) }
+  expect capture.pieces_in(1, 5) == [kept(1, 2)]
+
+  for position in 3..6 { capture.append(position, 1) }
+  expect capture.pieces_in(1, 5) == [kept(1, 4)]
+
+  for position in 6..10 { capture.append(position, 1) }
+  expect capture.pieces_in(1, 5) == [kept(1, 1), elided(2, 4)]
+}
+
 // Room is made one append at a time, and nothing comes back. The owner has accepted these.
 
 test "a heavy item can cost a lone window its farther items, and then not be kept either" {

@@ -46,13 +46,28 @@ pub fn Gaps.add(edit self, position: Size, priority: Int?) {
   _ = @by_position.put(gap.position, gap)
 }
 
-// Returns the marker of a whole gap.
-pub fn Gaps.marker(self, start: Size, end: ProofOnly<Int>) -> Marker {
+// Returns the marker for a part of a gap. If the gap hides flags, it returns the whole gap's, since
+// a part's figures would depend on where the flags were, and there's no room to remember that.
+pub fn Gaps.marker(self, start: Size, end: Size) -> Marker {
   proved require start < end and every position in start..end { @has(position) }
-  proved require not @has(start - 1) and not @has(end)
-  claim result.position == start and result.end() == end and is_exact(result, @priorities)
+  claim result.position <= start and end <= result.end() and is_exact(result, @priorities)
+  claim result.position == start or (result.flagged > 0 and @has(start - 1))
+  claim result.end() == end or (result.flagged > 0 and @has(end))
 
-  @by_position.get(start) else never
+  gap = @containing(start)
+  if gap.flagged > 0 { return gap }
+
+  proof part_hides_no_flag(gap, start, end, @priorities)
+  Marker { position: start, count: end - start }
+}
+
+fn Gaps.containing(self, position: Size) -> Marker {
+  proved require @has(position)
+  claim result.position <= position < result.end()
+  claim any entry in @by_position.entries() { entry.value == result }
+
+  var earlier = @by_position.iter().at_most(position).descending()
+  (earlier.next() else never).value
 }
 
 fn Gaps.ending_at(self, end: Int) -> Marker? {
@@ -106,4 +121,13 @@ pub spec fn Gaps.complement<T: Owned>(self, items: [Item<T>], appended: Int) -> 
     and every position in 0..appended {
       @has(position) or any item in items { item.position == position }
     }
+}
+
+proof fn part_hides_no_flag(gap: Marker, start: Size, end: Size, priorities: [Int?]) {
+  require is_exact(gap, priorities) and gap.flagged == 0
+  require gap.position <= start < end <= gap.end()
+  claim is_exact(Marker { position: start, count: end - start }, priorities)
+
+  prove every position in gap.position..gap.end() { priorities[position] is none }
+  prove every priority in priorities[start..end] { priority is none }
 }

@@ -20,27 +20,38 @@ pub data Marker {
 
 pub type Piece<T: Owned> = kept(List<Item<T>>) | elided(Marker)
 
-// Groups the items that were kept from a stream into stretches, and marks each gap.
-pub fn split<T: Owned>(take items: List<Item<T>>, gaps: Gaps, appended: Size) -> List<Piece<T>> {
-  proved require is_ascending(items) and every item in items { item.position < appended }
-  proved require gaps.complement(items, appended)
-  claim result.sum(piece => length(piece)) == appended
-  claim identical(kept_items(result), old items)
-  claim tiles(result, appended) and has_exact_markers(result, gaps.priorities)
+// Groups the items that were kept from a range of positions into stretches, and marks each gap.
+pub fn split<T: Owned>(
+  take items: List<Item<T>>,
+  gaps: Gaps,
+  start: Size,
+  end: Size,
+) -> List<Piece<T>> {
+  proved require is_ascending(items)
+  proved require every item in items {
+    start <= item.position < end and not gaps.has(item.position)
+  }
 
-  var pieces = List<Piece<T>>(), stretch = List<Item<T>>(), next = 0
+  proved require every position in start..end {
+    gaps.has(position) or any item in items { item.position == position }
+  }
+
+  claim identical(kept_items(result), old items)
+  claim covers(result, start, end) and has_exact_markers(result, gaps.priorities)
+
+  var pieces = List<Piece<T>>(), stretch = List<Item<T>>(), next: Int = start
   for at, item in take items {
-    invariant pieces.sum(piece => length(piece)) + stretch.size == next
     invariant identical(kept_items(pieces) + stretch, (old items)[..at])
-    invariant next == if at == 0 { 0 } else { (old items)[at - 1].position + 1 }
+    invariant next == if at == 0 { start } else { (old items)[at - 1].position + 1 }
     invariant (at == 0) == stretch.is_empty()
-    invariant tiles(pieces, next - stretch.size) and has_exact_markers(pieces, gaps.priorities)
+    invariant leads_to(pieces, start, next - stretch.size)
+    invariant has_exact_markers(pieces, gaps.priorities)
     invariant pieces.size == 0 or (at > 0 and pieces[pieces.size - 1] is :elided(_))
     invariant every i in 0..stretch.size { stretch[i].position == next - stretch.size + i }
 
     if item.position > next {
       end_stretch(edit pieces, replace(edit stretch, []))
-      pieces.push(:elided(gaps.marker(next, proof_only(item.position))))
+      pieces.push(:elided(gaps.marker(next, item.position)))
     }
 
     next = item.position + 1
@@ -48,9 +59,7 @@ pub fn split<T: Owned>(take items: List<Item<T>>, gaps: Gaps, appended: Size) ->
   }
 
   end_stretch(edit pieces, stretch)
-  if appended > next {
-    pieces.push(:elided(gaps.marker(next, proof_only(appended))))
-  }
+  if end > next { pieces.push(:elided(gaps.marker(next, end))) }
 
   pieces
 }
@@ -85,6 +94,11 @@ pub proof fn part_weighs_no_more<T: Owned>(part: [Item<T>], whole: [Item<T>]) {
   }
 }
 
+pub proof fn reordering_keeps_weight<T: Owned>(items: [Item<T>], reordered: [Item<T>]) {
+  require is_permutation(items, reordered)
+  claim weight_of(items) == weight_of(reordered)
+}
+
 // How many of the stream's items a piece accounts for.
 pub spec fn length<T: Owned>(piece: Piece<T>) -> Int {
   match piece {
@@ -100,15 +114,39 @@ pub spec fn kept_items<T: Owned>(pieces: [Piece<T>]) -> List<Item<T>> {
   })
 }
 
-// The pieces run from position 0 to `end`, each starting where the one before it stops. None is
+// The pieces tile the range. They only reach past an edge where it falls inside a marker that hides
+// flags.
+pub spec fn covers<T: Owned>(pieces: [Piece<T>], start: Int, end: Int) -> Bool {
+  if start >= end { return pieces.size == 0 }
+  if pieces.last() is some(:elided(last)) and last.overhangs(end) {
+    leads_to(pieces, start, last.end())
+  } else {
+    leads_to(pieces, start, end)
+  }
+}
+
+// As `covers`, but they stop exactly at `end`.
+spec fn leads_to<T: Owned>(pieces: [Piece<T>], start: Int, end: Int) -> Bool {
+  if pieces.first() is some(:elided(first)) and first.overhangs(start) {
+    tiles(pieces, first.position, end)
+  } else {
+    tiles(pieces, start, end)
+  }
+}
+
+spec fn Marker.overhangs(self, edge: Int) -> Bool { @flagged > 0 and @position < edge < @end() }
+
+// The pieces run from `start` to `end`, each starting where the one before it stops. None is
 // empty, no stretch has a hole, and stretches and markers take turns.
-pub spec fn tiles<T: Owned>(pieces: [Piece<T>], end: Int) -> Bool {
-  if pieces.size == 0 { return end == 0 }
+pub spec fn tiles<T: Owned>(pieces: [Piece<T>], start: Int, end: Int) -> Bool {
+  claim if result { pieces.sum(piece => length(piece)) == end - start }
+
+  if pieces.size == 0 { return end == start }
   last = pieces[pieces.size - 1]
   earlier = pieces[..pieces.size - 1]
-  start = end - length(last)
-  starts_at(last, start)
-    and tiles(earlier, start)
+  last_start = end - length(last)
+  starts_at(last, last_start)
+    and tiles(earlier, start, last_start)
     and (earlier.size == 0 or (earlier[earlier.size - 1] is :kept(_)) != (last is :kept(_)))
 }
 
@@ -140,4 +178,12 @@ pub spec fn has_exact_markers<T: Owned>(pieces: [Piece<T>], priorities: [Int?]) 
   every piece in pieces {
     if piece is :elided(marker) { is_exact(marker, priorities) }
   }
+}
+
+// No marker can overhang an edge of the stream itself.
+pub proof fn whole_stream_is_tiled<T: Owned>(pieces: [Piece<T>], priorities: [Int?]) {
+  require covers(pieces, 0, priorities.size) and has_exact_markers(pieces, priorities)
+  claim tiles(pieces, 0, priorities.size)
+
+  if pieces.last() is some(:elided(last)) { prove is_exact(last, priorities) }
 }

@@ -8,7 +8,7 @@ fn pieces_of(kept: [Size], appended: Size) -> List<Piece<Int>> {
     if not kept.has(position) { left_out.add(position, none) }
   }
 
-  split(items_at(kept), left_out, appended)
+  split(items_at(kept), left_out, 0, appended)
 }
 
 fn marker(position: Size, count: Size) -> Piece<Int> { :elided(Marker { position, count }) }

@@ -49,7 +49,7 @@ pub fn Store.weight(self) -> Int {
 fn Store.reach_start(self) -> Int { @appended - @limits.before }
 
 // Returns copies of the items, in order of position.
-pub fn Store.items<T: Owned + Copy>(self) -> List<Item<T>> {
+fn Store.items<T: Owned + Copy>(self) -> List<Item<T>> {
   claim is_permutation(result, @kept())
   claim is_ascending(result) and every item in result { item.position < @appended }
   claim result.sum(item => item.weight) == @weight()
@@ -58,6 +58,16 @@ pub fn Store.items<T: Owned + Copy>(self) -> List<Item<T>> {
 
   // The parts can interleave, since each passes over the items that are too heavy for it.
   items.sort_by_int(item => item.position)
+  items
+}
+
+// The same, but only those from `start` up to `end`.
+pub fn Store.items_in<T: Owned + Copy>(self, start: Size, end: Size) -> List<Item<T>> {
+  claim is_permutation(result, @kept().filter(item => start <= item.position < end))
+  claim is_ascending(result)
+
+  var items = @items()
+  if start > 0 or end < @appended { items.retain(item => start <= item.position < end) }
   items
 }
 

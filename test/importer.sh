@@ -25,9 +25,10 @@ fn main() {
     log.append(Sample { volts: 1.5, tags: [] }, 1, if step >= 500 { 9 } else { none }, kind: 7)
   }
 
-  Console.print("{log.pieces().size} pieces, {log.held_flags().size} flag")
+  in_range = log.pieces_in(400, 501).size
+  Console.print("{log.pieces().size} pieces, {in_range} in range, {log.held_flags().size} flag")
 }
 END
 
 stet prove --thorough
-test "$(stet run)" = "5 pieces, 1 flag"
+test "$(stet run)" = "5 pieces, 2 in range, 1 flag"
