@@ -85,19 +85,29 @@ fn Model.append(edit self, item: Item<Int>, kind: Int?) {
   }
 }
 
+fn Model.piece_for(self, run: [Item<Int>]) -> Piece<Int> {
+  if @kept.has(run[0]) { return :kept(copy run) }
+
+  priorities = run.filter_map(item => item.priority)
+  :elided(Marker {
+    position: run[0].position,
+    count: run.size,
+    flagged: priorities.size,
+    highest_priority: priorities.max(),
+  })
+}
+
 fn Model.pieces(self) -> List<Piece<Int>> {
-  @stream.chunks_by(item => @kept.has(item)).map(run => {
-    if @kept.has(run[0]) {
-      Piece<Int>.kept(copy run)
-    } else {
-      priorities = run.filter_map(item => item.priority)
-      Piece<Int>.elided(Marker {
-        position: run[0].position,
-        count: run.size,
-        flagged: priorities.size,
-        highest_priority: priorities.max(),
-      })
-    }
+  @stream.chunks_by(item => @kept.has(item)).map(run => @piece_for(run))
+}
+
+fn Model.pieces_in(self, start: Size, end: Size) -> List<Piece<Int>> {
+  @stream.chunks_by(item => @kept.has(item)).filter_map(run => {
+    inside = run.filter(item => start <= item.position < end)
+    if inside.is_empty() { return none }
+
+    hides_flags = run.any(item => item.priority is not none and not @kept.has(item))
+    if hides_flags { @piece_for(run) } else { @piece_for(inside) }
   })
 }
 
@@ -120,9 +130,11 @@ fn expect_agreement(limits: Limits, steps: [(Int, Int?, Int?)]) {
   }
 }
 
-fn kept_by(real: Capture<Int>) -> List<Item<Int>> {
-  real.pieces().flat_map(piece => if piece is :kept(items) { copy items } else { [] })
+fn items_of(pieces: [Piece<Int>]) -> List<Item<Int>> {
+  pieces.flat_map(piece => if piece is :kept(items) { copy items } else { [] })
 }
+
+fn kept_by(real: Capture<Int>) -> List<Item<Int>> { items_of(real.pieces()) }
 
 type Small = Int where 0 <= it <= 6
 type SmallWeight = Int where 1 <= it <= 8
@@ -160,6 +172,25 @@ test "it agrees with the model on short streams with kinds" (
     limits_with(head, tail, spare, before, after),
     steps.map(((weight, priority, kind)) => (weight, priority, kind)),
   )
+}
+
+test "it agrees with the model on every range" {
+  var rng = random.new(each(0..100))
+  limits = limits_with(rng.below(5), rng.below(5), rng.below(16), rng.below(3), rng.below(3))
+  var real = Capture<Int>.new(limits), model = Model { limits }
+  for position in 0..rng.below(30) {
+    weight = 1 + rng.below(if rng.below(8) == 0 { 30 } else { 2 })
+    priority = if rng.below(4) == 0 { rng.below(4) - 1 } else { none }
+    kind = rng.below(4)
+    real.append(position * 7, weight, priority, kind)
+    model.append(Item { position, value: position * 7, weight, priority }, kind)
+  }
+
+  for start in 0..=real.appended() + 1 {
+    for end in 0..=real.appended() + 1 {
+      expect real.pieces_in(start, end) == model.pieces_in(start, end)
+    }
+  }
 }
 
 // This doesn't use the model, which could share a wrong rule with the package.
@@ -233,6 +264,37 @@ test "a capture keeps the same items and windows as if its repeats hadn't been f
     expect real.held_flags().map(flag => Flag { position: flag.position, priority: flag.priority })
       == unrepeated.held_flags()
   }
+}
+
+// Nor does this, which reads a range after each append to one of two captures.
+test "a range has a full read's items, tells of each flag that it lacks, and changes nothing" (
+  head: Small,
+  tail: Small,
+  spare: Small,
+  steps: List<(SmallWeight, Few?, Small, Small)>,
+) {
+  limits = limits_with(head, tail, spare * 3, before: 1, after: 1)
+  var real = Capture<Int>.new(limits), unread = Capture<Int>.new(limits)
+  for position, (weight, priority, start, half_end) in steps {
+    real.append(position, weight, priority)
+    unread.append(position, weight, priority)
+
+    end = half_end * 2
+    range = real.pieces_in(start, end)
+    expect items_of(range) == kept_by(real).filter(item => start <= item.position < end)
+    expect real.pieces_in(0, real.appended()) == real.pieces()
+    for at in start..min(end, real.appended()) {
+      level = steps[at].1 else continue
+      expect range.any(piece => match piece {
+        :kept(items) => items.any(item => item.position == at and item.priority == level)
+        :elided(marker) => 0 <= at - marker.position < marker.count
+          and marker.highest_priority is some(highest)
+          and highest >= level
+      })
+    }
+  }
+
+  expect real.pieces() == unread.pieces() and real.held_flags() == unread.held_flags()
 }
 
 // Generated lists are short and busy, so these have quiet spells, many ties and a few huge items.
