@@ -1,6 +1,6 @@
 // Runs long streams of several shapes through a large capture, checks what's read back, and prints
 // how long each took. An argument sets the number of items in each stream.
-import capture { Capture, Flag, Limits, Piece }
+import capture { Capture, Flag, Item, Limits, Piece }
 
 type Shape =
   | quiet
@@ -137,6 +137,23 @@ fn reports_every_flag(trace: Capture<Int>, shape: Shape, budget: Size) -> Bool {
   })
 }
 
+fn items_of(pieces: [Piece<Int>]) -> List<Item<Int>> {
+  pieces.flat_map(piece => if piece is :kept(items) { copy items } else { [] })
+}
+
+// Whether reading the stream in three ranges gives each kept item once, in its own range.
+fn reads_in_ranges(trace: Capture<Int>) -> Bool {
+  kept = items_of(trace.pieces())
+  edges: [Size; 4] = [0, 1, trace.appended() / 2, 1 << 56]
+  for at in 1..edges.size {
+    (start, end) = (edges[at - 1], edges[at])
+    wanted = kept.filter(item => start <= item.position < end)
+    if items_of(trace.pieces_in(start, end)) != wanted { return false }
+  }
+
+  true
+}
+
 fn main() {
   count = match Env.args() {
     [number] => number.to_int() else panic("the argument is a number of items")
@@ -157,5 +174,6 @@ fn main() {
     Console.print("{shape.name}: {count} items in {Clock.monotonic() - start}")
     if not keeps_what_matters(trace, shape, limits) { fail Mismatch { shape: shape.name } }
     if not reports_every_flag(trace, shape, budget) { fail Mismatch { shape: shape.name } }
+    if not reads_in_ranges(trace) { fail Mismatch { shape: shape.name } }
   }
 }
