@@ -160,10 +160,7 @@ pub fn Capture.pieces<T: Owned + Copy>(self) -> List<Piece<T>> {
   claim identical(result, @pieces_in(0, @appended()))
 
   all = @pieces_in(0, @appended())
-  prove identical(@kept().filter(item => 0 <= item.position < @appended()), @kept())
-  prove @kept().sum(item => item.weight) == @kept_weight()
   proof pieces.whole_stream_is_tiled(all, @priorities())
-  proof pieces.reordering_keeps_weight(kept_items(all), @kept())
   all
 }
 

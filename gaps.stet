@@ -127,7 +127,4 @@ proof fn part_hides_no_flag(gap: Marker, start: Size, end: Size, priorities: [In
   require is_exact(gap, priorities) and gap.flagged == 0
   require gap.position <= start < end <= gap.end()
   claim is_exact(Marker { position: start, count: end - start }, priorities)
-
-  prove every position in gap.position..gap.end() { priorities[position] is none }
-  prove every priority in priorities[start..end] { priority is none }
 }

@@ -94,11 +94,6 @@ pub proof fn part_weighs_no_more<T: Owned>(part: [Item<T>], whole: [Item<T>]) {
   }
 }
 
-pub proof fn reordering_keeps_weight<T: Owned>(items: [Item<T>], reordered: [Item<T>]) {
-  require is_permutation(items, reordered)
-  claim weight_of(items) == weight_of(reordered)
-}
-
 // How many of the stream's items a piece accounts for.
 pub spec fn length<T: Owned>(piece: Piece<T>) -> Int {
   match piece {
@@ -184,6 +179,4 @@ pub spec fn has_exact_markers<T: Owned>(pieces: [Piece<T>], priorities: [Int?]) 
 pub proof fn whole_stream_is_tiled<T: Owned>(pieces: [Piece<T>], priorities: [Int?]) {
   require covers(pieces, 0, priorities.size) and has_exact_markers(pieces, priorities)
   claim tiles(pieces, 0, priorities.size)
-
-  if pieces.last() is some(:elided(last)) { prove is_exact(last, priorities) }
 }
