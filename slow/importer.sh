@@ -1,6 +1,7 @@
 #!/bin/sh
 # Adds the package to a strict program that records a type of its own. Such a program proves the
 # package's guards and loops again, and can reject some that pass here.
+# It's too slow for the gate, so run it from the project's top before you finish a change.
 set -eu
 
 package=$PWD
