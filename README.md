@@ -46,6 +46,19 @@ fn main() {
 500 has 2 repeats
 ```
 
+To read just a part, such as one step of a build, give a start and an end. With
+`for piece in log.pieces_in(490, 501)`, the loop above prints:
+```text
+... 9 left out, 0 flagged
+499: step 499
+500: disk full
+```
+
+**A marker that hides flags is never cut,** because a capture doesn't remember where in a gap they
+were. If a range has any part of such a marker, you get all of it, as in a full read. So
+`log.pieces_in(501, 650)` gives item 501, and then the marker for 502 to 993 with its 2 flags. Two
+neighboring ranges can both have that marker, so check its position before you add up their counts.
+
 demo/main.stet shortens a log on standard input, and flags its errors and warnings:
 
 ```sh
@@ -72,6 +85,7 @@ lines that were crafted to collide would be lumped together too.
 | `Capture<T>.new(limits)` | Makes an empty capture of any type of value. Fails with `BadLimits` if the budget is 0, `head + tail` exceeds it, or `before` exceeds `tail`. |
 | `append(value, weight, priority, kind)` | Adds the next item. The weight is 1 or more, in a unit of your choice. A priority, which is any Int, flags the item. Leave it out for an ordinary one. A flag may also have a kind, which is any Int, such as an error code. A kind with no priority is ignored. |
 | `pieces()` | Returns a copy of the kept stretches and the markers, in order. An item has its `position` (from 0), `value`, `weight` and `priority`. A marker has its `position` and `count`, how many of its items were `flagged`, and their `highest_priority`, if there are any. You can go on appending. |
+| `pieces_in(start, end)` | The same, from `start` up to but not including `end`, under the stream's own positions. A piece that crosses an edge is cut there, unless it's a marker that hides flags. An end past the stream's means the stream's, and a range with none of its positions has no pieces. It takes up to about as long as a full read, even if it's short. |
 | `held_flags()` | Returns each flag whose window hasn't been given up, with its `position`, `priority` and `kind`, the number of `repeats` that were counted on it, and the position of the `latest_repeat`, if there is one. |
 | `appended()`, `kept_weight()` | The number of items so far, and the weight of those that are kept. |
 
@@ -123,9 +137,16 @@ took 2.3 µs with no kinds, and 3.2 µs and about 1 GB with a different kind for
 - An item that's read back has the value, weight and priority that were appended at its position.
   `held_flags()` lists only flags that you raised, once each and in order.
 
+**A range is true too.**
+- It has exactly the kept items that a full read has at its positions, in order and unaltered. The
+  range from 0 to the number appended is the same as a full read. Neither can change the capture,
+  which the compiler checks.
+- Its pieces cover each of the stream's positions in the range once and in order, and none is empty.
+  They only reach outside it where an edge falls inside a marker that hides flags.
+
 **Hidden trouble and repeats are counted exactly.**
 - Each marker's count of flagged items, and its highest priority, are those of exactly the items
-  that it stands for.
+  that it stands for, in a range as in a full read.
 - A held flag has the kind that you gave it. Its count and latest position are those of exactly the
   later flags of that kind that came before any with a higher priority than its own.
 - A repeat opens no window, so two held flags only have the same kind if the later one is higher.
@@ -173,20 +194,21 @@ went.
 - So a log's worst error is read back with its whole window, however many flags there are, if that
   window fits in the windows' share and the part before the error fits in `tail`.
 
-**A valid call returns.** `new`, `append`, `pieces` and `held_flags` never loop forever, and never
-panic, apart from the limits that are checked at run time, below. A program that says
-`must terminate` and `must only panic explicitly` can use the package.
+**A valid call returns.** `new`, `append`, `pieces`, `pieces_in` and `held_flags` never loop
+forever, and never panic, apart from the limits that are checked at run time, below. A program that
+says `must terminate` and `must only panic explicitly` can use the package.
 
 **Where the proofs stop.** They're checked for captures of Int and Text, and the laws about a whole
 stream (proved.stet) for Int. They take Stet's own collections on trust, and say nothing about
 running out of memory.
 
-**Only tested:** the demo; that a program can add the package and record a type of its own; exactly
-how many of a given-up window's items stay; that a stream keeps exactly the same items and windows
-as it would with its repeats unflagged; and that a whole stream holds the same flags as it would if
-no spare item were kept beyond the next flag's reach. Speed and memory are only measured. The
-package is also tested against a slow model that remembers the whole stream, and on streams of a
-million items.
+**Only tested:** the demo; that a program can add the package and record a type of its own
+(slow/importer.sh, which is run by hand); that a marker that reaches outside a range is the same as
+a full read's; exactly how many of a given-up window's items stay; that a stream keeps exactly the
+same items and windows as it would with its repeats unflagged; and that a whole stream holds the
+same flags as it would if no spare item were kept beyond the next flag's reach. Speed and memory are
+only measured. The package is also tested against a slow model that remembers the whole stream, and
+on streams of a million items.
 
 **Checked at run time:**
 - A weight below 1, or a limit that's negative or above 2^56, panics in the caller.
