@@ -66,8 +66,11 @@ fn Gaps.containing(self, position: Size) -> Marker {
   claim result.position <= position < result.end()
   claim any entry in @by_position.entries() { entry.value == result }
 
-  var earlier = @by_position.iter().at_most(position).descending()
-  (earlier.next() else never).value
+  if @by_position.get(position) is some(gap) { return gap }
+
+  // A read starts inside a gap at most once, so a scan will do. Searching as `ending_at` does made
+  // that compile to slower code, which cost each append about 4%.
+  @by_position.values().first_where(gap => 0 <= position - gap.position < gap.count) else never
 }
 
 fn Gaps.ending_at(self, end: Int) -> Marker? {
