@@ -85,7 +85,7 @@ lines that were crafted to collide would be lumped together too.
 | `Capture<T>.new(limits)` | Makes an empty capture of any type of value. Fails with `BadLimits` if the budget is 0, `head + tail` exceeds it, or `before` exceeds `tail`. |
 | `append(value, weight, priority, kind)` | Adds the next item. The weight is 1 or more, in a unit of your choice. A priority, which is any Int, flags the item. Leave it out for an ordinary one. A flag may also have a kind, which is any Int, such as an error code. A kind with no priority is ignored. |
 | `pieces()` | Returns a copy of the kept stretches and the markers, in order. An item has its `position` (from 0), `value`, `weight` and `priority`. A marker has its `position` and `count`, how many of its items were `flagged`, and their `highest_priority`, if there are any. You can go on appending. |
-| `pieces_in(start, end)` | The same, from `start` up to but not including `end`, under the stream's own positions. A piece that crosses an edge is cut there, unless it's a marker that hides flags. An end past the stream's means the stream's, and a range with none of its positions has no pieces. It takes up to about as long as a full read, even if it's short. |
+| `pieces_in(start, end)` | The same, from `start` up to but not including `end`, under the stream's own positions. A piece that crosses an edge is cut there, unless it's a marker that hides flags. The start and the end are from 0 to 2^56, and any other number panics. An end past the stream's means the stream's, and a range with none of its positions has no pieces. It takes up to about as long as a full read, even if it's short. |
 | `held_flags()` | Returns each flag whose window hasn't been given up, with its `position`, `priority` and `kind`, the number of `repeats` that were counted on it, and the position of the `latest_repeat`, if there is one. |
 | `appended()`, `kept_weight()` | The number of items so far, and the weight of those that are kept. |
 
@@ -139,18 +139,18 @@ took 2.3 µs with no kinds, and 3.2 µs and about 1 GB with a different kind for
 
 **A range is true too.**
 - It has exactly the kept items that a full read has at its positions, in order and unaltered. The
-  range from 0 to the number appended is the same as a full read. Neither can change the capture,
-  which the compiler checks.
+  range from 0 to the number appended is the same as a full read. The compiler checks that reading
+  can't change the capture.
 - Its pieces cover each of the stream's positions in the range once and in order, and none is empty.
   They only reach outside it where an edge falls inside a marker that hides flags.
 
 **Hidden trouble and repeats are counted exactly.**
 - Each marker's count of flagged items, and its highest priority, are those of exactly the items
-  that it stands for, in a range as in a full read.
+  that it stands for. So if a marker reaches outside a range, its flags may all be outside it too.
 - A held flag has the kind that you gave it. Its count and latest position are those of exactly the
-  later flags of that kind that came before any with a higher priority than its own.
+  later flags of that kind, until one comes with a higher priority than its own.
 - A repeat opens no window, so two held flags only have the same kind if the later one is higher.
-  Every other flag opens one. What follows holds for streams with any kinds.
+  Every other flag opens one, though the same append may give it up.
 
 **Nothing is left out while there's room for it.**
 - An append leaves nothing out if the new item fits in the budget beside what's kept. If your whole
@@ -158,13 +158,16 @@ took 2.3 µs with no kinds, and 3.2 µs and about 1 GB with a different kind for
 - An item is only left out if it doesn't fit beside the head, the tail, the windows and the spare
   items that would go after it. That counts any window that the same append gives up. After an
   append that leaves items out, there's too little room for at least one of them.
-- An item is only left out while a spare one stays if it's the earlier of the two to go, or if the
-  other was in a window that it wasn't in.
+- Spare items go in the order given under "What's kept". But in the append that gives up a window,
+  its items may outlast those outside it.
 - Spare items have no effect on the head or the tail. A window is only given up for weight once
   every item that was already spare has gone, and it's only trimmed when none is spare.
 
-**The start and the finish are kept.** Here and below, an item that's too heavy for a part's whole
-share isn't promised by that part, and doesn't count against it.
+**The rules below don't protect an item that's too heavy.** The head, the tail and the windows each
+pass over an item that outweighs their whole share, and it doesn't count against them. So even your
+worst error can be left out, if it weighs more than `budget - head - tail`.
+
+**The start and the finish are kept.**
 - The first items that fit in `head` are read back, and so are the last that fit in `tail`.
 - The head only grows, the tail drops no more of its oldest items than it has to, and flags have no
   effect on either.
@@ -176,18 +179,17 @@ went.
   with the same one.
 - It's only given up if the head, the tail, its items and those of the windows that outrank it would
   exceed the budget at that moment, or if there would be more windows than the budget's number.
-- The window of the first flag with the stream's highest priority is never given up, and has its
-  flagged item.
+- The window of the first flag with the stream's highest priority is never given up. Its flagged
+  item is read back, unless it's too heavy.
 
 **A held window has its surroundings.**
 - If all of a stream's windows fit in the windows' share together, they're all read back whole.
-  That takes room only for the flags that have no kind, or are higher than all earlier ones of their
-  kind, however many repeats there are.
+  Repeats have no windows, so they need none of that room.
 - A window starts with every item in its reach that's still kept when its flag comes, and gains the
   later ones.
-- It loses none of them, unless it's the only one left and they exceed the budget. Then it keeps
-  those nearest to its flag, up to the first that doesn't fit. It still gains later items that fit,
-  so it can have holes.
+- It loses none of them, unless it's the only window left and they don't fit in the budget beside
+  the head and the tail. Then it keeps those nearest to its flag, up to the first that doesn't fit.
+  It still gains later items that fit, so it can have holes.
 - Whatever else is in the stream, an item of a held window is read back if it fits in the windows'
   share along with all of that window that's as near to the flag. An item before the flag also has
   to fit in `tail`, along with those between it and the flag.
@@ -195,23 +197,28 @@ went.
   window fits in the windows' share and the part before the error fits in `tail`.
 
 **A valid call returns.** `new`, `append`, `pieces`, `pieces_in` and `held_flags` never loop
-forever, and never panic, apart from the limits that are checked at run time, below. A program that
-says `must terminate` and `must only panic explicitly` can use the package.
+forever, and never panic, apart from the limits that are checked at run time, below.
 
 **Where the proofs stop.** They're checked for captures of Int and Text, and the laws about a whole
 stream (proved.stet) for Int. They take Stet's own collections on trust, and say nothing about
 running out of memory.
 
-**Only tested:** the demo; that a program can add the package and record a type of its own
-(slow/importer.sh, which is run by hand); that a marker that reaches outside a range is the same as
-a full read's; exactly how many of a given-up window's items stay; that a stream keeps exactly the
-same items and windows as it would with its repeats unflagged; and that a whole stream holds the
-same flags as it would if no spare item were kept beyond the next flag's reach. Speed and memory are
-only measured. The package is also tested against a slow model that remembers the whole stream, and
-on streams of a million items.
+**Only tested:**
+- A program that says `must terminate` and `must only panic explicitly` can add the package, and
+  record a type of its own (slow/importer.sh, which is run by hand).
+- A marker that reaches outside a range is the same as a full read's.
+- Exactly how many of a given-up window's items stay.
+- A stream keeps the same items and windows as it would with its repeats unflagged.
+- Over a whole stream, keeping spare items that no later flag can reach doesn't change which windows
+  are held.
+- The demo.
+
+The package is also tested against a slow model that remembers the whole stream, and on streams of a
+million items. Speed and memory are only measured.
 
 **Checked at run time:**
-- A weight below 1, or a limit that's negative or above 2^56, panics in the caller.
+- A weight below 1 panics in the caller. So does a limit, or a range's start or end, that's negative
+  or above 2^56. To read to the end of the stream, give `appended()`, and not `Int.max_value()`.
 - Appending to a stream that already has 2^56 items panics. At 100 ns each, that takes 200 years.
   It's the package's only `panic`, though `stet add` counts it as two.
 - Stet's sorted map panics at 2^48 entries, which is more items or windows than memory can hold.
