@@ -46,3 +46,43 @@ README.md or NOTES.md allows each of these, but they could hurt a user. The wors
   lower ones, a command lost before its error, and a repeat whose own append gives up its window.
   Each happens as described, and the markers count every flag. The owner has accepted the first
   three, and the last follows from the ticket for repeats.
+
+## 2027-01-08, at 559604f
+**No bug found.** This review looked where the one above didn't, whose cases are still open.
+
+### For the owner to decide
+README.md or NOTES.md allows each of these too, but they could hurt a user. The worst comes first.
+
+1. **A flood of warnings can cost a log its last line.** Give the demo 1,000 different warnings
+   (`warning: unused aaa`, `aab` and so on), and then a line of 400 bytes that starts `FAILED: `. It
+   ends with "... 1 line left out". That line is printed if it has 399 bytes, or if it follows 1,000
+   ordinary lines. It's too heavy for the tail, so it's spare, and goes before the lowest window.
+   README.md has that exception, but rule 6 in NOTES.md promises the finish without it.
+2. **A short error can be lost for the long lines after it.** Give the demo 5,000 lines `step N`,
+   with `error: first` as line 500, `error: second` as line 2500, and 1,700 bytes in each of lines
+   2501 and 2502. It prints 405 ordinary lines, and only a marker tells of the second error. With
+   3,500 bytes in each of those two lines, both errors are printed. Only the last window is trimmed,
+   so any other goes whole. NOTES.md tells of this for a very long error, and here the error is short.
+3. **Showing a large capture step by step takes minutes.** Limits 1000000, 100000, 100000, 2, 2, and
+   2 million lines, with priority 1 on every 1,000th. A full read took 0.18 s, and reading the same
+   stream as 1,000 ranges took 171 s. Even `pieces_in(5, 5)` took 0.15 s. With a tenth of the limits'
+   weights and of the lines, the 1,000 ranges took 7.7 s. The ticket only asks that a range be no
+   slower than a full read, and README.md says that a short one is no faster.
+4. **The demo can show a success in place of a failure.** In 5,000 lines `step N`, make line 500
+   `0 errors` and line 2500 `17 errors`. It prints `> 500: 0 errors (1 more, the last at line 2500)`,
+   and leaves line 2500 out. That follows from the ticket's rule about digits.
+
+### What was tried
+- Large captures, since the random streams above averaged 44 items. A program that adds the package
+  ran 1,000 streams, of 31 million appends in all, against a new model in Go. Budgets were 70 to
+  40,000, with up to 40,000 held flags and 64,000 pieces. Each stream changed its weights, priorities
+  and kinds 13 times, and now and then went back to an earlier copy of its capture. All 14,000 full
+  reads, with their held flags, and all 56,000 ranges agreed.
+- 100 of those streams through a JavaScript build of a caller, and a Wasm one. Both agreed too.
+- `stet release` of the package, which passes.
+- Sixteen tasks that append to one capture and read it, a capture of captures, and a caller that
+  prints and matches each `BadLimits`. Values that can't be copied are each dropped once, as soon as
+  they're left out. They can be appended, but the reads need a value that can be copied.
+- The demo on its own output, the same log twice, color codes, UTF-16, and progress lines that end in
+  CR alone. It took 30 million different errors in the same memory as 1 million. It reports a folder
+  as input, a closed input and a full disk, and exits with a failure.
