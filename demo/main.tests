@@ -104,3 +104,42 @@ test "an error that's too long to keep is told of in its marker" {
   expect shortened("error: {"x".repeat(4000)}\n")
     == "... 1 line left out (1 flagged, worst: error)\n"
 }
+
+// Counts through "aaa", "aab" and so on, so that no two lines are of one kind.
+fn name_at(index: Int) -> Text {
+  [index / 676, index / 26 % 26, index % 26].map(letter => "{Char(u8(97 + letter))}").join("")
+}
+
+// Expects the log to be printed as just these spans of lines, first to last, and their markers.
+fn expect_spans(lines: [Text], spans: [(Int, Int)]) -> List<Text> {
+  printed = shortened(lines.join("\n")).lines().map(line => "{line}")
+  expect printed.filter_map(line => line[2..].cut(':').0.to_int())
+    == spans.flat_map(((first, last)) => List.filled_by(last - first + 1, at => first + at))
+  printed
+}
+
+test "commands with -Werror don't crowd out a build's only error" {
+  var lines = List<Text>.filled_by(1000, at => "cc -Werror -c {name_at(at)}.c")
+  lines.insert(500, "ERROR: out of memory")
+  printed = expect_spans(lines, [(1, 10), (499, 503), (818, 1001)])
+  expect printed.filter(line => line.starts_with(">") or line.contains("flagged"))
+    == ["> 501: ERROR: out of memory"]
+}
+
+test "the whole word error flags a line, in any capitals" {
+  line = each(
+    "[ERROR] x",
+    "error[E0308]",
+    "make: *** Error 1",
+    "Warning: an error",
+    "strerror, then error",
+    "cc -Wno-error",
+  )
+  expect priority_of(line) == error_priority
+}
+
+expect priority_of("WARNING: x [-Werror]") == warning_priority
+
+test "part of a longer word flags nothing" {
+  expect priority_of(each("0 errors", "no warnings", "ValueError: x")) is none
+}
