@@ -1,3 +1,4 @@
+import random
 import system { FakeLog, FakeStdin, FakeStdout }
 
 fn shortened(input: [u8]) -> Text {
@@ -142,4 +143,34 @@ expect priority_of("WARNING: x [-Werror]") == warning_priority
 
 test "part of a longer word flags nothing" {
   expect priority_of(each("0 errors", "no warnings", "ValueError: x")) is none
+}
+
+const words: List<Text> = [
+  "error", "warning", "errors", "Werror", "warnings", "zwarning", "errorwarning", "err", "or", "A",
+]
+
+// None has a letter from A to Z, though some are next to those in ASCII, or are other letters.
+const separators: List<Text> = [" ", ": ", "-", "_", "7", "@", "[", "`", "\{", "é", "\t"]
+
+// A line is made from its words, so the right answer takes no search.
+test "a line is flagged for just the words that it's made of" {
+  var rng = random.new(each(0..1000)), line = ""
+  chosen = List<Text>.filled_by(rng.below(5), _ => words[rng.below(words.size)])
+  for at, word in chosen {
+    if at > 0 or rng.below(2) == 0 { line.add(separators[rng.below(separators.size)]) }
+    for letter in word.chars {
+      line.add(if rng.below(3) == 0 { "{letter}".upper_ascii() } else { "{letter}" })
+    }
+  }
+
+  if rng.below(2) == 0 { line.add(separators[rng.below(separators.size)]) }
+  worst = if chosen.has("error") {
+    error_priority
+  } else if chosen.has("warning") {
+    warning_priority
+  } else {
+    none
+  }
+
+  expect priority_of(line) == worst
 }
