@@ -73,6 +73,10 @@ Among its lines are these:
 ... 94,373 lines left out (9 flagged, worst: error)
 ```
 
+It flags a line for the whole word `error`, or else `warning`, in any mix of capitals and small
+letters. A word is whole if no letter from A to Z, capital or small, comes directly before or after
+it. That's only a guess: it misses `ValueError: x`, and wrongly flags `cc -Wno-error`.
+
 It takes two flagged lines to be of one kind if they're the same once the digits 0 to 9 are removed.
 That lumps together retries, times and line numbers, but also troubles that only a number tells
 apart: `error 404` and `error 500`, or `error: sda1 failed` and `error: sda2 failed`. Lines that

@@ -7,10 +7,25 @@ const limits = Limits { budget: 4000, head: 200, tail: 400, before: 2, after: 2 
 const warning_priority = 1
 const error_priority = 2
 
+fn has_letter_at(line: [u8], at: Int) -> Bool { line.get(at) is some(byte) and byte.is_letter() }
+
+// Whether the line has the word, with no letter directly before or after it.
+fn has_word(line: [u8], word: Str) -> Bool {
+  var end = 0
+  while line[end..].find_bytes(word) is some(offset) {
+    start = end + offset
+    end = start + word.size
+    if not has_letter_at(line, start - 1) and not has_letter_at(line, end) { return true }
+  }
+
+  false
+}
+
 fn priority_of(line: Str) -> Int? {
-  if line.contains("error") {
+  lowered = line.lower_ascii()
+  if has_word(lowered, "error") {
     error_priority
-  } else if line.contains("warning") {
+  } else if has_word(lowered, "warning") {
     warning_priority
   } else {
     none
