@@ -174,3 +174,54 @@ test "a line is flagged for just the words that it's made of" {
 
   expect priority_of(line) == worst
 }
+
+fn xs(count: Size) -> Text { "x".repeat(count) }
+
+test "long ordinary lines don't cost the error before them its place" {
+  lines = List<Text>.filled_by(5000, at => match at + 1 {
+    500 => "error: first"
+    2500 => "error: second"
+    2501 | 2502 => xs(1700)
+    else => "step {at + 1}"
+  })
+
+  printed = expect_spans(lines, [(1, 26), (498, 502), (2498, 2502), (4670, 5000)])
+  expect printed.has("  {each(2501, 2502)}: {xs(98)}...{xs(98)}")
+}
+
+test "a flood of warnings doesn't cost a log its long last line" {
+  lines = List<Text>.filled_by(1000, at => "warning: unused {name_at(at)}") + ["FAILED: {xs(392)}"]
+  expect expect_spans(lines, [(1, 180), (991, 1001)]).last()
+    == "  1001: FAILED: {xs(90)}...{xs(98)}"
+}
+
+test "an unflagged line of more than 199 bytes is shortened, even if there's room for it" {
+  expect shortened(xs(199)) == "  1: {xs(199)}\n"
+  expect shortened(xs(200)) == "  1: {xs(98)}...{xs(98)}\n"
+}
+
+test "a character that a cut would split is dropped whole" {
+  expect shortened("€".repeat(100)) == "  1: {"€".repeat(32)}...{"€".repeat(32)}\n"
+}
+
+test "a byte that isn't UTF-8 counts as the three that are printed for it" {
+  expect shortened(List.filled(66, u8(0xff))) == "  1: {"\u{fffd}".repeat(66)}\n"
+  expect shortened(List.filled(67, u8(0xff)))
+    == "  1: {"\u{fffd}".repeat(32)}...{"\u{fffd}".repeat(32)}\n"
+}
+
+test "a line is flagged before it's shortened, and then it's printed whole" {
+  line = "{xs(300)} {each("error", "warning")} {xs(300)}"
+  expect shortened(line) == "> 1: {line}\n"
+}
+
+test "a cut that leaves just the word error flags nothing" {
+  expect shortened("{xs(92)} errors{xs(200)}") == "  1: {xs(92)} error...{xs(98)}\n"
+}
+
+// Each of these lines weighs 196 with its ending, and 20 of them leave room for 80 more.
+test "a shortened line weighs what's left of it, plus its ending" {
+  lines = List<Text>.filled(20, "€".repeat(1000))
+  _ = expect_spans(lines + [xs(79)], [(1, 21)])
+  _ = expect_spans(lines + [xs(80)], [(1, 1), (3, 21)])
+}
