@@ -37,6 +37,23 @@ fn kind_of(line: [u8]) -> Int {
   Int.wrap(fnv.hash_64(line.filter(byte => not byte.is_digit())))
 }
 
+fn record(edit log: Capture<Text>, bytes: [u8]) {
+  proved require log.limits() == limits
+  claim log.limits() == limits
+
+  // If the log ends here with an unflagged line, that line is kept, whatever came before.
+  claim if priority_of(bytes.utf8_lossy()) is none {
+    any kept in log.kept() { kept.position == (old log).appended() }
+  }
+
+  line = bytes.utf8_lossy()
+  priority = priority_of(line)
+  kind = if priority is none { none } else { kind_of(bytes) }
+
+  // Counting the line's ending gives even a blank line some weight.
+  log.append(line, line.size + 1, priority, kind)
+}
+
 fn repeats_note(flags: [Flag], position: Int) -> Text {
   flag = flags.first_where(held => held.position == position) else return ""
   latest = flag.latest_repeat else return ""
@@ -68,14 +85,6 @@ fn print(log: Capture<Text>) {
 
 fn main() {
   var log = Capture<Text>.new(limits)
-  io.each_stdin_line(bytes => {
-    line = bytes.utf8_lossy()
-    priority = priority_of(line)
-    kind = if priority is none { none } else { kind_of(bytes) }
-
-    // Counting the line's ending gives even a blank line some weight.
-    log.append(line, line.size + 1, priority, kind)
-  })
-
+  io.each_stdin_line(bytes => record(edit log, bytes))
   print(log)
 }

@@ -225,3 +225,34 @@ test "a shortened line weighs what's left of it, plus its ending" {
   _ = expect_spans(lines + [xs(79)], [(1, 21)])
   _ = expect_spans(lines + [xs(80)], [(1, 1), (3, 21)])
 }
+
+// Its size is near the limit for shortening, the tail's share, the windows' share or the budget.
+fn drawn_line(edit rng: random.Rng) -> Text {
+  size = [0, 20, 190, 390, 1700, 3390, 3990][rng.below(7)] + rng.below(20)
+  filler = ["x", "é", "€", "😀"][rng.below(4)]
+  "{xs(rng.below(4))}{filler.repeat(size / filler.size)}"
+}
+
+test "an unflagged last line is printed, whole or shortened, whatever came before" {
+  var rng = random.new(each(0..200))
+  earlier = List<Text>.filled_by(rng.below(300), at => match rng.below(20) {
+    0 => drawn_line(edit rng)
+    1 => "error: {drawn_line(edit rng)}"
+    else => "warning: unused {name_at(at)}"
+  })
+
+  last = drawn_line(edit rng)
+  shown = if last.size <= 199 { last } else { "{last.first_bytes(98)}...{last.last_bytes(98)}" }
+  expect shortened("{(earlier + [last]).join("\n")}\n").lines().last()
+    == "  {earlier.size + 1}: {shown}"
+}
+
+test "no ordinary lines, however long, cost a log any of its four short errors" {
+  var rng = random.new(each(0..200))
+  var lines = List<Text>.filled_by(rng.below(60), _ => drawn_line(edit rng))
+  for at in 0..4 {
+    lines.insert(rng.below(lines.size + 1), "error: {name_at(at)}")
+  }
+
+  expect shortened(lines.join("\n")).lines().count(line => line.starts_with(">")) == 4
+}
