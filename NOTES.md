@@ -16,7 +16,9 @@ marker give its whole gap's figures as upper limits, with a new field to say so,
 3. I read back what I appended, in order, under its original position.
 4. The lowest-priority window is given up first, the newest on a tie, and only to make room.
 5. An item that two windows share is stored and charged once, and outlasts the first of them to go.
-6. No flood of flags costs me the start, the finish or my most important flag.
+6. No flood of flags costs me the start, the finish or my most important flag, except for an item
+   that's too heavy for its share: the head, the tail and the windows each pass over an item that
+   outweighs their whole share.
 7. A window that's held has its surroundings: the earlier items that were still kept when its flag
    came, and the later ones. Only the last window loses any, and only when it's over budget.
 8. If all of my windows fit in their share together, I get all of them whole.
@@ -36,6 +38,7 @@ marker give its whole gap's figures as upper limits, with a new field to say so,
     unaltered.
 17. The range from 0 to the number appended is the same as a full read.
 18. Reading a range changes nothing in the capture.
+19. If a log's last line isn't flagged, the demo prints it, whole or shortened, whatever came before.
 
 ## Other rules
 - Windows that touch are joined when they're read, but each keeps its own priority and is given up

@@ -77,6 +77,10 @@ It flags a line for the whole word `error`, or else `warning`, in any mix of cap
 letters. A word is whole if no letter from A to Z, capital or small, comes directly before or after
 it. That's only a guess: it misses `ValueError: x`, and wrongly flags `cc -Wno-error`.
 
+An unflagged line of more than 199 bytes becomes its first 98 bytes, `...` and its last 98, even if
+there's room for it. Bytes are counted as they're printed, and a character that a cut would split is
+dropped whole. A flag is judged on the whole line, and a flagged line is never shortened.
+
 It takes two flagged lines to be of one kind if they're the same once the digits 0 to 9 are removed.
 That lumps together retries, times and line numbers, but also troubles that only a number tells
 apart: `error 404` and `error 500`, or `error: sda1 failed` and `error: sda2 failed`. Lines that
@@ -118,6 +122,11 @@ lines that were crafted to collide would be lumped together too.
 - **When no spare item is left,** a window is given up: the lowest priority first, and the newest on
   a tie. Its items that nothing else holds become spare, and go as above. The last window is trimmed
   instead, starting with the items farthest from its flag.
+
+**Shorten long items before you append them,** as the demo does, since the package never alters a
+value. A long item in a window can make all of that window go, and a short error with it, and the
+room that's freed then goes to ordinary items. A last item that's too heavy for the tail is only
+spare, unless the head or a window takes it, so a flood of flags can cost you that too.
 
 Memory depends on the budget, and not on the length of the stream or on how many kinds or gaps it
 has had. An append took about this long, in the best of several runs of test/long_streams.stet:
@@ -203,6 +212,9 @@ went.
 **A valid call returns.** `new`, `append`, `pieces`, `pieces_in` and `held_flags` never loop
 forever, and never panic, apart from the limits that are checked at run time, below.
 
+**The demo's capture keeps a log's last line,** if it isn't flagged, whatever came before. What the
+line then reads as, and that it's printed, are only tested.
+
 **Where the proofs stop.** They're checked for captures of Int and Text, and the laws about a whole
 stream (proved.stet) for Int. They take Stet's own collections on trust, and say nothing about
 running out of memory.
@@ -215,7 +227,7 @@ running out of memory.
 - A stream keeps the same items and windows as it would with its repeats unflagged.
 - Over a whole stream, keeping spare items that no later flag can reach doesn't change which windows
   are held.
-- The demo.
+- The rest of the demo.
 
 The package is also tested against a slow model that remembers the whole stream, and on streams of a
 million items. Speed and memory are only measured.

@@ -7,6 +7,10 @@ const limits = Limits { budget: 4000, head: 200, tail: 400, before: 2, after: 2 
 const warning_priority = 1
 const error_priority = 2
 
+// These are bytes. A longer line could be too heavy for the tail, or weigh down an error's window.
+const longest_unflagged = 199
+const kept_at_each_end = 98
+
 fn has_letter_at(line: [u8], at: Int) -> Bool { line.get(at) is some(byte) and byte.is_letter() }
 
 // Whether the line has the word, with no letter directly before or after it.
@@ -37,6 +41,11 @@ fn kind_of(line: [u8]) -> Int {
   Int.wrap(fnv.hash_64(line.filter(byte => not byte.is_digit())))
 }
 
+fn abridged(take line: Text) -> Text {
+  if line.size <= longest_unflagged { return line }
+  "{line.first_bytes(kept_at_each_end)}...{line.last_bytes(kept_at_each_end)}"
+}
+
 fn record(edit log: Capture<Text>, bytes: [u8]) {
   proved require log.limits() == limits
   claim log.limits() == limits
@@ -46,8 +55,9 @@ fn record(edit log: Capture<Text>, bytes: [u8]) {
     any kept in log.kept() { kept.position == (old log).appended() }
   }
 
-  line = bytes.utf8_lossy()
-  priority = priority_of(line)
+  whole = bytes.utf8_lossy()
+  priority = priority_of(whole)
+  line = if priority is none { abridged(whole) } else { whole }
   kind = if priority is none { none } else { kind_of(bytes) }
 
   // Counting the line's ending gives even a blank line some weight.

@@ -33,8 +33,9 @@ test "a long log is cut down to its start, its error and as much of its finish a
 
 test "a long command is kept with the error that it caused" {
   command = "cc {"-Wall ".repeat(80)}main.c"
-  expect shortened("make\n{command}\nerror: no such file\n").replace(command, "cc").lines()
-    == ["  1: make", "  2: cc", "> 3: error: no such file"]
+  shown = "cc {"-Wall ".repeat(15)}-Wall...l {"-Wall ".repeat(15)}main.c"
+  expect shortened("make\n{command}\nerror: no such file\n").lines()
+    == ["  1: make", "  2: {shown}", "> 3: error: no such file"]
 }
 
 test "a log that's one long error is printed" {
