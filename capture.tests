@@ -373,13 +373,49 @@ test "a count goes with its window, and then the kind starts afresh" {
   expect afresh.markers() == [marker(1, 5, flagged: 2, highest: 1), marker(7, 8)]
 }
 
-test "a flag that's too heavy to keep is in a marker, and still has its repeats counted" {
+test "a flag that's too heavy to keep is in a marker, and a lower light one gets a window" {
   capture = with_kinds(ten_items, 20, [(5, 3, 7), (10, -1, 7)], Map.of_pairs([(5, 1000)]))
-  expect capture.sketch() == "[0 1] 2 [4] 1 [6] 7 [14 15 16 17 18 19]"
+  expect capture.sketch() == "[0 1] 2 [4] 1 [6] 2 [9 10 11] 5 [17 18 19]"
   expect capture.held_flags()
-    == [Flag { position: 5, priority: 3, kind: 7, repeats: 1, latest_repeat: 10 }]
+    == [Flag { position: 5, priority: 3, kind: 7 }, Flag { position: 10, priority: -1, kind: 7 }]
   expect capture.markers()
-    == [marker(2, 3), marker(5, 5, flagged: 1, highest: 3), marker(7, 13, flagged: 1, highest: -1)]
+    == [marker(2, 3), marker(5, 5, flagged: 1, highest: 3), marker(7, 8), marker(12, 16)]
+}
+
+test "heavy flags and light ones of one kind are counted apart" {
+  flags: List<(Int, Int?, Int)> = [(5, 9, 1), (15, 9, 1), (20, 9, 1), (25, 9, 1)]
+  capture = with_kinds(ten_items, 40, flags, Map.of_pairs([(5, 7), (20, 7)]))
+  expect capture.sketch() == "[0 1] 2 [4] 1 [6] 7 [14 15 16] 20 [37 38 39]"
+  expect capture.held_flags() == [
+    Flag { position: 5, priority: 9, kind: 1, repeats: 1, latest_repeat: 20 },
+    Flag { position: 15, priority: 9, kind: 1, repeats: 1, latest_repeat: 25 },
+  ]
+}
+
+test "a flag that weighs just the windows' share is light" {
+  capture = with_kinds(ten_items, 40, [(5, 9, 1), (15, 9, 1), (25, 9, 1)], Map.of_pairs([(5, 6)]))
+  expect capture.sketch() == "[0 1] 3 [5] 32 [38 39]"
+  expect capture.held_flags()
+    == [Flag { position: 5, priority: 9, kind: 1, repeats: 2, latest_repeat: 25 }]
+}
+
+test "a flag is heavy even in the head or the tail, and repeats no light one" {
+  wide_ends = Limits { budget: 12, head: 5, tail: 5, before: 0, after: 0 }
+  heavy_at = each(0, 9)
+  capture = with_kinds(wide_ends, 10, [(0, 1, 7), (9, 1, 7)], Map.of_pairs([(heavy_at, 3)]))
+  expect capture.sketch() == stretch(0, 10)
+  expect capture.held_flags()
+    == [Flag { position: 0, priority: 1, kind: 7 }, Flag { position: 9, priority: 1, kind: 7 }]
+}
+
+test "a heavy flag's window can go, and its kind's light flag still gets the repeats" {
+  flags: List<(Int, Int?, Int)> = [(10, 5, 7), (20, 1, 7), (30, 3, 8), (40, 5, 7)]
+  weights = Map.of_pairs([(20, 1000)])
+  expect with_kinds(two_windows, 25, flags, weights).held_flags().size == 2
+  expect with_kinds(two_windows, 50, flags, weights).held_flags() == [
+    Flag { position: 10, priority: 5, kind: 7, repeats: 1, latest_repeat: 40 },
+    Flag { position: 30, priority: 3, kind: 8 },
+  ]
 }
 
 test "a kind isn't forgotten when just its lower window is given up" {
