@@ -38,6 +38,21 @@ pub fn record(limits: Limits, stream: [Item<Int>], kinds: [Int?]) -> Reading {
 
   claim if succeeds { has_no_repeat(kinds, result.flags()) }
 
+  // A light flag is only counted on a light one, which is read back, and a heavy on a heavy one.
+  claim if succeeds {
+    every flag in result.held {
+      if flag.latest_repeat is some(at) {
+        flag.position < at < stream.size
+          and if stream[at].weight <= window_share(limits) {
+            stream[flag.position].weight <= window_share(limits)
+              and result.has(stream[flag.position])
+          } else {
+            stream[flag.position].weight > window_share(limits)
+          }
+      }
+    }
+  }
+
   // The start and the finish are there, whatever was flagged.
   claim if succeeds {
     every item in stream {

@@ -43,7 +43,12 @@ fn Model.could_join_window(self, item: Item<Int>) -> Bool {
 }
 
 fn Model.raise(edit self, flag: Flag) {
-  same_kind = @flags.filter(held => held.kind is not none and held.kind == flag.kind)
+  same_kind = @flags.filter(
+    held => held.kind is not none
+      and held.kind == flag.kind
+      and @is_heavy(@stream[held.position]) == @is_heavy(@stream[flag.position])
+  )
+
   if not same_kind.any(held => held.priority >= flag.priority) { return @flags.push(flag) }
 
   highest = same_kind.max_by(held => held.priority)
@@ -252,10 +257,15 @@ test "a capture keeps the same items and windows as if its repeats hadn't been f
 ) {
   limits = limits_with(head, tail, spare * 3, before, after)
   var real = Capture<Int>.new(limits), unrepeated = Capture<Int>.new(limits)
+  share = limits.budget - limits.head - limits.tail
   for position, (weight, priority, kind) in steps {
     is_repeat = priority is some(level)
       and kind is not none
-      and real.held_flags().any(held => held.kind == kind and held.priority >= level)
+      and real.held_flags().any(
+        held => held.kind == kind
+          and held.priority >= level
+          and (steps[held.position].0 > share) == (weight > share)
+      )
     real.append(position, weight, priority, kind)
     unrepeated.append(position, weight, if is_repeat { none } else { priority })
 
@@ -263,6 +273,26 @@ test "a capture keeps the same items and windows as if its repeats hadn't been f
       == kept_by(unrepeated).map(item => item.position)
     expect real.held_flags().map(flag => Flag { position: flag.position, priority: flag.priority })
       == unrepeated.held_flags()
+  }
+}
+
+// Nor does this. Its windows have no reach, so one that fits alone has nothing to compete with.
+test "a log's only trouble is shown as soon as one of its items fits" (
+  head: Small,
+  tail: Small,
+  spare: Small,
+  steps: List<(SmallWeight, Bool)>,
+) {
+  share = spare + 2
+  var real = Capture<Int>.new(limits_with(head, tail, share, before: 0, after: 0))
+  for position, (weight, is_flagged) in steps {
+    real.append(position, weight, if is_flagged { 9 } else { none }, kind: 1)
+  }
+
+  // These push out every spare item.
+  for position in 0..head + tail + share { real.append(position, 1) }
+  if steps.find_where(((weight, is_flagged)) => is_flagged and weight <= share) is some(first) {
+    expect kept_by(real).any(item => item.position == first)
   }
 }
 
