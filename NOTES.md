@@ -39,6 +39,8 @@ marker give its whole gap's figures as upper limits, with a new field to say so,
 17. The range from 0 to the number appended is the same as a full read.
 18. Reading a range changes nothing in the capture.
 19. If a log's last line isn't flagged, the demo prints it, whole or shortened, whatever came before.
+20. A light flag is only ever counted as a repeat of another light flag, and a heavy one of another
+    heavy one. A flag is heavy if its item outweighs the windows' share, wherever it's kept.
 
 ## Other rules
 - Windows that touch are joined when they're read, but each keeps its own priority and is given up

@@ -109,6 +109,9 @@ lines that were crafted to collide would be lumped together too.
   highest priority. Its item is kept or left out as an unflagged one would be, and keeps its
   priority. A flag with no kind is never a repeat. A count goes with its window, and once no window
   of a kind is held, that kind's next flag opens one afresh.
+- **A flag is heavy** if its item outweighs the windows' share, wherever that item is kept, and
+  light otherwise. A heavy flag and a light one are never repeats of each other: the rules about
+  repeats treat them as different kinds. A held flag still tells the kind that you gave it.
 - **A spare item** is one that's still kept, though the head, the tail and the held windows don't
   hold it. It's charged and read back like any other, and stays until its room is needed. A new
   window takes in the spare items that it reaches. A full capture may have none, so make `tail`
@@ -161,9 +164,11 @@ took 2.3 µs with no kinds, and 3.2 µs and about 1 GB with a different kind for
 - Each marker's count of flagged items, and its highest priority, are those of exactly the items
   that it stands for. So if a marker reaches outside a range, its flags may all be outside it too.
 - A held flag has the kind that you gave it. Its count and latest position are those of exactly the
-  later flags of that kind, until one comes with a higher priority than its own.
-- A repeat opens no window, so two held flags only have the same kind if the later one is higher.
-  Every other flag opens one, though the same append may give it up.
+  later flags of that kind that are light or heavy as it is, until one of those comes with a higher
+  priority than its own. A held flag that has a light repeat is itself read back.
+- A repeat opens no window, so two held flags only have the same kind if the later one is higher, or
+  if one is heavy and the other light. Every other flag opens one, though the same append may give
+  it up.
 
 **Nothing is left out while there's room for it.**
 - An append leaves nothing out if the new item fits in the budget beside what's kept. If your whole

@@ -6,7 +6,7 @@ pub module
 must only panic explicitly
 
 import sorted
-import ./kinds
+import ./kinds { Group }
 import ./limits
 import ./pieces { covers, has_exact_markers, includes, kept_items, length, tiles }
 import ./room { gave_up_lowest, had_to_go, is_protected, make_room, was_trimmed_least }
@@ -47,7 +47,8 @@ pub fn Capture.new(wanted: Limits) -> Capture<T> fails BadLimits {
 
 // Adds the stream's next item. Giving it a priority flags it, and a higher one is held longer.
 // A flag is a repeat if a held one has the same kind and at least its priority. A repeat opens no
-// window, and is counted on the held flag of its kind with the highest priority.
+// window, and is counted on the held flag of its kind with the highest priority. Flags whose items
+// outweigh the windows' share are judged apart from the others, as if their kinds were different.
 pub fn Capture.append(
   edit self,
   take value: T,
@@ -57,7 +58,8 @@ pub fn Capture.append(
 ) {
   spec item = Item { position: old @store.appended, value: old value, weight, priority }
   spec candidates = (old @store).kept() + [item]
-  spec offered = (old @windows).offered(old @store.appended, priority, kind)
+  spec group = group_of(kind, weight, old @store.limits)
+  spec offered = (old @windows).offered(old @store.appended, priority, group)
 
   // It always returns, unless the stream already has 2^56 items, or 2^48 are in memory at once.
   claim terminates
@@ -71,7 +73,7 @@ pub fn Capture.append(
 
   // A repeat is counted on one held flag. It isn't among the offered ones, so the claims below say
   // the same of it as of an item with no flag.
-  claim @windows.counts_follow(old @windows, old @store.appended, priority, kind)
+  claim @windows.counts_follow(old @windows, old @store.appended, priority, group)
 
   // Nothing is left out if the new item fits in the budget beside what's kept.
   claim if (old self).kept_weight() + weight <= @store.limits.budget {
@@ -118,7 +120,10 @@ pub fn Capture.append(
 
   // The window opens first, so that it catches the items that this one pushes out of the tail.
   if priority is some(level) {
-    @windows.offer(windows.Flag { position, priority: level }, kind)
+    @windows.offer(
+      windows.Flag { position, priority: level },
+      group_of(kind, weight, @store.limits),
+    )
   }
 
   @store.add(Item { position, value, weight, priority }, @windows)
@@ -147,6 +152,10 @@ pub fn Capture.append(
       room.too_heavy_is_crowded_out(each, offered, candidates, @store)
     }
   }
+}
+
+fn group_of(kind: Int?, weight: Weight, given: Limits) -> Group? {
+  Group { kind: try kind, is_heavy: weight > given.window_share() }
 }
 
 // Returns a copy of what's kept, in order, with a marker for each gap.
@@ -186,7 +195,9 @@ pub fn Capture.held_flags(self) -> List<Flag> {
   claim is_permutation(result, @flags())
   claim every i in 1..result.size { result[i - 1].position < result[i].position }
 
-  @windows.flags().sorted_by(flag => flag.position).map(flag => @windows.describe(flag))
+  @windows.flags()
+    .sorted_by(flag => flag.position)
+    .map(flag => @windows.describe(flag).for_reader())
 }
 
 // The number of items that were ever appended, which is also the next one's position.
@@ -199,7 +210,7 @@ pub fn Capture.kept_weight(self) -> Int { @store.weight() }
 pub spec fn Capture.kept(self) -> List<Item<T>> { @store.kept() }
 
 pub spec fn Capture.flags(self) -> List<Flag> {
-  @windows.flags().map(flag => @windows.describe(flag))
+  @windows.flags().map(flag => @windows.describe(flag).for_reader())
 }
 
 pub spec fn Capture.limits(self) -> Limits { @store.limits }

@@ -11,28 +11,51 @@ pub data HeldFlag {
   latest_repeat: Size? = none,  // This is a position.
 }
 
-// A kind's leader is the position of its flag with the highest priority.
-pub type Kinds { pub readonly by_position: Map<Int, HeldFlag>, leaders: Map<Int, Int> }
-  claim every kind, position in @leaders { @by_position.get(position)?.kind == kind }
+// Only flags of one group can repeat each other. No window holds a heavy flag's own item, so a
+// light flag that was counted on it might never be shown.
+pub data Group { kind: Int, is_heavy: Bool }
+
+// A held flag as the package knows it, with its whole group.
+pub data Tally {
+  position: Size,
+  priority: Int,
+  group: Group? = none,
+  repeats: Size = 0,
+  latest_repeat: Size? = none,
+}
+
+pub fn Tally.for_reader(self) -> HeldFlag {
+  HeldFlag {
+    position: @position,
+    priority: @priority,
+    kind: @group?.kind,
+    repeats: @repeats,
+    latest_repeat: @latest_repeat,
+  }
+}
+
+// A group's leader is the position of its flag with the highest priority.
+pub type Kinds { pub readonly by_position: Map<Int, Tally>, leaders: Map<Group, Int> }
+  claim every group, position in @leaders { @by_position.get(position)?.group == group }
   claim every position, flag in @by_position {
     flag.position == position
-      and flag.kind is some(kind)
-      and @leaders.get(kind) is some(at)
+      and flag.group is some(group)
+      and @leaders.get(group) is some(at)
       and @by_position.get(at) is some(leader)
       and (at == position or leader.priority > flag.priority)
   }
 
 pub fn Kinds.new() -> Kinds { Kinds { by_position: Map(), leaders: Map() } }
 
-pub fn Kinds.describe(self, flag: Flag) -> HeldFlag {
-  @by_position.get(flag.position) else HeldFlag { position: flag.position, priority: flag.priority }
+pub fn Kinds.describe(self, flag: Flag) -> Tally {
+  @by_position.get(flag.position) else Tally { position: flag.position, priority: flag.priority }
 }
 
-// Counts the flag on its kind's leader if it's a repeat, and returns whether it was.
-pub fn Kinds.count_repeat(edit self, flag: Flag, kind: Int) -> Bool {
+// Counts the flag on its group's leader if it's a repeat, and returns whether it was.
+pub fn Kinds.count_repeat(edit self, flag: Flag, group: Group) -> Bool {
   proved require every _, held in @by_position { held.repeats < flag.position }
 
-  position = @leaders.get(kind) else return false
+  position = @leaders.get(group) else return false
   edit leader = @by_position[position]
   if leader.priority < flag.priority { return false }
 
@@ -42,18 +65,18 @@ pub fn Kinds.count_repeat(edit self, flag: Flag, kind: Int) -> Bool {
   true
 }
 
-// Adds a flag that isn't a repeat, and so has the highest priority of its kind.
-pub fn Kinds.add(edit self, flag: Flag, kind: Int) {
+// Adds a flag that isn't a repeat, and so has the highest priority of its group.
+pub fn Kinds.add(edit self, flag: Flag, group: Group) {
   proved require not @by_position.has(flag.position)
   proved require every _, held in @by_position {
-    held.kind != kind or held.priority < flag.priority
+    held.group != group or held.priority < flag.priority
   }
 
-  @by_position[flag.position] = HeldFlag { position: flag.position, priority: flag.priority, kind }
-  @leaders[kind] = flag.position
+  @by_position[flag.position] = Tally { position: flag.position, priority: flag.priority, group }
+  @leaders[group] = flag.position
 }
 
-// Forgets the flag with the lowest priority. If that's a leader, it's the last of its kind.
+// Forgets the flag with the lowest priority. If that's a leader, it's the last of its group.
 pub fn Kinds.remove(edit self, lowest: Flag) {
   proved require every _, held in @by_position { held.priority >= @describe(lowest).priority }
   claim every position, _ in @by_position { position != lowest.position }
@@ -61,8 +84,9 @@ pub fn Kinds.remove(edit self, lowest: Flag) {
     other == lowest.position or @by_position.get(other) == (old @by_position).get(other)
   }
 
-  kind = @by_position.swap_remove(lowest.position)?.kind else return
-  if @leaders[kind] == lowest.position { @leaders.swap_remove(kind) }
+  group = @by_position.swap_remove(lowest.position)?.group else return
+  if @leaders[group] == lowest.position { @leaders.swap_remove(group) }
 }
 
 internal spec fn HeldFlag.bare(self) -> Flag { Flag { position: @position, priority: @priority } }
+internal spec fn Tally.bare(self) -> Flag { Flag { position: @position, priority: @priority } }

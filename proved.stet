@@ -2,7 +2,7 @@
 part proofs/stream, proofs/surroundings, proofs/repeats
 
 import ./capture { Capture, Item, Limits, Piece }
-import ./kinds { HeldFlag }
+import ./kinds { Group, HeldFlag }
 import ./pieces { has_exact_markers, includes, kept_items, length, part_weighs_no_more, weight_of }
 import ./room { gave_up_lowest, had_to_go, needed_down_to, was_trimmed_least }
 import ./store { Store, crowd, was_crowded_out }
@@ -14,6 +14,7 @@ pub data Reading { pieces: List<Piece<Int>>, held: List<HeldFlag> }
 // the kind that each is appended with.
 pub fn record(limits: Limits, stream: [Item<Int>], kinds: [Int?]) -> Reading {
   proved require is_numbered(stream) and kinds.size == stream.size
+  spec groups = groups_of(stream, kinds, limits)
 
   // Whatever is read back was appended at that position, and the totals are right.
   claim if succeeds { result.pieces.sum(piece => length(piece)) == stream.size }
@@ -33,10 +34,12 @@ pub fn record(limits: Limits, stream: [Item<Int>], kinds: [Int?]) -> Reading {
 
   // A held flag tells of just its own repeats, and the same trouble is never held twice.
   claim if succeeds {
-    every flag in result.held { has_exact_count(stream, kinds, flag, stream.size) }
+    every flag in result.held {
+      has_exact_count(stream, groups, flag, stream.size) and flag.kind == kinds[flag.position]
+    }
   }
 
-  claim if succeeds { has_no_repeat(kinds, result.flags()) }
+  claim if succeeds { has_no_repeat(groups, result.flags()) }
 
   // A light flag is only counted on a light one, which is read back, and a heavy on a heavy one.
   claim if succeeds {
@@ -51,6 +54,12 @@ pub fn record(limits: Limits, stream: [Item<Int>], kinds: [Int?]) -> Reading {
           }
       }
     }
+  } by {
+    latest_repeat_is_alike(stream, kinds, limits, flag)
+    parts_fit(stream, flag.position, flag.position + 1, window_share(limits))
+    prove result.flags().has(flag.bare())
+    prove stream[flag.position].weight > window_share(limits)
+      or is_owed(stream, limits, flag.bare(), stream[flag.position])
   }
 
   // The start and the finish are there, whatever was flagged.
@@ -116,14 +125,15 @@ pub fn record_with_worst(
 // the tail is. Those are just the flags that are held.
 pub fn record_with_room(limits: Limits, stream: [Item<Int>], kinds: [Int?]) -> Reading {
   proved require is_numbered(stream) and kinds.size == stream.size
-  claim if succeeds and has_room(stream, kinds, limits) {
-    every item in surroundings(stream, kinds, limits) { result.has(item) }
+  spec groups = groups_of(stream, kinds, limits)
+  claim if succeeds and has_room(stream, groups, limits) {
+    every item in surroundings(stream, groups, limits) { result.has(item) }
   }
 
-  claim if succeeds and has_room(stream, kinds, limits) {
+  claim if succeeds and has_room(stream, groups, limits) {
     every flag: Flag {
       result.flags().has(flag)
-        == (is_flag_of(stream, flag) and is_new(stream, kinds, flag.position))
+        == (is_flag_of(stream, flag) and is_new(stream, groups, flag.position))
     }
   }
 
@@ -143,19 +153,26 @@ pub fn record_within_budget(limits: Limits, stream: [Item<Int>], kinds: [Int?]) 
 fn read_back(log: Capture<Int>) -> Reading {
   claim every flag: Flag { result.flags().has(flag) == log.held().flags().has(flag) }
   claim every flag in result.held {
-    log.held().flags().has(flag.bare()) and log.held().describe(flag.bare()) == flag
+    log.held().flags().has(flag.bare()) and log.held().describe(flag.bare()).for_reader() == flag
   }
 
   claim every item: Item<Int> { result.has(item) == log.stored().holds(item) }
 
   held = log.held_flags()
   prove every flag in held {
-    log.held().flags().has(flag.bare()) and log.held().describe(flag.bare()) == flag
+    log.held().flags().has(flag.bare()) and log.held().describe(flag.bare()).for_reader() == flag
   } by {
     prove log.flags().has(flag)
-    if log.held().flags().first_where(each => log.held().describe(each) == flag) is some(bare) {
+    if log.held().flags().first_where(each => log.held().describe(each).for_reader() == flag)
+        is some(bare) {
       prove log.held().flags().has(bare) and log.held().describe(bare).bare() == bare
     }
+  }
+
+  prove every flag in log.held().flags() { held.map(each => each.bare()).has(flag) } by {
+    told = log.held().describe(flag).for_reader()
+    prove log.flags().has(told) and told.bare() == flag
+    prove held.has(told)
   }
 
   Reading { pieces: log.pieces(), held }
@@ -163,6 +180,7 @@ fn read_back(log: Capture<Int>) -> Reading {
 
 fn replay(limits: Limits, stream: [Item<Int>], kinds: [Int?]) -> Capture<Int> {
   proved require is_numbered(stream) and kinds.size == stream.size
+  spec groups = groups_of(stream, kinds, limits)
   claim if succeeds {
     follows(result, limits, stream) and result.appended() == stream.size
   }
@@ -175,10 +193,13 @@ fn replay(limits: Limits, stream: [Item<Int>], kinds: [Int?]) -> Capture<Int> {
     keeps_worst(result, stream) and keeps_windows(result, stream)
   }
 
-  claim if succeeds { keeps_counts(result.held(), stream, kinds, stream.size) }
+  claim if succeeds {
+    has_groups(result.held(), groups) and keeps_counts(result.held(), stream, groups, stream.size)
+  }
+
   claim if succeeds { result.priorities() == stream.map(item => item.priority) }
-  claim if succeeds and has_room(stream, kinds, limits) {
-    keeps_surroundings(result, stream, kinds)
+  claim if succeeds and has_room(stream, groups, limits) {
+    keeps_surroundings(result, stream, groups)
   }
 
   claim if succeeds and weight_of(stream) <= limits.budget { keeps_all(result, stream) }
@@ -186,24 +207,26 @@ fn replay(limits: Limits, stream: [Item<Int>], kinds: [Int?]) -> Capture<Int> {
   var log = Capture<Int>.new(limits)
   for at, item in stream {
     invariant follows(log, limits, stream) and log.appended() == at
-    invariant has_kinds(log.held(), kinds) and keeps_counts(log.held(), stream, kinds, at)
+    invariant has_groups(log.held(), groups) and keeps_counts(log.held(), stream, groups, at)
     invariant log.priorities() == stream[..at].map(each => each.priority)
 
     // Each law holds of the part of the stream that has been appended.
     invariant keeps_start(log.stored(), stream) and keeps_finish(log.stored(), stream)
     invariant keeps_worst(log, stream) and keeps_windows(log, stream)
-    invariant if has_room(stream, kinds, limits) { keeps_surroundings(log, stream, kinds) }
+    invariant if has_room(stream, groups, limits) { keeps_surroundings(log, stream, groups) }
     invariant if weight_of(stream) <= limits.budget { keeps_all(log, stream) }
 
     spec earlier = log
     proof part_weighs_no_more(stream[..at + 1], stream)
     log.append(item.value, item.weight, item.priority, kinds[at])
-    prove follows(log, limits, stream) and has_kinds(log.held(), kinds)
+    prove follows(log, limits, stream) and has_groups(log.held(), groups)
     proof start_is_kept(earlier.stored(), log.stored(), stream)
     proof finish_is_kept(earlier.stored(), log.stored(), stream)
     proof windows_are_kept(earlier, log, stream)
-    proof counts_are_kept(earlier.held(), log.held(), stream, kinds, at)
-    proof if has_room(stream, kinds, limits) { surroundings_are_kept(earlier, log, stream, kinds) }
+    proof counts_are_kept(earlier.held(), log.held(), stream, groups, at)
+    proof if has_room(stream, groups, limits) {
+      surroundings_are_kept(earlier, log, stream, groups)
+    }
 
     // Only a flag that outranks it could have been held in its place, and there's none.
     prove every worst: Flag {
@@ -254,83 +277,102 @@ spec fn is_worst(stream: [Item<Int>], flag: Flag) -> Bool {
   }
 }
 
-// The priority of the item at a position, if it's flagged and of this kind.
-spec fn level_of(stream: [Item<Int>], kinds: [Int?], kind: Int?, at: Int) -> Int? {
-  if kind is not none and 0 <= at < min(stream.size, kinds.size) and kinds[at] == kind {
+// The group of each item that has a kind. Flags that outweigh the windows' share are in one group,
+// and the others of their kind are in another.
+spec fn groups_of(stream: [Item<Int>], kinds: [Int?], limits: Limits) -> List<Group?> {
+  range_list(0, min(stream.size, kinds.size)).map(at => match kinds[at] {
+    some(kind) => Group { kind, is_heavy: stream[at].weight > window_share(limits) }
+    none => none
+  })
+}
+
+// The priority of the item at a position, if it's flagged and of this group.
+spec fn level_of(stream: [Item<Int>], groups: [Group?], group: Group?, at: Int) -> Int? {
+  if group is not none and 0 <= at < min(stream.size, groups.size) and groups[at] == group {
     stream[at].priority
   } else {
     none
   }
 }
 
-// The item at a position is flagged, and higher than every earlier flag of its kind, if it has one.
-spec fn is_new(stream: [Item<Int>], kinds: [Int?], position: Int) -> Bool {
+// The item at a position is flagged, and higher than every earlier flag of its group, if it has
+// one.
+spec fn is_new(stream: [Item<Int>], groups: [Group?], position: Int) -> Bool {
   opaque
-  0 <= position < min(stream.size, kinds.size)
+  0 <= position < min(stream.size, groups.size)
     and stream[position].priority is some(priority)
     and every at in 0..position {
-      if level_of(stream, kinds, kinds[position], at) is some(level) { level < priority }
+      if level_of(stream, groups, groups[position], at) is some(level) { level < priority }
     }
 }
 
-// A higher flag of the same kind came after this one, and before `end`.
-spec fn is_surpassed(stream: [Item<Int>], kinds: [Int?], flag: Flag, kind: Int?, end: Int) -> Bool {
+// A higher flag of the same group came after this one, and before `end`.
+spec fn is_surpassed(
+  stream: [Item<Int>],
+  groups: [Group?],
+  flag: Flag,
+  group: Group?,
+  end: Int,
+) -> Bool {
   opaque
   any at in flag.position + 1..end {
-    level_of(stream, kinds, kind, at) is some(level) and level > flag.priority
+    level_of(stream, groups, group, at) is some(level) and level > flag.priority
   }
 }
 
 // The positions before `end` that are counted on a flag that's held throughout. They're the later
-// flags of its kind, until a higher one comes, whose window outlasts this one's.
+// flags of its group, until a higher one comes, whose window outlasts this one's.
 spec fn repeats_of(
   stream: [Item<Int>],
-  kinds: [Int?],
+  groups: [Group?],
   flag: Flag,
-  kind: Int?,
+  group: Group?,
   end: Int,
 ) -> List<Int> {
   opaque
   range_list(flag.position + 1, end).filter(
-    at => level_of(stream, kinds, kind, at) is not none
-      and not is_surpassed(stream, kinds, flag, kind, at + 1)
+    at => level_of(stream, groups, group, at) is not none
+      and not is_surpassed(stream, groups, flag, group, at + 1)
   )
 }
 
-spec fn has_exact_count(stream: [Item<Int>], kinds: [Int?], flag: HeldFlag, end: Int) -> Bool {
-  repeats = repeats_of(stream, kinds, flag.bare(), flag.kind, end)
-  flag.position < kinds.size
-    and flag.kind == kinds[flag.position]
-    and flag.repeats == repeats.size
-    and flag.latest_repeat == repeats.last()
+spec fn has_exact_count(stream: [Item<Int>], groups: [Group?], flag: HeldFlag, end: Int) -> Bool {
+  if flag.position >= groups.size { return false }
+  repeats = repeats_of(stream, groups, flag.bare(), groups[flag.position], end)
+  flag.repeats == repeats.size and flag.latest_repeat == repeats.last()
 }
 
-// Of two flags of one kind, the later has the higher priority.
-spec fn has_no_repeat(kinds: [Int?], flags: [Flag]) -> Bool {
+// Of two flags of one group, the later has the higher priority.
+spec fn has_no_repeat(groups: [Group?], flags: [Flag]) -> Bool {
   every a in flags {
     every b in flags {
-      if a.position < b.position < kinds.size
-          and kinds[a.position] is not none
-          and kinds[a.position] == kinds[b.position] {
+      if a.position < b.position < groups.size
+          and groups[a.position] is not none
+          and groups[a.position] == groups[b.position] {
         a.priority < b.priority
       }
     }
   }
 }
 
-spec fn is_near_flag(stream: [Item<Int>], kinds: [Int?], limits: Limits, item: Item<Int>) -> Bool {
+spec fn is_near_flag(
+  stream: [Item<Int>],
+  groups: [Group?],
+  limits: Limits,
+  item: Item<Int>,
+) -> Bool {
   any other in stream {
-    is_new(stream, kinds, other.position)
+    is_new(stream, groups, other.position)
       and -limits.before <= item.position - other.position <= limits.after
   }
 }
 
-spec fn surroundings(stream: [Item<Int>], kinds: [Int?], limits: Limits) -> List<Item<Int>> {
-  stream.filter(item => is_near_flag(stream, kinds, limits, item))
+spec fn surroundings(stream: [Item<Int>], groups: [Group?], limits: Limits) -> List<Item<Int>> {
+  stream.filter(item => is_near_flag(stream, groups, limits, item))
 }
 
-spec fn has_room(stream: [Item<Int>], kinds: [Int?], limits: Limits) -> Bool {
-  weight_of(surroundings(stream, kinds, limits)) <= window_share(limits)
+spec fn has_room(stream: [Item<Int>], groups: [Group?], limits: Limits) -> Bool {
+  weight_of(surroundings(stream, groups, limits)) <= window_share(limits)
 }
 
 // The items from `start` up to `end`, apart from those that a share passes over as too heavy.

@@ -1,7 +1,7 @@
 // The windows that are still held. They all reach equally far, so a window is just its flag, and
 // which items it covers follows from its position.
 import sorted { SortedMap }
-import ./kinds { HeldFlag, Kinds }
+import ./kinds { Group, Kinds, Tally }
 
 pub data Flag { position: Size, priority: Int }
 
@@ -23,7 +23,7 @@ pub type Windows {
     any flag in @ranking.items() { flag.position == entry.key }
   }
 
-  // A kind and its count are only remembered for as long as their window is held.
+  // A group and its count are only remembered for as long as their window is held.
   claim every _, held in @kinds.by_position { @ranking.items().has(held.bare()) }
 
 pub fn Windows.new(before: Size, after: Size) -> Windows {
@@ -42,23 +42,23 @@ pub fn Windows.only_flag(self) -> Flag {
   @flags()[0]
 }
 
-pub fn Windows.describe(self, flag: Flag) -> HeldFlag {
+pub fn Windows.describe(self, flag: Flag) -> Tally {
   claim if @flags().has(flag) { result.bare() == flag }
 
   @kinds.describe(flag)
 }
 
 // Opens a window for the flag, or just counts it if it's a repeat.
-pub fn Windows.offer(edit self, flag: Flag, kind: Int?) {
+pub fn Windows.offer(edit self, flag: Flag, group: Group?) {
   proved require every held in @flags() { held.position < flag.position }
   proved require @has_counts_below(flag.position)
-  claim is_permutation(@flags(), (old self).offered(flag.position, flag.priority, kind))
-  claim @counts_follow(old self, flag.position, flag.priority, kind)
+  claim is_permutation(@flags(), (old self).offered(flag.position, flag.priority, group))
+  claim @counts_follow(old self, flag.position, flag.priority, group)
   claim @has_counts_below(flag.position + 1)
 
-  if kind is some(code) {
-    if @kinds.count_repeat(flag, code) { return }
-    @kinds.add(flag, code)
+  if group is some(its_group) {
+    if @kinds.count_repeat(flag, its_group) { return }
+    @kinds.add(flag, its_group)
   }
 
   _ = @positions.put(flag.position, ())
@@ -159,50 +159,50 @@ pub spec fn Windows.is_covered(self, position: Int) -> Bool {
   }
 }
 
-pub spec fn Windows.is_repeat(self, priority: Int?, kind: Int?) -> Bool {
+pub spec fn Windows.is_repeat(self, priority: Int?, group: Group?) -> Bool {
   priority is some(level)
-    and kind is not none
-    and any held in @flags() { @describe(held).kind == kind and held.priority >= level }
+    and group is not none
+    and any held in @flags() { @describe(held).group == group and held.priority >= level }
 }
 
-// Whether the held flag has this kind, and no other that has it has a higher priority.
-pub spec fn Windows.leads(self, held: Flag, kind: Int?) -> Bool {
-  @describe(held).kind == kind and every other in @flags() {
-    @describe(other).kind != kind or other.priority <= held.priority
+// Whether the held flag has this group, and no other that has it has a higher priority.
+pub spec fn Windows.leads(self, held: Flag, group: Group?) -> Bool {
+  @describe(held).group == group and every other in @flags() {
+    @describe(other).group != group or other.priority <= held.priority
   }
 }
 
 // The flags that have a window once one more item has come, until room is made for it.
-pub spec fn Windows.offered(self, position: Size, priority: Int?, kind: Int?) -> List<Flag> {
+pub spec fn Windows.offered(self, position: Size, priority: Int?, group: Group?) -> List<Flag> {
   @flags() + match priority {
-    some(level) if not @is_repeat(priority, kind) => [Flag { position, priority: level }]
+    some(level) if not @is_repeat(priority, group) => [Flag { position, priority: level }]
     else => []
   }
 }
 
-// What one more item does to the kinds and the counts of the flags that are still held.
+// What one more item does to the groups and the counts of the flags that are still held.
 pub spec fn Windows.counts_follow(
   self,
   earlier: Windows,
   position: Size,
   priority: Int?,
-  kind: Int?,
+  group: Group?,
 ) -> Bool {
   opaque
   every held in @flags() {
     was = earlier.describe(held)
     now = @describe(held)
     if held.position == position {
-      now.kind == kind and now.repeats == 0 and now.latest_repeat is none
-    } else if earlier.is_repeat(priority, kind) and earlier.leads(held, kind) {
-      now.kind == kind and now.repeats == was.repeats + 1 and now.latest_repeat == position
+      now.group == group and now.repeats == 0 and now.latest_repeat is none
+    } else if earlier.is_repeat(priority, group) and earlier.leads(held, group) {
+      now.group == group and now.repeats == was.repeats + 1 and now.latest_repeat == position
     } else {
       now == was
     }
   }
 }
 
-// Each flag that's still held has the kind and the count that it had.
+// Each flag that's still held has the group and the count that it had.
 pub spec fn Windows.has_same_counts(self, earlier: Windows) -> Bool {
   every held in @flags() { @describe(held) == earlier.describe(held) }
 }
