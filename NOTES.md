@@ -1,14 +1,7 @@
 # Notes
 
 ## Open questions
-**What should a range give when its edge falls inside a marker that hides flagged items?** The
-ticket for ranges asks for every marker to be cut at the edge. But a capture has only a gap's
-totals, since remembering each hidden flag would break rule 15. So it can't tell how many flags are
-in a part of the gap, or their highest priority, and any guess would break rule 13.
-
-For now the rules win: **such a marker comes back whole,** as in a full read, and reaches outside
-the range. Every other piece is cut. If it has to be cut too, then either rule 13 must let a cut
-marker give its whole gap's figures as upper limits, with a new field to say so, or rule 15 must go.
+None.
 
 ## Rules that must always hold
 1. The kept items plus the counts in the markers equal the number appended.
@@ -62,5 +55,7 @@ marker give its whole gap's figures as upper limits, with a new field to say so,
 - Windows and spare items may use the weight that the head and the tail don't, until those need it.
 - A repeat is judged before its append makes room. So it stays a repeat, with no window, even if
   that same append gives up the window that it was counted on.
+- A marker that hides flags comes back whole in a range, as in a full read, even where it reaches
+  outside the range. Cutting it would break rule 13, or else rule 15. Every other piece is cut.
 - The demo prints a flag's repeats on the flag's own line. If that line was too long to keep, the
   count isn't printed, and only the markers tell of the repeats that were left out.

@@ -93,7 +93,7 @@ lines that were crafted to collide would be lumped together too.
 | `Capture<T>.new(limits)` | Makes an empty capture of any type of value. Fails with `BadLimits` if the budget is 0, `head + tail` exceeds it, or `before` exceeds `tail`. |
 | `append(value, weight, priority, kind)` | Adds the next item. The weight is 1 or more, in a unit of your choice. A priority, which is any Int, flags the item. Leave it out for an ordinary one. A flag may also have a kind, which is any Int, such as an error code. A kind with no priority is ignored. |
 | `pieces()` | Returns a copy of the kept stretches and the markers, in order. An item has its `position` (from 0), `value`, `weight` and `priority`. A marker has its `position` and `count`, how many of its items were `flagged`, and their `highest_priority`, if there are any. You can go on appending. |
-| `pieces_in(start, end)` | The same, from `start` up to but not including `end`, under the stream's own positions. A piece that crosses an edge is cut there, unless it's a marker that hides flags. The start and the end are from 0 to 2^56, and any other number panics. An end past the stream's means the stream's, and a range with none of its positions has no pieces. It takes up to about as long as a full read, even if it's short. |
+| `pieces_in(start, end)` | The same, from `start` up to but not including `end`, under the stream's own positions. A piece that crosses an edge is cut there, unless it's a marker that hides flags. The start and the end are from 0 to 2^56, and any other number panics. An end past the stream's means the stream's, and a range with none of its positions has no pieces. Apart from a quick search, it takes time in step with what it returns, however much lies outside it. |
 | `held_flags()` | Returns each flag whose window hasn't been given up, with its `position`, `priority` and `kind`, the number of `repeats` that were counted on it, and the position of the `latest_repeat`, if there is one. |
 | `appended()`, `kept_weight()` | The number of items so far, and the weight of those that are kept. |
 
@@ -143,6 +143,9 @@ has had. An append took about this long, in the best of several runs of test/lon
 
 The slowest stream that was tried held 2 million windows of one item, with a gap after each. It
 took 2.3 µs with no kinds, and 3.2 µs and about 1 GB with a different kind for every flag.
+
+With a budget of a million, a full read took 40 to 170 ms in test/short_ranges.stet. Reading the
+same stream as 1,000 equal ranges took no longer, and a range of two positions took 1 to 3 µs.
 
 ## What's proved
 **What you read back is true.**
@@ -232,10 +235,11 @@ running out of memory.
 - A stream keeps the same items and windows as it would with its repeats unflagged.
 - Over a whole stream, keeping spare items that no later flag can reach doesn't change which windows
   are held.
+- A range's time goes by what it returns (test/short_ranges.stet).
 - The rest of the demo.
 
 The package is also tested against a slow model that remembers the whole stream, and on streams of a
-million items. Speed and memory are only measured.
+million items. Memory, and the speed of the other calls, are only measured.
 
 **Checked at run time:**
 - A weight below 1 panics in the caller. So does a limit, or a range's start or end, that's negative

@@ -1,6 +1,7 @@
 // The spare items that no window can take in: they're too heavy, or too old for a flag to reach.
-import sorted { SortedMap }
-import ./pieces { Item, Load, includes }
+import sorted { Entry, SortedMap }
+import ./pieces { Item, Load, includes, within }
+import ./ranges { values_in }
 
 pub type Leftovers<T: Owned> {
   pub readonly window_share: Int,
@@ -16,11 +17,12 @@ pub fn Leftovers.new(window_share: Int) -> Leftovers<T> {
   Leftovers { window_share, by_turn: SortedMap.new() }
 }
 
-// Returns the items in the order that they'd go.
-pub fn Leftovers.copies<T: Owned + Copy>(self) -> List<Item<T>> {
-  claim identical(result, @items())
+// Returns the items in the order that they'd go, so the heavy ones come first.
+pub fn Leftovers.copies_in<T: Owned + Copy>(self, start: Size, end: Size) -> List<Item<T>> {
+  claim is_permutation(result, within(@items(), start, end))
 
-  @by_turn.values()
+  proof turns_select_positions(@by_turn.entries(), @window_share, start, end)
+  values_in(@by_turn, -end, -start) + values_in(@by_turn, start, end)
 }
 
 pub fn Leftovers.add(edit self, take item: Item<T>) {
@@ -63,5 +65,24 @@ pub spec fn goes_before<T: Owned>(a: Item<T>, b: Item<T>, window_share: Int) -> 
     b.weight <= window_share or a.position > b.position
   } else {
     b.weight <= window_share and a.position < b.position
+  }
+}
+
+proof fn turns_select_positions<T: Owned>(
+  entries: [Entry<Int, Item<T>>],
+  window_share: Int,
+  start: Size,
+  end: Size,
+) {
+  require every entry in entries { entry.key == turn_of(entry.value, window_share) }
+
+  spec heavy = entries.filter(entry => -end <= entry.key < -start).map(entry => entry.value)
+  spec light = entries.filter(entry => start <= entry.key < end).map(entry => entry.value)
+  claim is_permutation(heavy + light, within(entries.map(entry => entry.value), start, end))
+
+  decreases entries.size
+
+  if entries.size > 0 {
+    turns_select_positions(entries[..entries.size - 1], window_share, start, end)
   }
 }

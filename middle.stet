@@ -1,7 +1,8 @@
 // The items outside the head and the tail that a window covers, or that the next flag's would. The
 // latter are spare, and wait here so that opening a window moves nothing, however far it reaches.
-import sorted { SortedMap }
-import ./pieces { Item, Load, includes, is_ascending }
+import sorted { Entry, SortedMap }
+import ./pieces { Item, Load, includes, is_ascending, within }
+import ./ranges { values_in }
 import ./windows { is_nearer }
 
 pub type Middle<T: Owned> { by_position: SortedMap<Int, Item<T>>, pub readonly weight: Load }
@@ -11,11 +12,12 @@ pub type Middle<T: Owned> { by_position: SortedMap<Int, Item<T>>, pub readonly w
 
 pub fn Middle.new() -> Middle<T> { Middle { by_position: SortedMap.new(), weight: 0 } }
 
-pub fn Middle.copies<T: Owned + Copy>(self) -> List<Item<T>> {
-  claim identical(result, @items()) and is_ascending(result)
+pub fn Middle.copies_in<T: Owned + Copy>(self, start: Size, end: Size) -> List<Item<T>> {
+  claim identical(result, within(@items(), start, end)) and is_ascending(@items())
 
   proof @by_position.is_ascending_when_valid()
-  @by_position.values()
+  proof keys_select_positions(@by_position.entries(), start, end)
+  values_in(@by_position, start, end)
 }
 
 pub fn Middle.add(edit self, take item: Item<T>) {
@@ -84,3 +86,16 @@ pub spec fn Middle.has_position(self, position: Int) -> Bool {
 }
 
 pub spec fn Middle.holds(self, item: Item<T>) -> Bool { includes(@items(), item) }
+
+proof fn keys_select_positions<T: Owned>(entries: [Entry<Int, Item<T>>], start: Int, end: Int) {
+  require every entry in entries { entry.key == entry.value.position }
+  claim identical(
+    entries.filter(entry => start <= entry.key < end).map(entry => entry.value),
+    within(entries.map(entry => entry.value), start, end),
+  )
+  decreases entries.size
+
+  if entries.size > 0 {
+    keys_select_positions(entries[..entries.size - 1], start, end)
+  }
+}

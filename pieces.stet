@@ -78,6 +78,10 @@ pub spec fn includes<T: Owned>(items: [Item<T>], item: Item<T>) -> Bool {
   any each in items { identical(each, item) }
 }
 
+pub spec fn within<T: Owned>(items: [Item<T>], start: Int, end: Int) -> List<Item<T>> {
+  items.filter(item => start <= item.position < end)
+}
+
 pub spec fn weight_of<T: Owned>(items: [Item<T>]) -> Int { items.sum(item => item.weight) }
 
 pub proof fn part_weighs_no_more<T: Owned>(part: [Item<T>], whole: [Item<T>]) {

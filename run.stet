@@ -1,5 +1,6 @@
 // A queue of items in the order that they were appended. The head is one, and so is the tail.
-import ./pieces { Item, is_ascending }
+import ./pieces { Item, is_ascending, within }
+import ./ranges { filter_is_slice }
 
 pub type Run<T: Owned> { queue: Deque<Item<T>>, pub readonly weight: Size }
   claim @weight == @items().sum(item => item.weight)
@@ -26,10 +27,35 @@ pub fn Run.pop_oldest(edit self) -> Item<T> {
   item
 }
 
-pub fn Run.copies<T: Owned + Copy>(self) -> List<Item<T>> {
-  claim identical(result, @items())
+pub fn Run.copies_in<T: Owned + Copy>(self, start: Size, end: Size) -> List<Item<T>> {
+  claim identical(result, within(@items(), start, end))
 
-  (copy @queue).into_list()
+  if start >= end { return [] }
+  first = @count_below(start)
+  past = @count_below(end)
+  proof filter_is_slice(@items(), item => start <= item.position < end, first, past)
+  List.filled_by(past - first, at => @queue[first + at])
+}
+
+// This is a binary search, which a Deque doesn't have.
+fn Run.count_below(self, position: Size) -> Size {
+  claim result <= @items().size
+  claim every at, item in @items() { (at < result) == (item.position < position) }
+
+  var low: Size = 0, high = @queue.size
+  while low < high {
+    invariant low <= high <= @queue.size
+    invariant every at, item in @items() {
+      if item.position < position { at < high } else { at >= low }
+    }
+
+    decreases high - low
+
+    halfway = (low + high) / 2
+    if @queue[halfway].position < position { low = halfway + 1 } else { high = halfway }
+  }
+
+  low
 }
 
 pub spec fn Run.items(self) -> List<Item<T>> { @queue.items() }

@@ -48,26 +48,18 @@ pub fn Store.weight(self) -> Int {
 // The earliest position that a flag that's still to come could reach.
 fn Store.reach_start(self) -> Int { @appended - @limits.before }
 
-// Returns copies of the items, in order of position.
-fn Store.items<T: Owned + Copy>(self) -> List<Item<T>> {
-  claim is_permutation(result, @kept())
-  claim is_ascending(result) and every item in result { item.position < @appended }
-  claim result.sum(item => item.weight) == @weight()
-
-  var items = @head.copies() + @middle.copies() + @leftovers.copies() + @tail.copies()
-
-  // The parts can interleave, since each passes over the items that are too heavy for it.
-  items.sort_by_int(item => item.position)
-  items
-}
-
-// The same, but only those from `start` up to `end`.
+// Returns copies of the items from `start` up to `end`, in order of position.
 pub fn Store.items_in<T: Owned + Copy>(self, start: Size, end: Size) -> List<Item<T>> {
   claim is_permutation(result, @kept().filter(item => start <= item.position < end))
   claim is_ascending(result)
 
-  var items = @items()
-  if start > 0 or end < @appended { items.retain(item => start <= item.position < end) }
+  var items = @head.copies_in(start, end)
+    + @middle.copies_in(start, end)
+    + @leftovers.copies_in(start, end)
+    + @tail.copies_in(start, end)
+
+  // The parts can interleave, since each passes over the items that are too heavy for it.
+  items.sort_by_int(item => item.position)
   items
 }
 

@@ -1,0 +1,36 @@
+// Reads part of a sorted map, without looking at the rest.
+import sorted { SortedMap }
+
+// Returns copies of the values whose keys are from `start` up to `end`, in order of key.
+pub fn values_in<V: Owned + Copy>(map: SortedMap<Int, V>, start: Int, end: Int) -> List<V> {
+  proved require map.is_valid()
+  claim identical(
+    result,
+    map.entries().filter(entry => start <= entry.key < end).map(entry => entry.value),
+  )
+
+  spec all = map.entries()
+  spec rest = sorted.entries_from(all, start)
+  spec first = sorted.count_below(all, start)
+  spec last = first + sorted.count_below(rest, end)
+  proof map.is_ascending_when_valid()
+  proof sorted.ranges_split_at_key(all, sorted.WrappedKey { key: start })
+  proof sorted.ranges_split_at_key(rest, sorted.WrappedKey { key: end })
+  prove identical(sorted.entries_below(rest, end), all[first..last])
+  proof filter_is_slice(all, entry => start <= entry.key < end, first, last)
+  map.iter().at_least(start).less_than(end).map((_, value) => value)
+}
+
+pub proof fn filter_is_slice<T: Exact>(all: [T], is_wanted: fn(T) -> Bool, start: Int, end: Int) {
+  require 0 <= start <= end <= all.size
+  require every at, each in all { is_wanted(each) == (start <= at < end) }
+  claim identical(all.filter(is_wanted), all[start..end])
+
+  filter_none(all[..start], is_wanted)
+  filter_all(all[start..end], is_wanted)
+  filter_none(all[end..], is_wanted)
+  filter_join(all[..start], all[start..end], is_wanted)
+  filter_join(all[..end], all[end..], is_wanted)
+  prove identical(all[..start] + all[start..end], all[..end])
+  prove identical(all[..end] + all[end..], all)
+}
