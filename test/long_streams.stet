@@ -1,6 +1,6 @@
 // Runs long streams of several shapes through a large capture, checks what's read back, and prints
 // how long each took. An argument sets the number of items in each stream.
-import capture { Capture, Flag, Item, Limits, Piece }
+import capture { Capture, Flag, Item, Limits, Marker, Piece }
 
 type Shape =
   | quiet
@@ -154,6 +154,26 @@ fn reads_in_ranges(trace: Capture<Int>) -> Bool {
   true
 }
 
+// Whether ranges from all along each stretch, and from the end of each gap, agree with a full read.
+fn cuts_like_full_read(trace: Capture<Int>) -> Bool {
+  for piece in trace.pieces() {
+    match piece {
+      :kept(items) => for first in 0..items.size by 251 {
+        wanted = items[first..].first_items(600)
+        start = wanted[0].position
+        if trace.pieces_in(start, start + wanted.size) != [:kept(copy wanted)] { return false }
+      }
+      :elided(marker) => {
+        last = marker.position + marker.count - 1
+        wanted = if marker.flagged > 0 { marker } else { Marker { position: last, count: 1 } }
+        if trace.pieces_in(last, last + 1) != [:elided(wanted)] { return false }
+      }
+    }
+  }
+
+  true
+}
+
 fn main() {
   count = match Env.args() {
     [number] => number.to_int() else panic("the argument is a number of items")
@@ -175,5 +195,6 @@ fn main() {
     if not keeps_what_matters(trace, shape, limits) { fail Mismatch { shape: shape.name } }
     if not reports_every_flag(trace, shape, budget) { fail Mismatch { shape: shape.name } }
     if not reads_in_ranges(trace) { fail Mismatch { shape: shape.name } }
+    if not cuts_like_full_read(trace) { fail Mismatch { shape: shape.name } }
   }
 }
