@@ -205,7 +205,8 @@ went.
 
 **A held window has its surroundings.**
 - If all of a stream's windows fit in the windows' share together, they're all read back whole.
-  Repeats have no windows, so they need none of that room.
+  Repeats have no windows, so they need none of that room. There also have to be no more windows
+  than the budget's number, which only heavy flags can exceed.
 - A window starts with every item in its reach that's still kept when its flag comes, and gains the
   later ones.
 - It loses none of them, unless it's the only window left and they don't fit in the budget beside

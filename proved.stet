@@ -122,7 +122,7 @@ pub fn record_with_worst(
 
 // Trouble is only cut short for lack of room. If the surroundings of all of the new flags fit in
 // the windows' share, they're all read back, however many repeats the stream has and however small
-// the tail is. Those are just the flags that are held.
+// the tail is. Those are just the flags that are held. Heavy items are passed over.
 pub fn record_with_room(limits: Limits, stream: [Item<Int>], kinds: [Int?]) -> Reading {
   proved require is_numbered(stream) and kinds.size == stream.size
   spec groups = groups_of(stream, kinds, limits)
@@ -368,11 +368,19 @@ spec fn is_near_flag(
 }
 
 spec fn surroundings(stream: [Item<Int>], groups: [Group?], limits: Limits) -> List<Item<Int>> {
-  stream.filter(item => is_near_flag(stream, groups, limits, item))
+  stream.filter(
+    item => item.weight <= window_share(limits) and is_near_flag(stream, groups, limits, item)
+  )
 }
 
+spec fn new_positions(stream: [Item<Int>], groups: [Group?]) -> List<Int> {
+  range_list(0, stream.size).filter(at => is_new(stream, groups, at))
+}
+
+// Only heavy flags can make too many windows, since each light one's item is in the surroundings.
 spec fn has_room(stream: [Item<Int>], groups: [Group?], limits: Limits) -> Bool {
   weight_of(surroundings(stream, groups, limits)) <= window_share(limits)
+    and new_positions(stream, groups).size <= limits.budget
 }
 
 // The items from `start` up to `end`, apart from those that a share passes over as too heavy.

@@ -25,10 +25,13 @@ spec fn is_roomy(
     }
 }
 
-// Any items that are near flags fit beside the head and the tail.
+// Any light items that are near flags fit beside the head and the tail.
 proof fn leave_room(stream: [Item<Int>], groups: [Group?], stored: Store<Int>, items: [Item<Int>]) {
   require is_roomy(stream, groups, stored, [], items)
-  require every item in items { is_near_flag(stream, groups, stored.limits, item) }
+  require every item in items {
+    item.weight <= window_share(stored.limits) and is_near_flag(stream, groups, stored.limits, item)
+  }
+
   claim stored.ends_weight() + weight_of(items) <= stored.limits.budget
 
   part_weighs_no_more(items, surroundings(stream, groups, stored.limits))
@@ -46,8 +49,7 @@ proof fn no_window_has_to_go(
   require offered.all_distinct(each => each.position)
   claim not had_to_go(flag, offered, candidates, stored)
 
-  // Each flagged item weighs at least 1, so there can't be too many windows either.
-  leave_room(stream, groups, stored, offered.map(each => stream[each.position]))
+  pigeonhole(offered, each => Int(each.position), new_positions(stream, groups))
   leave_room(stream, groups, stored, needed_down_to(flag, offered, candidates, stored))
 }
 
@@ -139,7 +141,6 @@ proof fn surroundings_are_kept(
   } by {
     prove item == stream[earlier.appended()] or earlier.stored().holds(item)
     prove includes(candidates, item)
-    part_weighs_no_more([item], surroundings(stream, groups, stored.limits))
     prove item.weight <= window_share(stored.limits)
     prove every other in stream {
       if is_new(stream, groups, other.position)
