@@ -162,7 +162,6 @@ fn read_back(log: Capture<Int>) -> Reading {
   prove every flag in held {
     log.held().flags().has(flag.bare()) and log.held().describe(flag.bare()).for_reader() == flag
   } by {
-    prove log.flags().has(flag)
     if log.held().flags().first_where(each => log.held().describe(each).for_reader() == flag)
         is some(bare) {
       prove log.held().flags().has(bare) and log.held().describe(bare).bare() == bare
@@ -172,7 +171,6 @@ fn read_back(log: Capture<Int>) -> Reading {
   prove every flag in log.held().flags() { held.map(each => each.bare()).has(flag) } by {
     told = log.held().describe(flag).for_reader()
     prove log.flags().has(told) and told.bare() == flag
-    prove held.has(told)
   }
 
   Reading { pieces: log.pieces(), held }

@@ -13,7 +13,6 @@ pub fn values_in<V: Owned + Copy>(map: SortedMap<Int, V>, start: Int, end: Int) 
   spec rest = sorted.entries_from(all, start)
   spec first = sorted.count_below(all, start)
   spec last = first + sorted.count_below(rest, end)
-  proof map.is_ascending_when_valid()
   proof sorted.ranges_split_at_key(all, sorted.WrappedKey { key: start })
   proof sorted.ranges_split_at_key(rest, sorted.WrappedKey { key: end })
   prove identical(sorted.entries_below(rest, end), all[first..last])
@@ -28,9 +27,4 @@ pub proof fn filter_is_slice<T: Exact>(all: [T], is_wanted: fn(T) -> Bool, start
 
   filter_none(all[..start], is_wanted)
   filter_all(all[start..end], is_wanted)
-  filter_none(all[end..], is_wanted)
-  filter_join(all[..start], all[start..end], is_wanted)
-  filter_join(all[..end], all[end..], is_wanted)
-  prove identical(all[..start] + all[start..end], all[..end])
-  prove identical(all[..end] + all[end..], all)
 }

@@ -44,7 +44,6 @@ fn Run.count_below(self, position: Size) -> Size {
 
   var low: Size = 0, high = @queue.size
   while low < high {
-    invariant low <= high <= @queue.size
     invariant every at, item in @items() {
       if item.position < position { at < high } else { at >= low }
     }
