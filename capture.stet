@@ -170,6 +170,15 @@ pub fn Capture.pieces<T: Owned + Copy>(self) -> List<Piece<T>> {
 
   all = @pieces_in(0, @appended())
   proof pieces.whole_stream_is_tiled(all, @priorities())
+
+  // Without these steps, the claim about the weight takes a long search.
+  prove kept_items(all).sum(item => item.weight) == @kept_weight() by {
+    @store.keeps_each_once()
+    @store.inner_adds_up()
+    filter_all(@store.kept(), item => 0 <= item.position < @appended())
+    permutation_sum(kept_items(all), @store.kept(), item => item.weight)
+  }
+
   all
 }
 
