@@ -30,20 +30,23 @@ pub fn Run.pop_oldest(edit self) -> Item<T> {
 pub fn Run.copies_in<T: Owned + Copy>(self, start: Size, end: Size) -> List<Item<T>> {
   claim identical(result, within(@items(), start, end))
 
-  if start >= end { return [] }
   first = @count_below(start)
   past = @count_below(end)
+  if past <= first { return [] }
+
   proof filter_is_slice(@items(), item => start <= item.position < end, first, past)
   List.filled_by(past - first, at => @queue[first + at])
 }
 
 // This is a binary search, which a Deque doesn't have.
 fn Run.count_below(self, position: Size) -> Size {
-  claim result <= @items().size
+  claim result <= @queue.size
   claim every at, item in @items() { (at < result) == (item.position < position) }
 
   var low: Size = 0, high = @queue.size
   while low < high {
+    // A program that adds the package needs this, though the proof here passes without it.
+    invariant low <= high <= @queue.size
     invariant every at, item in @items() {
       if item.position < position { at < high } else { at >= low }
     }
