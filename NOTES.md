@@ -55,6 +55,8 @@ None.
 - Windows and spare items may use the weight that the head and the tail don't, until those need it.
 - A repeat is judged before its append makes room. So it stays a repeat, with no window, even if
   that same append gives up the window that it was counted on.
+- A heavy flag's window ranks like any other. So its surroundings can cost a later light flag its
+  window, even one of the same kind.
 - A marker that hides flags comes back whole in a range, as in a full read, even where it reaches
   outside the range. Cutting it would break rule 13, or else rule 15. Every other piece is cut.
 - The demo prints a flag's repeats on the flag's own line. If that line was too long to keep, the
