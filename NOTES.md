@@ -31,7 +31,8 @@ None.
     unaltered.
 17. The range from 0 to the number appended is the same as a full read.
 18. Reading a range changes nothing in the capture.
-19. If a log's last line isn't flagged, the demo prints it, whole or shortened, whatever came before.
+19. If a log's last line isn't flagged, the demo prints it, whole or shortened, whatever came
+    before.
 20. A light flag is only ever counted as a repeat of another light flag, and a heavy one of another
     heavy one. A flag is heavy if its item outweighs the windows' share, wherever it's kept.
 
