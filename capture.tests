@@ -27,6 +27,19 @@ test "limits that can't be kept are refused" {
   expect Capture<Int>.new(Limits { ..ends_only, before: 7 }) fails :before_exceeds_tail
 }
 
+// Returns the text of the failure that these limits get, if they're refused.
+fn refusal(budget: Size, head: Size, tail: Size, before: Size) -> Text? {
+  _ = Capture<Int>.new(Limits { budget, head, tail, before, after: 0 }) catch e { return "{e}" }
+  none
+}
+
+test "limits with several faults tell of the first" {
+  expect refusal(0, 1, 1, before: 2) == "the budget has to be at least 1"
+  expect refusal(5, 3, 3, before: 4) == "the head and the tail together exceed the budget"
+  expect refusal(5, 2, 2, before: 3) == "the tail is too small to hold the items before a flag"
+  expect refusal(5, 2, 3, before: 3) is none
+}
+
 test "a short stream is kept whole" {
   expect with_weights(ends_only, [2, 2, 2, 2, 2]).sketch() == "[0 1 2 3 4]"
 }
@@ -274,6 +287,19 @@ test "a window that's given up because there are too many leaves its items" {
   expect capture.sketch() == "[0 1 2 3 4 5] 9"
 }
 
+test "a window is given up in its turn, even if that frees nothing" {
+  var capture = with_flags(Limits { budget: 7, head: 2, tail: 2, before: 0, after: 0 }, 4, [(0, 1)])
+  capture.append(4, 2, priority: 5)
+  capture.append(5, 1)
+  expect capture.sketch() == "[0 1 2 3 4 5]"
+  expect capture.held_flags().map(flag => flag.position) == [0, 4]
+
+  capture.append(6, 2, priority: 3)
+  for position in 7..9 { capture.append(position, 1) }
+  expect capture.sketch() == "[0 1] 2 [4] 2 [7 8]"
+  expect capture.held_flags() == [Flag { position: 4, priority: 5 }]
+}
+
 fn Capture.markers<T: Owned + Copy>(self) -> List<Marker> {
   @pieces().filter_map(piece => if piece is :elided(gap) { gap } else { none })
 }
@@ -301,6 +327,13 @@ test "gaps that join add up their flags and take the higher priority, even below
   joined = with_flags(three_items, 12, flags)
   expect joined.sketch() == "[0] 8 [9] 1 [11]"
   expect joined.markers() == [marker(1, 8, flagged: 3, highest: -1), marker(10, 10)]
+}
+
+test "if the windows have no share, a flag is held but its items aren't kept" {
+  capture = with_flags(Limits { budget: 10, head: 5, tail: 5, before: 1, after: 1 }, 30, [(10, 9)])
+  expect capture.sketch() == "[0 1 2 3 4] 20 [25 26 27 28 29]"
+  expect capture.markers() == [marker(5, 24, flagged: 1, highest: 9)]
+  expect capture.held_flags() == [Flag { position: 10, priority: 9 }]
 }
 
 // A flag is its position, its priority and its kind. An item weighs 1, unless `weights` has its
@@ -416,6 +449,15 @@ test "a heavy flag's window can go, and its kind's light flag still gets the rep
     Flag { position: 10, priority: 5, kind: 7, repeats: 1, latest_repeat: 40 },
     Flag { position: 30, priority: 3, kind: 8 },
   ]
+}
+
+test "a heavy flag's surroundings can cost a later light flag its window" {
+  eight_items = Limits { ..ten_items, budget: 8 }
+  capture = with_kinds(eight_items, 30, [(5, 9, 1), (15, 9, 1)], Map.of_pairs([(5, 7)]))
+  expect capture.sketch() == "[0 1] 2 [4] 1 [6] 19 [26 27 28 29]"
+  expect capture.held_flags() == [Flag { position: 5, priority: 9, kind: 1 }]
+  expect capture.markers()
+    == [marker(2, 3), marker(5, 5, flagged: 1, highest: 9), marker(7, 25, flagged: 1, highest: 9)]
 }
 
 test "a kind isn't forgotten when just its lower window is given up" {

@@ -12,6 +12,12 @@ test "blank lines are kept like any other" {
   expect shortened("a\n\nwarning: b\n") == "  1: a\n  2: \n> 3: warning: b\n"
 }
 
+test "an empty log prints nothing" { expect shortened("") == "" }
+
+test "a line that ends in CR LF is printed without the CR" {
+  expect shortened("a\r\nerror: b\r\n") == "  1: a\n> 2: error: b\n"
+}
+
 test "a long log is cut down to its start, its error and as much of its finish as fits" {
   filler = "x".repeat(199)
   lines = List<Text>.filled_by(1000, at => if at == 499 { "error: no room" } else { filler })
@@ -107,6 +113,11 @@ test "an error that's too long to keep is told of in its marker" {
     == "... 1 line left out (1 flagged, worst: error)\n"
 }
 
+test "the repeat of an error that's too long to keep is only told of in the marker" {
+  expect shortened("error: {xs(4000)}\n".repeat(2))
+    == "... 2 lines left out (2 flagged, worst: error)\n"
+}
+
 // Counts through "aaa", "aab" and so on, so that no two lines are of one kind.
 fn name_at(index: Int) -> Text {
   [index / 676, index / 26 % 26, index % 26].map(letter => "{Char(u8(97 + letter))}").join("")
@@ -144,6 +155,11 @@ expect priority_of("WARNING: x [-Werror]") == warning_priority
 
 test "part of a longer word flags nothing" {
   expect priority_of(each("0 errors", "no warnings", "ValueError: x")) is none
+}
+
+test "a color code ends in a letter, so it hides the word after it" {
+  line = "\u{1b}[31merror\u{1b}[0m: no"
+  expect shortened("{line}\n") == "  1: {line}\n"
 }
 
 const words: List<Text> = [
@@ -194,6 +210,14 @@ test "a flood of warnings doesn't cost a log its long last line" {
   lines = List<Text>.filled_by(1000, at => "warning: unused {name_at(at)}") + ["FAILED: {xs(392)}"]
   expect expect_spans(lines, [(1, 180), (991, 1001)]).last()
     == "  1001: FAILED: {xs(90)}...{xs(98)}"
+}
+
+test "a flood of warnings can cost a log a flagged last line of 400 bytes" {
+  flood = List<Text>.filled_by(1000, at => "warning: unused {name_at(at)}\n").join("")
+  line_1000 = "> 1000: warning: unused {name_at(999)}\n"
+  expect shortened("{flood}warning: {xs(390)}\n").ends_with("\n> 1001: warning: {xs(390)}\n")
+  expect shortened("{flood}warning: {xs(391)}\n")
+    .ends_with("\n{line_1000}... 1 line left out (1 flagged, worst: warning)\n")
 }
 
 test "an unflagged line of more than 199 bytes is shortened, even if there's room for it" {
