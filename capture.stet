@@ -9,8 +9,11 @@ import sorted
 import ./kinds { Group }
 import ./limits
 import ./pieces { covers, has_exact_markers, includes, kept_items, length, tiles }
-import ./room { gave_up_lowest, had_to_go, is_protected, make_room, was_trimmed_least }
-import ./store { Store, was_crowded_out }
+import ./room {
+  gave_up_lowest, had_to_go, has_no_room_for_one_of, has_only_items_of, is_protected, lost_in_order,
+  make_room, was_crowded_out, was_trimmed_least,
+}
+import ./store { Store }
 import ./windows { Windows }
 
 // The budget, the head and the tail are weights. `before` and `after` are numbers of items.
@@ -109,12 +112,12 @@ pub fn Capture.append(
   }
 
   // Spare items go in their order, only until the rest fits, and before any window goes for weight.
-  claim @store.has_only(@windows) or @store.lost_in_order(offered, candidates)
+  claim @store.has_only(@windows) or lost_in_order(offered, candidates, @store)
   claim (old self).kept_weight() + weight <= @store.limits.budget
-    or @store.has_no_room_for_one_of(candidates)
+    or has_no_room_for_one_of(candidates, @store)
   claim @windows.count() == offered.size
     or offered.size > @store.limits.budget
-    or @store.has_only_items_of(offered)
+    or has_only_items_of(offered, @store)
 
   position = @store.appended
 
@@ -131,7 +134,7 @@ pub fn Capture.append(
   spec opened = @windows.flags()
   prove is_permutation(opened, offered)
   prove every each in crowded.inner_items() { includes(candidates, each) }
-  prove crowded.lost_in_order(offered, candidates)
+  prove lost_in_order(offered, candidates, crowded)
   prove weight <= crowded.limits.budget or not crowded.holds(item)
   make_room(edit @store, edit @windows)
   prove gave_up_lowest(offered, @windows.flags())

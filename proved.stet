@@ -4,8 +4,10 @@ part proofs/stream, proofs/surroundings, proofs/repeats
 import ./capture { Capture, Item, Limits, Piece }
 import ./kinds { Group, HeldFlag }
 import ./pieces { has_exact_markers, includes, kept_items, length, part_weighs_no_more, weight_of }
-import ./room { gave_up_lowest, had_to_go, needed_down_to, was_trimmed_least }
-import ./store { Store, crowd, was_crowded_out }
+import ./room {
+  crowd, gave_up_lowest, had_to_go, needed_down_to, was_crowded_out, was_cut_at, was_trimmed_least,
+}
+import ./store { Store }
 import ./windows { Flag, Windows, outranks }
 
 pub data Reading { pieces: List<Piece<Int>>, held: List<HeldFlag> }

@@ -1,10 +1,12 @@
 // Brings a capture back within its budget, by shedding spare items, giving up windows, and then
 // trimming the last one.
-part proofs/candidates
+part definitions/room, proofs/room
 
+import ./leftovers { goes_before }
+import ./limits { Limits }
 import ./pieces { Item, includes, part_weighs_no_more, weight_of }
-import ./store { Store, crowd, crowds_out, was_crowded_out }
-import ./windows { Flag, Windows, is_lowest, outranks }
+import ./store { Store, is_in_window }
+import ./windows { Flag, Windows, is_lowest, is_nearer, outranks }
 
 pub fn make_room<T: Owned>(edit stored: Store<T>, edit held: Windows) {
   proved require stored.limits.problem() is none and held.count() <= stored.limits.budget + 1
@@ -42,15 +44,15 @@ pub fn make_room<T: Owned>(edit stored: Store<T>, edit held: Windows) {
     }
   }
 
-  claim stored.has_only(held) or stored.lost_in_order(old held.flags(), (old stored).inner_items())
+  claim stored.has_only(held) or lost_in_order(old held.flags(), (old stored).inner_items(), stored)
   claim (old stored).weight() <= stored.limits.budget
-    or stored.has_no_room_for_one_of((old stored).inner_items())
+    or has_no_room_for_one_of((old stored).inner_items(), stored)
   claim held.count() == (old held).count()
     or (old held).count() > stored.limits.budget
-    or stored.has_only_items_of(old held.flags())
+    or has_only_items_of(old held.flags(), stored)
 
   budget = stored.limits.budget
-  stored.shed(held)
+  shed(edit stored, held)
 
   // A window whose items were all too heavy weighs nothing, so windows are counted as well.
   while held.count() > 1 and (stored.weight() > budget or held.count() > budget) {
@@ -83,10 +85,10 @@ pub fn make_room<T: Owned>(edit stored: Store<T>, edit held: Windows) {
 
     invariant (old stored).weight() <= budget
       or stored.weight() > budget
-      or stored.has_no_room_for_one_of((old stored).inner_items())
+      or has_no_room_for_one_of((old stored).inner_items(), stored)
     invariant held.count() == (old held).count()
       or (old held).count() > budget
-      or stored.has_only_items_of(old held.flags())
+      or has_only_items_of(old held.flags(), stored)
 
     decreases held.count()
 
@@ -107,11 +109,11 @@ pub fn make_room<T: Owned>(edit stored: Store<T>, edit held: Windows) {
       }
     }
 
-    prove if stored.weight() > budget { stored.has_only_items_of(old held.flags()) }
+    prove if stored.weight() > budget { has_only_items_of(old held.flags(), stored) }
     spec earlier = stored
     stored.release(held.give_up_lowest() else never)
     spec released = stored
-    stored.shed(held)
+    shed(edit stored, held)
     proof losses_add_up(
       old held.flags(),
       (old stored).inner_items(),
@@ -145,72 +147,70 @@ pub fn make_room<T: Owned>(edit stored: Store<T>, edit held: Windows) {
       crowds_out(item, stored, old held.flags(), (old stored).inner_items(), old stored)
     }
 
-    stored.trim(held)
+    trim(edit stored, held)
     proof trimmed_least_of_more(untrimmed, (old stored).inner_items(), stored, held)
   }
 }
 
-// Every window that's held outranks every one that was given up, and the last never goes.
-pub spec fn gave_up_lowest(offered: [Flag], held: [Flag]) -> Bool {
-  (offered.size == 0 or held.size > 0)
-    and (every flag in held { offered.has(flag) })
-    and every flag in offered {
-      held.has(flag) or every other in held { outranks(other, flag) }
+// Drops spare items in their order, until the rest fits the budget or none is left.
+fn shed<T: Owned>(edit stored: Store<T>, held: Windows) {
+  proved require stored.follows(held, stored.appended) and stored.accounts_for_all()
+  spec unshed = (old stored).inner_items()
+  claim stored.has_same_ends(old stored) and stored.follows(held, stored.appended)
+  claim stored.weight() <= stored.limits.budget or stored.has_only(held)
+  claim if (old stored).weight() <= stored.limits.budget { identical(stored, old stored) }
+  claim every kept in stored.inner_items() { includes(unshed, kept) }
+  claim every earlier in unshed {
+    includes(stored.inner_items(), earlier)
+      or (not stored.belongs_in_window(earlier, held)
+        and was_crowded_out(earlier, held.flags(), unshed, old stored))
+  }
+
+  claim lost_in_order(held.flags(), unshed, stored)
+  claim identical(stored, old stored) or has_no_room_for_one_of(unshed, stored)
+  claim stored.accounts_for_all()
+
+  while stored.weight() > stored.limits.budget {
+    invariant lost_in_order(held.flags(), unshed, stored) and stored.accounts_for_all()
+    invariant every kept in stored.inner_items() { includes(unshed, kept) }
+    decreases stored.weight()
+
+    spec crowded = stored
+    dropped = stored.drop_first_spare(held) else return
+    proof crowds_out(dropped, crowded, held.flags(), unshed, old stored)
+  }
+}
+
+// Drops the edges of the only window, until what's left fits the budget.
+fn trim<T: Owned>(edit stored: Store<T>, held: Windows) {
+  proved require stored.limits.problem() is none and stored.weight() > stored.limits.budget
+  proved require held.count() == 1 and stored.has_only(held)
+  proved require stored.follows(held, stored.appended) and stored.accounts_for_all()
+  spec untrimmed = (old stored).inner_items()
+  claim stored.has_same_ends(old stored) and stored.weight() <= stored.limits.budget
+  claim stored.follows(held, stored.appended) and stored.accounts_for_all()
+  claim every kept in stored.inner_items() { includes(untrimmed, kept) }
+  claim any edge in untrimmed { was_cut_at(edge, untrimmed, stored, held) }
+  claim every earlier in untrimmed {
+    earlier.position != held.flags()[0].position or includes(stored.inner_items(), earlier)
+  }
+
+  center = held.only_flag().position
+  loop {
+    invariant stored.weight() > stored.limits.budget and stored.accounts_for_all()
+    invariant every kept in stored.inner_items() { includes(untrimmed, kept) }
+    invariant every earlier in untrimmed {
+      includes(stored.inner_items(), earlier)
+        or every kept in stored.inner_items() { is_nearer(kept.position, earlier.position, center) }
     }
-}
 
-// A flag's window can't be held along with the offered ones that outrank it. Either there would be
-// too many windows, or their candidates wouldn't fit beside the store's head and tail.
-pub spec fn had_to_go<T: Owned>(
-  flag: Flag,
-  offered: [Flag],
-  candidates: [Item<T>],
-  stored: Store<T>,
-) -> Bool {
-  (offered.size > stored.limits.budget and is_lowest(flag, offered))
-    or stored.ends_weight() + weight_of(needed_down_to(flag, offered, candidates, stored))
-      > stored.limits.budget
-}
+    decreases stored.weight()
 
-pub spec fn needed_down_to<T: Owned>(
-  lowest: Flag,
-  offered: [Flag],
-  candidates: [Item<T>],
-  stored: Store<T>,
-) -> List<Item<T>> {
-  candidates.filter(item => is_needed_down_to(lowest, offered, item, stored))
-}
-
-// Whether the windows would need an item, if `lowest` and all that outrank it were held.
-spec fn is_needed_down_to<T: Owned>(
-  lowest: Flag,
-  offered: [Flag],
-  item: Item<T>,
-  stored: Store<T>,
-) -> Bool {
-  limits = stored.limits
-  not includes(stored.head_items(), item)
-    and not includes(stored.tail_items(), item)
-    and item.weight <= limits.budget - limits.head - limits.tail
-    and any flag in offered {
-      not outranks(lowest, flag) and -limits.before <= item.position - flag.position <= limits.after
+    edge = stored.drop_farthest_from(center, held)
+    if stored.weight() <= stored.limits.budget {
+      prove is_lacking(edge, stored, held)
+      prove was_cut_at(edge, untrimmed, stored, held)
+      return
     }
-}
-
-// Whether making room has to leave an item alone. Only a window that's held by itself can lose an
-// item, and even then not the flagged one.
-pub spec fn is_protected<T: Owned>(item: Item<T>, stored: Store<T>, held: Windows) -> Bool {
-  stored.belongs_in_window(item, held)
-    and (held.count() > 1 or any flag in held.flags() { flag.position == item.position })
-}
-
-// A held window lacks none of the candidates, unless it's the only one and is over budget. Then it
-// has those that are nearest to its flag, up to the first that doesn't fit.
-pub spec fn was_trimmed_least<T: Owned>(
-  candidates: [Item<T>],
-  stored: Store<T>,
-  held: Windows,
-) -> Bool {
-  (every item in candidates { not stored.lacks(item, held) })
-    or any edge in candidates { stored.was_cut_at(edge, candidates, held) }
+  }
 }

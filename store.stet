@@ -3,7 +3,7 @@ import ./gaps { Gaps }
 import ./leftovers { Leftovers, goes_before }
 import ./limits { Limits }
 import ./middle { Middle }
-import ./pieces { Item, includes, is_ascending, part_weighs_no_more, weight_of }
+import ./pieces { Item, includes, is_ascending, weight_of }
 import ./run { Run }
 import ./windows { Flag, Span, Windows, is_nearer }
 
@@ -139,58 +139,43 @@ fn Store.keep_between_ends(edit self, take item: Item<T>, windows: Windows) {
   }
 }
 
-// Drops spare items in their order, until the rest fits the budget or none is left.
-pub fn Store.shed(edit self, windows: Windows) {
+// Leaves out the spare item that's first to go, and returns it.
+pub fn Store.drop_first_spare(edit self, windows: Windows) -> Item<T>? {
   proved require @follows(windows, @appended) and @accounts_for_all()
-  spec unshed = (old self).inner_items()
-  claim @has_same_ends(old self) and @follows(windows, @appended)
-  claim @weight() <= @limits.budget or @has_only(windows)
-  claim if (old self).weight() <= @limits.budget { identical(self, old self) }
-  claim every kept in @inner_items() { includes(unshed, kept) }
-  claim every earlier in unshed {
-    includes(@inner_items(), earlier)
-      or (not @belongs_in_window(earlier, windows)
-        and was_crowded_out(earlier, windows.flags(), unshed, old self))
-  }
-
-  claim @lost_in_order(windows.flags(), unshed)
-  claim identical(self, old self) or @has_no_room_for_one_of(unshed)
-  claim @accounts_for_all()
-
-  while @weight() > @limits.budget {
-    invariant @lost_in_order(windows.flags(), unshed) and @accounts_for_all()
-    invariant every kept in @inner_items() { includes(unshed, kept) }
-    decreases @middle.weight + @leftovers.weight
-
-    spec crowded = self
-    dropped = @remove_first_spare(windows) else return
-    @gaps.add(dropped.position, dropped.priority)
-    proof @accounts_for_loss(dropped, crowded)
-    proof crowds_out(dropped, crowded, windows.flags(), unshed, old self)
-  }
-}
-
-fn Store.remove_first_spare(edit self, windows: Windows) -> Item<T>? {
-  proved require @follows(windows, @appended)
-  claim @has_same_ends(old self) and @follows(windows, @appended)
+  claim @follows(windows, @appended) and @accounts_for_all()
   claim if result is none { identical(self, old self) and @has_only(windows) }
-  claim every kept in @inner_items() { includes((old self).inner_items(), kept) }
-  claim if result is some(first) { @weight() == (old self).weight() - first.weight }
   claim if result is some(first) {
-    includes((old self).inner_items(), first)
+    @has_lost_just(first, old self)
       and not @belongs_in_window(first, windows)
-      and (every earlier in (old self).inner_items() {
-        identical(earlier, first) or includes(@inner_items(), earlier)
-      })
       and every kept in @inner_items() {
         @belongs_in_window(kept, windows) or goes_before(first, kept, @limits.window_share())
       }
   }
 
-  if @leftovers.weight > 0 { return @leftovers.remove_first_to_go() }
-
   // The middle's spare items are light, and newer than any light leftover, so they go last.
-  @middle.remove(try @middle.first_position_from(windows.end()))
+  first = if @leftovers.weight > 0 {
+    @leftovers.remove_first_to_go()
+  } else {
+    @middle.remove(try @middle.first_position_from(windows.end()))
+  }
+
+  @gaps.add(first.position, first.priority)
+  proof @accounts_for_loss(first, old self)
+  first
+}
+
+// When nothing is spare, leaves out the item that's farthest from a flag, and returns it.
+pub fn Store.drop_farthest_from(edit self, center: Size, windows: Windows) -> Item<T> {
+  proved require @limits.problem() is none and @weight() > @limits.budget and @has_only(windows)
+  proved require @follows(windows, @appended) and @accounts_for_all()
+  claim @follows(windows, @appended) and @accounts_for_all()
+  claim @has_lost_just(result, old self) and result.position != center
+  claim every kept in @inner_items() { is_nearer(kept.position, result.position, center) }
+
+  farthest = @middle.remove_farthest_from(center)
+  @gaps.add(farthest.position, farthest.priority)
+  proof @accounts_for_loss(farthest, old self)
+  farthest
 }
 
 // Given positions that no window covers, makes leftovers of the items there that no flag can reach.
@@ -208,43 +193,6 @@ pub fn Store.release(edit self, span: Span) {
     decreases @middle.weight
 
     @leftovers.add(@middle.remove(position))
-  }
-}
-
-// Drops the edges of the only window, until what's left fits the budget.
-pub fn Store.trim(edit self, windows: Windows) {
-  proved require @limits.problem() is none and @weight() > @limits.budget and windows.count() == 1
-  proved require @has_only(windows) and @follows(windows, @appended)
-  proved require @accounts_for_all()
-  spec untrimmed = (old self).inner_items()
-  claim @has_same_ends(old self) and @weight() <= @limits.budget and @follows(windows, @appended)
-  claim every kept in @inner_items() { includes(untrimmed, kept) }
-  claim @accounts_for_all()
-  claim any edge in untrimmed { @was_cut_at(edge, untrimmed, windows) }
-  claim every earlier in untrimmed {
-    earlier.position != windows.flags()[0].position or includes(@inner_items(), earlier)
-  }
-
-  center = windows.only_flag().position
-  loop {
-    invariant @weight() > @limits.budget and @accounts_for_all()
-    invariant every kept in @inner_items() { includes(untrimmed, kept) }
-    invariant every earlier in untrimmed {
-      includes(@inner_items(), earlier)
-        or every kept in @inner_items() { is_nearer(kept.position, earlier.position, center) }
-    }
-
-    decreases @middle.weight
-
-    spec crowded = self
-    edge = @middle.remove_farthest_from(center)
-    @gaps.add(edge.position, edge.priority)
-    proof @accounts_for_loss(edge, crowded)
-    if @weight() <= @limits.budget {
-      prove @lacks(edge, windows)
-      prove @was_cut_at(edge, untrimmed, windows)
-      return
-    }
   }
 }
 
@@ -269,10 +217,6 @@ pub spec fn Store.belongs_in_window(self, item: Item<T>, windows: Windows) -> Bo
 spec fn Store.is_wanted(self, item: Item<T>, windows: Windows) -> Bool {
   item.weight <= @limits.budget - @limits.head - @limits.tail
     and (windows.is_covered(item.position) or item.position >= @appended - @limits.before)
-}
-
-pub spec fn Store.lacks(self, item: Item<T>, windows: Windows) -> Bool {
-  @belongs_in_window(item, windows) and not @holds(item)
 }
 
 // Each item is either kept or in a gap.
@@ -304,114 +248,21 @@ pub spec fn Store.has_released(self, span: Span, earlier: Store<T>) -> Bool {
     }
 }
 
-// The item doesn't fit beside the head, the tail, the offered windows and the spare items that go
-// after it.
-pub spec fn was_crowded_out<T: Owned>(
-  item: Item<T>,
-  offered: [Flag],
-  candidates: [Item<T>],
-  stored: Store<T>,
-) -> Bool {
-  opaque
-  stored.ends_weight() + weight_of(crowd(item, offered, candidates, stored)) > stored.limits.budget
-}
-
-// The candidates between the ends that are in the offered windows, or don't go before `first`.
-pub spec fn crowd<T: Owned>(
-  first: Item<T>,
-  offered: [Flag],
-  candidates: [Item<T>],
-  stored: Store<T>,
-) -> List<Item<T>> {
-  candidates.filter(item => is_in_crowd(first, offered, item, stored))
-}
-
-pub spec fn is_in_crowd<T: Owned>(
-  first: Item<T>,
-  offered: [Flag],
-  item: Item<T>,
-  stored: Store<T>,
-) -> Bool {
-  not includes(stored.head_items(), item)
-    and not includes(stored.tail_items(), item)
-    and (not goes_before(
-      item,
-      first,
-      stored.limits.budget - stored.limits.head - stored.limits.tail,
-    ) or any flag in offered { is_in_window(item, flag, stored.limits) })
+// One item between the head and the tail has gone, and the others are as they were.
+pub spec fn Store.has_lost_just(self, lost: Item<T>, earlier: Store<T>) -> Bool {
+  @has_same_ends(earlier)
+    and @weight() == earlier.weight() - lost.weight
+    and includes(earlier.inner_items(), lost)
+    and (every item in @kept() { item.position != lost.position })
+    and (every item in @inner_items() { includes(earlier.inner_items(), item) })
+    and every item in earlier.inner_items() {
+      identical(item, lost) or includes(@inner_items(), item)
+    }
 }
 
 pub spec fn is_in_window<T: Owned>(item: Item<T>, flag: Flag, limits: Limits) -> Bool {
   item.weight <= limits.budget - limits.head - limits.tail
     and -limits.before <= item.position - flag.position <= limits.after
-}
-
-// A candidate is only lost while another stays if it's the earlier of the two to go, or if the
-// other is in an offered window that it isn't in.
-pub spec fn Store.lost_in_order(self, offered: [Flag], candidates: [Item<T>]) -> Bool {
-  every lost in candidates {
-    @holds(lost) or every kept in @inner_items() { may_outlast(kept, lost, offered, @limits) }
-  }
-}
-
-spec fn may_outlast<T: Owned>(
-  kept: Item<T>,
-  lost: Item<T>,
-  offered: [Flag],
-  limits: Limits,
-) -> Bool {
-  opaque
-  goes_before(lost, kept, limits.budget - limits.head - limits.tail) or any flag in offered {
-    is_in_window(kept, flag, limits) and not is_in_window(lost, flag, limits)
-  }
-}
-
-// One of the candidates is lost, and wouldn't fit in the room that's left.
-pub spec fn Store.has_no_room_for_one_of(self, candidates: [Item<T>]) -> Bool {
-  any lost in candidates {
-    not @holds(lost) and @weight() + lost.weight > @limits.budget
-  }
-}
-
-// Nothing is left that was already spare when these windows were offered.
-pub spec fn Store.has_only_items_of(self, offered: [Flag]) -> Bool {
-  every kept in @inner_items() {
-    any flag in offered { is_in_window(kept, flag, @limits) }
-  }
-}
-
-// An item is crowded out if a store that has nothing but its crowd is over budget.
-pub proof fn crowds_out<T: Owned>(
-  item: Item<T>,
-  crowded: Store<T>,
-  offered: [Flag],
-  candidates: [Item<T>],
-  stored: Store<T>,
-) {
-  require crowded.has_same_ends(stored)
-  require every each in crowded.inner_items() {
-    includes(candidates, each) and is_in_crowd(item, offered, each, stored)
-  }
-
-  claim if crowded.weight() > stored.limits.budget {
-    was_crowded_out(item, offered, candidates, stored)
-  }
-
-  part_weighs_no_more(crowded.inner_items(), crowd(item, offered, candidates, stored))
-}
-
-// There's one window, and the edge is the nearest of the candidates that it lacks. The edge doesn't
-// fit, and nothing that's farther from the flag was kept in its place.
-pub spec fn Store.was_cut_at(self, edge: Item<T>, candidates: [Item<T>], windows: Windows) -> Bool {
-  if windows.flags().size != 1 { return false }
-  center = windows.flags()[0].position
-  @lacks(edge, windows)
-    and @weight() + edge.weight > @limits.budget
-    and @has_only(windows)
-    and (every kept in @inner_items() { is_nearer(kept.position, edge.position, center) })
-    and every item in candidates {
-      if @lacks(item, windows) { not is_nearer(item.position, edge.position, center) }
-    }
 }
 
 // Only the items between the head and the tail differ.
@@ -487,13 +338,7 @@ proof fn Store.accounts_for_next(self, next: Item<T>, is_kept: Bool, earlier: St
 
 // It also is if just one item has gone, and that's now in a gap.
 proof fn Store.accounts_for_loss(self, lost: Item<T>, earlier: Store<T>) {
-  require earlier.accounts_for_all() and @has_same_ends(earlier)
-  require every item in @inner_items() { includes(earlier.inner_items(), item) }
-  require every item in earlier.inner_items() {
-    identical(item, lost) or includes(@inner_items(), item)
-  }
-
-  require every item in @kept() { item.position != lost.position }
+  require earlier.accounts_for_all() and @has_lost_just(lost, earlier)
   require every position: Int {
     @gaps.has(position) == (position == lost.position or earlier.gaps.has(position))
   }

@@ -206,7 +206,7 @@ proof fn owed_item_is_not_trimmed(
   end = flag.position + min(distance, stored.limits.after) + 1
   stored.inner_adds_up()
   prove every edge in candidates {
-    if stored.was_cut_at(edge, candidates, log.held()) { stored.holds(item) }
+    if was_cut_at(edge, candidates, stored, log.held()) { stored.holds(item) }
   } by {
     if not stored.holds(item) {
       overflows(stream, start, end, window_share(stored.limits), stored.inner_items(), edge)

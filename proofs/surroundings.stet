@@ -63,11 +63,11 @@ proof fn no_window_is_cut(
   require is_roomy(stream, groups, log.stored(), log.held().flags(), candidates)
     and includes(candidates, edge)
   require are_from(stream, log.stored().inner_items())
-  claim not log.stored().was_cut_at(edge, candidates, log.held())
+  claim not was_cut_at(edge, candidates, log.stored(), log.held())
 
   stored = log.stored()
   stored.inner_adds_up()
-  if stored.was_cut_at(edge, candidates, log.held()) {
+  if was_cut_at(edge, candidates, stored, log.held()) {
     leave_room(stream, groups, stored, stored.inner_items() + [edge])
   }
 }
@@ -132,7 +132,7 @@ proof fn surroundings_are_kept(
     no_window_has_to_go(stream, groups, stored, offered, candidates, flag)
   }
 
-  prove every edge in candidates { not stored.was_cut_at(edge, candidates, later.held()) } by {
+  prove every edge in candidates { not was_cut_at(edge, candidates, stored, later.held()) } by {
     no_window_is_cut(stream, groups, later, candidates, edge)
   }
 

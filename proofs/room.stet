@@ -1,5 +1,25 @@
-// Carries make_room's claims over to a longer list of candidates, such as all that `append` had.
+// The lemmas about making room.
 part of room
+
+// An item is crowded out if a store that has nothing but its crowd is over budget.
+proof fn crowds_out<T: Owned>(
+  item: Item<T>,
+  crowded: Store<T>,
+  offered: [Flag],
+  candidates: [Item<T>],
+  stored: Store<T>,
+) {
+  require crowded.has_same_ends(stored)
+  require every each in crowded.inner_items() {
+    includes(candidates, each) and is_in_crowd(item, offered, each, stored)
+  }
+
+  claim if crowded.weight() > stored.limits.budget {
+    was_crowded_out(item, offered, candidates, stored)
+  }
+
+  part_weighs_no_more(crowded.inner_items(), crowd(item, offered, candidates, stored))
+}
 
 // More candidates make no difference, if the windows lack none of them.
 pub proof fn trimmed_least_of_more<T: Owned>(
@@ -11,7 +31,7 @@ pub proof fn trimmed_least_of_more<T: Owned>(
   require was_trimmed_least(fewer, stored, held)
   require every item in fewer { includes(more, item) }
   require every item in more {
-    if stored.lacks(item, held) { includes(fewer, item) }
+    if is_lacking(item, stored, held) { includes(fewer, item) }
   }
 
   claim was_trimmed_least(more, stored, held)
@@ -86,16 +106,16 @@ pub proof fn losses_add_up<T: Owned>(
   require every item in stored.inner_items() { includes(earlier.inner_items(), item) }
   require every item in earlier.inner_items() { includes(fewer, item) }
   require every item in fewer { includes(candidates, item) }
-  claim if earlier.lost_in_order(offered, candidates) and stored.lost_in_order(opened, fewer) {
-    stored.lost_in_order(offered, candidates)
+  claim if lost_in_order(offered, candidates, earlier) and lost_in_order(opened, fewer, stored) {
+    lost_in_order(offered, candidates, stored)
   }
 
-  claim if stored.has_no_room_for_one_of(fewer)
-      or (earlier.has_no_room_for_one_of(candidates) and stored.weight() == earlier.weight()) {
-    stored.has_no_room_for_one_of(candidates)
+  claim if has_no_room_for_one_of(fewer, stored)
+      or (has_no_room_for_one_of(candidates, earlier) and stored.weight() == earlier.weight()) {
+    has_no_room_for_one_of(candidates, stored)
   }
 
-  claim if earlier.has_only_items_of(offered) or stored.has_only_items_of(opened) {
-    stored.has_only_items_of(offered)
+  claim if has_only_items_of(offered, earlier) or has_only_items_of(opened, stored) {
+    has_only_items_of(offered, stored)
   }
 }
