@@ -61,3 +61,11 @@ fn Run.count_below(self, position: Size) -> Size {
 }
 
 pub spec fn Run.items(self) -> List<Item<T>> { @queue.items() }
+
+// This is the earlier run without its oldest items. None went while it weighed `most` or less.
+pub spec fn Run.is_rest_of(self, earlier: Run<T>, most: Int) -> Bool {
+  dropped = earlier.items().size - @items().size
+  dropped >= 0
+    and identical(@items(), earlier.items()[dropped..])
+    and (dropped == 0 or @weight + earlier.items()[dropped - 1].weight > most)
+}

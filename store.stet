@@ -5,7 +5,7 @@ import ./gaps { Gaps }
 import ./leftovers { Leftovers, goes_before }
 import ./limits { Limits }
 import ./middle { Middle }
-import ./pieces { Item, includes, is_ascending, weight_of }
+import ./pieces { Item, Weight, includes, is_ascending, weight_of }
 import ./run { Run }
 import ./windows { Flag, Span, Windows, is_nearer }
 
@@ -81,46 +81,51 @@ pub fn Store.add(edit self, take item: Item<T>, windows: Windows) {
   claim @gaps.priorities == old @gaps.priorities + [old item.priority]
   claim @accounts_for_all() by { @accounts_for_next(old item, is_kept, old self) }
 
-  @appended = count_one_more(@appended)
-  @gaps.note_next(proof_only(item.priority))
+  @advance(proof_only(item.priority), windows)
 
-  // Each append puts one more position out of the next flag's reach.
-  @release(Span { start: windows.end(), end: @appended })
-
-  // Such an item would be the first to go, and could overflow the total until it did.
-  if item.weight > @limits.budget { return @gaps.add(item.position, item.priority) }
-
-  if not @is_head_closed and item.weight <= @limits.head {
-    if item.weight <= @limits.head - @head.weight { return @head.push(item) }
-    @is_head_closed = true
+  if item.weight > @limits.budget {
+    // Such an item would be the first to go, and could overflow the total until it did.
+    @gaps.add(item.position, item.priority)
+  } else if @head_accepts(item.weight) {
+    @head.push(item)
+  } else if item.weight <= @limits.tail {
+    @shrink_tail_to(@limits.tail - item.weight, windows)
+    @tail.push(item)
+  } else {
+    @keep_between_ends(item, windows)
   }
+}
 
-  if item.weight > @limits.tail { return @keep_between_ends(item, windows) }
-  while item.weight > @limits.tail - @tail.weight {
-    invariant @appended == old @appended + 1 and @weight() == (old self).weight()
-    invariant identical(@head, old @head) and @limits == old @limits
-    invariant are_below(@middle.items(), item.position) and are_below(@tail.items(), item.position)
-    invariant are_below(@leftovers.items(), item.position)
-    invariant @tail.items().size <= old @tail.items().size
-    invariant identical(
-      @tail.items(),
-      (old @tail.items())[old @tail.items().size - @tail.items().size..],
-    )
-    invariant @tail.items().size == old @tail.items().size
-      or @tail.weight
-          + (old @tail.items())[old @tail.items().size - @tail.items().size - 1].weight
-          + item.weight
-        > @limits.tail
-    invariant @follows(windows, @appended)
-    invariant every kept in @inner_items() { (old self).holds(kept) }
-    invariant every earlier in (old self).kept() { @holds(earlier) }
+// Counts the stream's next item, which puts one more position out of the next flag's reach.
+fn Store.advance(edit self, priority: ProofOnly<Int?>, windows: Windows) {
+  proved require @gaps.priorities.size == @appended
+
+  @appended = count_one_more(@appended)
+  @gaps.note_next(priority)
+  @release(Span { start: windows.end(), end: @appended })
+}
+
+// The head closes for good at the first item that it could hold, but has no room left for.
+fn Store.head_accepts(edit self, weight: Weight) -> Bool {
+  if @is_head_closed or weight > @limits.head { return false }
+  if weight > @limits.head - @head.weight { @is_head_closed = true }
+  not @is_head_closed
+}
+
+// Moves the tail's oldest items out of it, until it weighs no more than `most`.
+fn Store.shrink_tail_to(edit self, most: Size, windows: Windows) {
+  proved require @follows(windows, @appended)
+  claim @tail.weight <= most and @tail.is_rest_of(old @tail, most)
+  claim @has_only_moved_from_tail(old self) and @follows(windows, @appended)
+
+  while @tail.weight > most {
+    invariant @tail.is_rest_of(old @tail, most)
+    invariant @has_only_moved_from_tail(old self) and @follows(windows, @appended)
     decreases @tail.weight
 
     oldest = @tail.pop_oldest()
     @keep_between_ends(oldest, windows)
   }
-
-  @tail.push(item)
 }
 
 // This is the package's only panic. It has a function to itself so that claims can name it.

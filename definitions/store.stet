@@ -51,6 +51,18 @@ pub spec fn Store.has_released(self, span: Span, earlier: Store<T>) -> Bool {
     }
 }
 
+// The items and the gaps are the same, though some items may have left the tail.
+spec fn Store.has_only_moved_from_tail(self, earlier: Store<T>) -> Bool {
+  identical(@head, earlier.head)
+    and identical(@gaps, earlier.gaps)
+    and @is_head_closed == earlier.is_head_closed
+    and @limits == earlier.limits
+    and @appended == earlier.appended
+    and @weight() == earlier.weight()
+    and (every item in @inner_items() { earlier.holds(item) })
+    and every item in earlier.kept() { @holds(item) }
+}
+
 // One item between the head and the tail has gone, and the others are as they were.
 pub spec fn Store.has_lost_just(self, lost: Item<T>, earlier: Store<T>) -> Bool {
   @has_same_ends(earlier)
