@@ -148,8 +148,8 @@ fn Store.keep_between_ends(edit self, take item: Item<T>, windows: Windows) {
 
 // Leaves out the spare item that's first to go, and returns it.
 pub fn Store.drop_first_spare(edit self, windows: Windows) -> Item<T>? {
-  proved require @follows(windows, @appended) and @accounts_for_all()
-  claim @follows(windows, @appended) and @accounts_for_all()
+  proved require @agrees_with(windows)
+  claim @agrees_with(windows)
   claim if result is none { identical(self, old self) and @has_only(windows) }
   claim if result is some(first) {
     @has_lost_just(first, old self)
@@ -174,8 +174,8 @@ pub fn Store.drop_first_spare(edit self, windows: Windows) -> Item<T>? {
 // When nothing is spare, leaves out the item that's farthest from a flag, and returns it.
 pub fn Store.drop_farthest_from(edit self, center: Size, windows: Windows) -> Item<T> {
   proved require @limits.problem() is none and @weight() > @limits.budget and @has_only(windows)
-  proved require @follows(windows, @appended) and @accounts_for_all()
-  claim @follows(windows, @appended) and @accounts_for_all()
+  proved require @agrees_with(windows)
+  claim @agrees_with(windows)
   claim @has_lost_just(result, old self) and result.position != center
   claim every kept in @inner_items() { is_nearer(kept.position, result.position, center) }
 

@@ -1,7 +1,56 @@
 // The rules about making room, in the order of its three stages.
 part of room
 
+// What every stage keeps to, in getting from an earlier store and its windows to these.
+pub spec fn gave_way_fairly<T: Owned>(
+  stored: Store<T>,
+  held: Windows,
+  earlier: Store<T>,
+  opened: Windows,
+) -> Bool {
+  budget = earlier.limits.budget
+  offered = opened.flags()
+  candidates = earlier.inner_items()
+
+  // Spare items go only until the rest fits, and before any window goes for weight.
+  gave_up_none_for_weight = held.count() == opened.count() or opened.count() > budget
+  lost_no_more_than_enough = if earlier.weight() <= budget {
+    gave_up_none_for_weight
+      and stored.weight() == earlier.weight()
+      and every item in candidates { includes(stored.inner_items(), item) }
+  } else {
+    (stored.weight() > budget or has_no_room_for_one_of(candidates, stored))
+      and (gave_up_none_for_weight or has_only_items_of(offered, stored))
+  }
+
+  // Nothing goes that would have fitted beside all that has a better right to the room.
+  lost_only_what_had_to_go = (every item in candidates {
+    stored.holds(item) or was_crowded_out(item, offered, candidates, earlier)
+  })
+    and every flag in offered {
+      held.flags().has(flag) or had_to_go(flag, offered, candidates, earlier)
+    }
+
+  lost_no_more_than_enough
+    and lost_only_what_had_to_go
+    and gave_up_lowest(offered, held.flags())
+    and every item in stored.inner_items() { includes(candidates, item) }
+}
+
 // First, spare items are shed.
+
+// The windows that are still held have lost nothing, and the other items went in their order.
+spec fn lost_only_spares<T: Owned>(
+  stored: Store<T>,
+  held: Windows,
+  earlier: Store<T>,
+  opened: Windows,
+) -> Bool {
+  lost_in_order(opened.flags(), earlier.inner_items(), stored)
+    and every item in earlier.inner_items() {
+      if stored.belongs_in_window(item, held) { includes(stored.inner_items(), item) }
+    }
+}
 
 // The item doesn't fit beside the head, the tail, the offered windows and the spare items that go
 // after it.

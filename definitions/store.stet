@@ -39,6 +39,11 @@ pub spec fn Store.follows(self, windows: Windows, end: Int) -> Bool {
     and every item in @leftovers.items() { not @is_wanted(item, windows) }
 }
 
+// What holds between any two steps of making room.
+pub spec fn Store.agrees_with(self, windows: Windows) -> Bool {
+  @follows(windows, @appended) and @accounts_for_all()
+}
+
 // The items are the same, and any that became leftovers are in the span and out of a flag's reach.
 pub spec fn Store.has_released(self, span: Span, earlier: Store<T>) -> Bool {
   (every item in earlier.inner_items() { includes(@inner_items(), item) })
