@@ -227,5 +227,5 @@ pub spec fn Capture.flags(self) -> List<Flag> {
 
 pub spec fn Capture.limits(self) -> Limits { @store.limits }
 pub spec fn Capture.priorities(self) -> List<Int?> { @store.gaps.priorities }
-internal spec fn Capture.stored(self) -> Store<T> { @store }
-internal spec fn Capture.held(self) -> Windows { @windows }
+internal spec fn Capture.store(self) -> Store<T> { @store }
+internal spec fn Capture.windows(self) -> Windows { @windows }

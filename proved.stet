@@ -153,25 +153,27 @@ pub fn record_within_budget(limits: Limits, stream: [Item<Int>], kinds: [Int?]) 
 }
 
 fn read_back(log: Capture<Int>) -> Reading {
-  claim every flag: Flag { result.flags().has(flag) == log.held().flags().has(flag) }
+  claim every flag: Flag { result.flags().has(flag) == log.windows().flags().has(flag) }
   claim every flag in result.held {
-    log.held().flags().has(flag.bare()) and log.held().describe(flag.bare()).for_reader() == flag
+    log.windows().flags().has(flag.bare())
+      and log.windows().describe(flag.bare()).for_reader() == flag
   }
 
-  claim every item: Item<Int> { result.has(item) == log.stored().holds(item) }
+  claim every item: Item<Int> { result.has(item) == log.store().holds(item) }
 
   held = log.held_flags()
   prove every flag in held {
-    log.held().flags().has(flag.bare()) and log.held().describe(flag.bare()).for_reader() == flag
+    log.windows().flags().has(flag.bare())
+      and log.windows().describe(flag.bare()).for_reader() == flag
   } by {
-    if log.held().flags().first_where(each => log.held().describe(each).for_reader() == flag)
+    if log.windows().flags().first_where(each => log.windows().describe(each).for_reader() == flag)
         is some(bare) {
-      prove log.held().flags().has(bare) and log.held().describe(bare).bare() == bare
+      prove log.windows().flags().has(bare) and log.windows().describe(bare).bare() == bare
     }
   }
 
-  prove every flag in log.held().flags() { held.map(each => each.bare()).has(flag) } by {
-    told = log.held().describe(flag).for_reader()
+  prove every flag in log.windows().flags() { held.map(each => each.bare()).has(flag) } by {
+    told = log.windows().describe(flag).for_reader()
     prove log.flags().has(told) and told.bare() == flag
   }
 
@@ -186,7 +188,7 @@ fn replay(limits: Limits, stream: [Item<Int>], kinds: [Int?]) -> Capture<Int> {
   }
 
   claim if succeeds {
-    keeps_start(result.stored(), stream) and keeps_finish(result.stored(), stream)
+    keeps_start(result.store(), stream) and keeps_finish(result.store(), stream)
   }
 
   claim if succeeds {
@@ -194,7 +196,8 @@ fn replay(limits: Limits, stream: [Item<Int>], kinds: [Int?]) -> Capture<Int> {
   }
 
   claim if succeeds {
-    has_groups(result.held(), groups) and keeps_counts(result.held(), stream, groups, stream.size)
+    has_groups(result.windows(), groups)
+      and keeps_counts(result.windows(), stream, groups, stream.size)
   }
 
   claim if succeeds { result.priorities() == stream.map(item => item.priority) }
@@ -207,11 +210,11 @@ fn replay(limits: Limits, stream: [Item<Int>], kinds: [Int?]) -> Capture<Int> {
   var log = Capture<Int>.new(limits)
   for at, item in stream {
     invariant follows(log, limits, stream) and log.appended() == at
-    invariant has_groups(log.held(), groups) and keeps_counts(log.held(), stream, groups, at)
+    invariant has_groups(log.windows(), groups) and keeps_counts(log.windows(), stream, groups, at)
     invariant log.priorities() == stream[..at].map(each => each.priority)
 
     // Each law holds of the part of the stream that has been appended.
-    invariant keeps_start(log.stored(), stream) and keeps_finish(log.stored(), stream)
+    invariant keeps_start(log.store(), stream) and keeps_finish(log.store(), stream)
     invariant keeps_worst(log, stream) and keeps_windows(log, stream)
     invariant if has_room(stream, groups, limits) { keeps_surroundings(log, stream, groups) }
     invariant if weight_of(stream) <= limits.budget { keeps_all(log, stream) }
@@ -219,20 +222,20 @@ fn replay(limits: Limits, stream: [Item<Int>], kinds: [Int?]) -> Capture<Int> {
     spec earlier = log
     proof part_weighs_no_more(stream[..at + 1], stream)
     log.append(item.value, item.weight, item.priority, kinds[at])
-    prove follows(log, limits, stream) and has_groups(log.held(), groups)
-    proof start_is_kept(earlier.stored(), log.stored(), stream)
-    proof finish_is_kept(earlier.stored(), log.stored(), stream)
+    prove follows(log, limits, stream) and has_groups(log.windows(), groups)
+    proof start_is_kept(earlier.store(), log.store(), stream)
+    proof finish_is_kept(earlier.store(), log.store(), stream)
     proof windows_are_kept(earlier, log, stream)
-    proof counts_are_kept(earlier.held(), log.held(), stream, groups, at)
+    proof counts_are_kept(earlier.windows(), log.windows(), stream, groups, at)
     proof if has_room(stream, groups, limits) {
       surroundings_are_kept(earlier, log, stream, groups)
     }
 
     // Only a flag that outranks it could have been held in its place, and there's none.
     prove every worst: Flag {
-      if is_worst(stream, worst) and worst.position <= at { log.held().flags().has(worst) }
+      if is_worst(stream, worst) and worst.position <= at { log.windows().flags().has(worst) }
     } by {
-      prove log.held().flags().size > 0 and not outranks(log.held().flags()[0], worst)
+      prove log.windows().flags().size > 0 and not outranks(log.windows().flags()[0], worst)
     }
   }
 

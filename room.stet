@@ -8,122 +8,122 @@ import ./pieces { Item, includes, part_weighs_no_more, weight_of }
 import ./store { Store, is_in_window }
 import ./windows { Flag, Windows, is_lowest, is_nearer, outranks }
 
-pub fn make_room<T: Owned>(edit stored: Store<T>, edit held: Windows) {
-  proved require stored.limits.problem() is none and held.count() <= stored.limits.budget + 1
-  proved require stored.agrees_with(held)
-  spec candidates = (old stored).inner_items()
-  claim stored.agrees_with(held) and stored.has_same_ends(old stored)
-  claim stored.weight() <= stored.limits.budget and held.count() <= stored.limits.budget
-  claim held.has_same_counts(old held)
-  claim gave_way_fairly(stored, held, old stored, old held)
-  claim stored.has_only(held) or lost_in_order(old held.flags(), candidates, stored)
-  claim was_trimmed_least(candidates, stored, held)
+pub fn make_room<T: Owned>(edit store: Store<T>, edit windows: Windows) {
+  proved require store.limits.problem() is none and windows.count() <= store.limits.budget + 1
+  proved require store.agrees_with(windows)
+  spec candidates = (old store).inner_items()
+  claim store.agrees_with(windows) and store.has_same_ends(old store)
+  claim store.weight() <= store.limits.budget and windows.count() <= store.limits.budget
+  claim windows.has_same_counts(old windows)
+  claim gave_way_fairly(store, windows, old store, old windows)
+  claim store.has_only(windows) or lost_in_order(old windows.flags(), candidates, store)
+  claim was_trimmed_least(candidates, store, windows)
   claim every item in candidates {
-    if is_protected(item, stored, held) { includes(stored.inner_items(), item) }
+    if is_protected(item, store, windows) { includes(store.inner_items(), item) }
   }
 
-  budget = stored.limits.budget
-  shed(edit stored, held)
+  budget = store.limits.budget
+  shed(edit store, windows)
 
   // A window whose items were all too heavy weighs nothing, so windows are counted as well.
-  while held.count() > 1 and (stored.weight() > budget or held.count() > budget) {
-    invariant stored.agrees_with(held) and (stored.weight() <= budget or stored.has_only(held))
-    invariant gave_way_fairly(stored, held, old stored, old held)
-    invariant lost_only_spares(stored, held, old stored, old held)
-    decreases held.count()
+  while windows.count() > 1 and (store.weight() > budget or windows.count() > budget) {
+    invariant store.agrees_with(windows) and (store.weight() <= budget or store.has_only(windows))
+    invariant gave_way_fairly(store, windows, old store, old windows)
+    invariant lost_only_spares(store, windows, old store, old windows)
+    decreases windows.count()
 
-    spec crowded = stored
-    spec opened = held
-    give_up_window(edit stored, edit held)
-    proof steps_add_up(old stored, old held, crowded, opened, stored, held)
+    spec crowded = store
+    spec crowded_windows = windows
+    give_up_window(edit store, edit windows)
+    proof steps_add_up(old store, old windows, crowded, crowded_windows, store, windows)
   }
 
   // The last window is the most important of the whole stream, so part of it is better than none.
-  if stored.weight() > budget {
-    spec crowded = stored
-    trim(edit stored, held)
-    proof steps_add_up(old stored, old held, crowded, held, stored, held)
-    proof trimmed_least_of_more(crowded.inner_items(), candidates, stored, held)
+  if store.weight() > budget {
+    spec crowded = store
+    trim(edit store, windows)
+    proof steps_add_up(old store, old windows, crowded, windows, store, windows)
+    proof trimmed_least_of_more(crowded.inner_items(), candidates, store, windows)
   }
 }
 
 // Drops spare items in their order, until the rest fits the budget or none is left.
-fn shed<T: Owned>(edit stored: Store<T>, held: Windows) {
-  proved require stored.agrees_with(held)
-  spec candidates = (old stored).inner_items()
-  claim stored.agrees_with(held) and stored.has_same_ends(old stored)
-  claim stored.weight() <= stored.limits.budget or stored.has_only(held)
-  claim if (old stored).weight() <= stored.limits.budget { identical(stored, old stored) }
-  claim identical(stored, old stored) or has_no_room_for_one_of(candidates, stored)
-  claim gave_way_fairly(stored, held, old stored, held)
-  claim lost_only_spares(stored, held, old stored, held)
+fn shed<T: Owned>(edit store: Store<T>, windows: Windows) {
+  proved require store.agrees_with(windows)
+  spec candidates = (old store).inner_items()
+  claim store.agrees_with(windows) and store.has_same_ends(old store)
+  claim store.weight() <= store.limits.budget or store.has_only(windows)
+  claim if (old store).weight() <= store.limits.budget { identical(store, old store) }
+  claim identical(store, old store) or has_no_room_for_one_of(candidates, store)
+  claim gave_way_fairly(store, windows, old store, windows)
+  claim lost_only_spares(store, windows, old store, windows)
 
-  while stored.weight() > stored.limits.budget {
-    invariant lost_only_spares(stored, held, old stored, held) and stored.agrees_with(held)
+  while store.weight() > store.limits.budget {
+    invariant lost_only_spares(store, windows, old store, windows) and store.agrees_with(windows)
     invariant every item in candidates {
-      stored.holds(item) or was_crowded_out(item, held.flags(), candidates, old stored)
+      store.holds(item) or was_crowded_out(item, windows.flags(), candidates, old store)
     }
 
-    invariant every kept in stored.inner_items() { includes(candidates, kept) }
-    decreases stored.weight()
+    invariant every kept in store.inner_items() { includes(candidates, kept) }
+    decreases store.weight()
 
-    spec crowded = stored
-    dropped = stored.drop_first_spare(held) else return
-    proof crowds_out(dropped, crowded, held.flags(), candidates, old stored)
+    spec crowded = store
+    dropped = store.drop_first_spare(windows) else return
+    proof crowds_out(dropped, crowded, windows.flags(), candidates, old store)
   }
 }
 
 // Gives up the lowest window, and sheds as many of its items as it takes to fit the budget.
-fn give_up_window<T: Owned>(edit stored: Store<T>, edit held: Windows) {
-  proved require stored.agrees_with(held) and 1 < held.count() <= stored.limits.budget + 1
-  proved require if stored.weight() > stored.limits.budget {
-    stored.has_only(held)
+fn give_up_window<T: Owned>(edit store: Store<T>, edit windows: Windows) {
+  proved require store.agrees_with(windows) and 1 < windows.count() <= store.limits.budget + 1
+  proved require if store.weight() > store.limits.budget {
+    store.has_only(windows)
   } else {
-    held.count() > stored.limits.budget
+    windows.count() > store.limits.budget
   }
 
-  claim stored.agrees_with(held) and stored.has_same_ends(old stored)
-  claim held.count() == (old held).count() - 1 and held.has_same_counts(old held)
-  claim stored.weight() <= stored.limits.budget or stored.has_only(held)
-  claim gave_way_fairly(stored, held, old stored, old held)
-  claim lost_only_spares(stored, held, old stored, old held)
+  claim store.agrees_with(windows) and store.has_same_ends(old store)
+  claim windows.count() == (old windows).count() - 1 and windows.has_same_counts(old windows)
+  claim store.weight() <= store.limits.budget or store.has_only(windows)
+  claim gave_way_fairly(store, windows, old store, old windows)
+  claim lost_only_spares(store, windows, old store, old windows)
 
-  proof lowest_has_to_go(stored, held)
-  stored.release(held.give_up_lowest() else never)
-  spec released = stored
-  shed(edit stored, held)
-  proof steps_add_up(old stored, old held, released, held, stored, held)
+  proof lowest_has_to_go(store, windows)
+  store.release(windows.give_up_lowest() else never)
+  spec released = store
+  shed(edit store, windows)
+  proof steps_add_up(old store, old windows, released, windows, store, windows)
 }
 
 // Drops the edges of the only window, until what's left fits the budget.
-fn trim<T: Owned>(edit stored: Store<T>, held: Windows) {
-  proved require stored.limits.problem() is none and stored.weight() > stored.limits.budget
-  proved require stored.agrees_with(held) and held.count() == 1 and stored.has_only(held)
-  spec candidates = (old stored).inner_items()
-  claim stored.agrees_with(held) and stored.has_same_ends(old stored)
-  claim stored.weight() <= stored.limits.budget
-  claim gave_way_fairly(stored, held, old stored, held)
-  claim any edge in candidates { was_cut_at(edge, candidates, stored, held) }
+fn trim<T: Owned>(edit store: Store<T>, windows: Windows) {
+  proved require store.limits.problem() is none and store.weight() > store.limits.budget
+  proved require store.agrees_with(windows) and windows.count() == 1 and store.has_only(windows)
+  spec candidates = (old store).inner_items()
+  claim store.agrees_with(windows) and store.has_same_ends(old store)
+  claim store.weight() <= store.limits.budget
+  claim gave_way_fairly(store, windows, old store, windows)
+  claim any edge in candidates { was_cut_at(edge, candidates, store, windows) }
   claim every earlier in candidates {
-    earlier.position != held.flags()[0].position or includes(stored.inner_items(), earlier)
+    earlier.position != windows.flags()[0].position or includes(store.inner_items(), earlier)
   }
 
-  proof all_are_crowded_out(stored, held)
-  center = held.only_flag().position
+  proof all_are_crowded_out(store, windows)
+  center = windows.only_flag().position
   loop {
-    invariant stored.weight() > stored.limits.budget and stored.agrees_with(held)
-    invariant every kept in stored.inner_items() { includes(candidates, kept) }
+    invariant store.weight() > store.limits.budget and store.agrees_with(windows)
+    invariant every kept in store.inner_items() { includes(candidates, kept) }
     invariant every earlier in candidates {
-      includes(stored.inner_items(), earlier)
-        or every kept in stored.inner_items() { is_nearer(kept.position, earlier.position, center) }
+      includes(store.inner_items(), earlier)
+        or every kept in store.inner_items() { is_nearer(kept.position, earlier.position, center) }
     }
 
-    decreases stored.weight()
+    decreases store.weight()
 
-    edge = stored.drop_farthest_from(center, held)
-    if stored.weight() <= stored.limits.budget {
-      prove is_lacking(edge, stored, held)
-      prove was_cut_at(edge, candidates, stored, held)
+    edge = store.drop_farthest_from(center, windows)
+    if store.weight() <= store.limits.budget {
+      prove is_lacking(edge, store, windows)
+      prove was_cut_at(edge, candidates, store, windows)
       return
     }
   }

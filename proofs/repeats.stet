@@ -1,9 +1,9 @@
 // Shows that the repeats that a capture finds among its held flags are those that the stream has.
 part of proved
 
-spec fn has_groups(held: Windows, groups: [Group?]) -> Bool {
-  every flag in held.flags() {
-    flag.position < groups.size and held.describe(flag).group == groups[flag.position]
+spec fn has_groups(windows: Windows, groups: [Group?]) -> Bool {
+  every flag in windows.flags() {
+    flag.position < groups.size and windows.describe(flag).group == groups[flag.position]
   }
 }
 
@@ -18,33 +18,38 @@ spec fn are_the_new_flags(flags: [Flag], stream: [Item<Int>], groups: [Group?], 
 
 // While all of the new flags are held, any flag so far would be a repeat if it came again.
 proof fn would_repeat(
-  held: Windows,
+  windows: Windows,
   stream: [Item<Int>],
   groups: [Group?],
   end: Int,
   group: Group?,
   position: Size,
 ) {
-  require are_the_new_flags(held.flags(), stream, groups, end) and has_groups(held, groups)
+  require are_the_new_flags(windows.flags(), stream, groups, end) and has_groups(windows, groups)
   require position < end and level_of(stream, groups, group, position) is not none
-  claim held.is_repeat(stream[position].priority, group)
+  claim windows.is_repeat(stream[position].priority, group)
   decreases position
 
   priority = stream[position].priority else never
   earlier = range_list(0, position)
     .find_where(at => level_of(stream, groups, group, at) is some(level) and level >= priority)
   if earlier is some(at) {
-    would_repeat(held, stream, groups, end, group, at)
+    would_repeat(windows, stream, groups, end, group, at)
   } else {
-    prove held.flags().has(Flag { position, priority })
+    prove windows.flags().has(Flag { position, priority })
   }
 }
 
-proof fn new_flags_are_offered(held: Windows, stream: [Item<Int>], groups: [Group?], next: Size) {
+proof fn new_flags_are_offered(
+  windows: Windows,
+  stream: [Item<Int>],
+  groups: [Group?],
+  next: Size,
+) {
   require next < stream.size and groups.size == stream.size
-  require are_the_new_flags(held.flags(), stream, groups, next) and has_groups(held, groups)
+  require are_the_new_flags(windows.flags(), stream, groups, next) and has_groups(windows, groups)
   claim are_the_new_flags(
-    held.offered(next, stream[next].priority, groups[next]),
+    windows.offered(next, stream[next].priority, groups[next]),
     stream,
     groups,
     next + 1,
@@ -52,27 +57,27 @@ proof fn new_flags_are_offered(held: Windows, stream: [Item<Int>], groups: [Grou
 
   prove every at in 0..next {
     if level_of(stream, groups, groups[next], at) is some(level) {
-      held.is_repeat(level, groups[next])
+      windows.is_repeat(level, groups[next])
     }
   } by {
-    would_repeat(held, stream, groups, next, groups[next], at)
+    would_repeat(windows, stream, groups, next, groups[next], at)
   }
 }
 
-spec fn keeps_counts(held: Windows, stream: [Item<Int>], groups: [Group?], end: Int) -> Bool {
+spec fn keeps_counts(windows: Windows, stream: [Item<Int>], groups: [Group?], end: Int) -> Bool {
   opaque
-  has_no_repeat(groups, held.flags())
-    and keeps_leaders(held, stream, groups, end)
-    and every flag in held.flags() {
-      has_exact_count(stream, groups, held.describe(flag).for_reader(), end)
+  has_no_repeat(groups, windows.flags())
+    and keeps_leaders(windows, stream, groups, end)
+    and every flag in windows.flags() {
+      has_exact_count(stream, groups, windows.describe(flag).for_reader(), end)
     }
 }
 
 // A held flag leads its group until the stream has a higher one.
-spec fn keeps_leaders(held: Windows, stream: [Item<Int>], groups: [Group?], end: Int) -> Bool {
-  every flag in held.flags() {
-    group = held.describe(flag).group
-    group is none or held.leads(flag, group) != is_surpassed(stream, groups, flag, group, end)
+spec fn keeps_leaders(windows: Windows, stream: [Item<Int>], groups: [Group?], end: Int) -> Bool {
+  every flag in windows.flags() {
+    group = windows.describe(flag).group
+    group is none or windows.leads(flag, group) != is_surpassed(stream, groups, flag, group, end)
   }
 }
 

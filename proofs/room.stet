@@ -7,47 +7,49 @@ proof fn crowds_out<T: Owned>(
   crowded: Store<T>,
   offered: [Flag],
   candidates: [Item<T>],
-  stored: Store<T>,
+  store: Store<T>,
 ) {
-  require crowded.has_same_ends(stored)
+  require crowded.has_same_ends(store)
   require every each in crowded.inner_items() {
-    includes(candidates, each) and is_in_crowd(item, offered, each, stored)
+    includes(candidates, each) and is_in_crowd(item, offered, each, store)
   }
 
-  claim if crowded.weight() > stored.limits.budget {
-    was_crowded_out(item, offered, candidates, stored)
+  claim if crowded.weight() > store.limits.budget {
+    was_crowded_out(item, offered, candidates, store)
   }
 
-  part_weighs_no_more(crowded.inner_items(), crowd(item, offered, candidates, stored))
+  part_weighs_no_more(crowded.inner_items(), crowd(item, offered, candidates, store))
 }
 
 // If one window is over budget by itself, any of its items can be said to be crowded out.
-proof fn all_are_crowded_out<T: Owned>(stored: Store<T>, held: Windows) {
-  require stored.agrees_with(held) and stored.has_only(held)
-  require stored.weight() > stored.limits.budget
-  claim every item in stored.inner_items() {
-    was_crowded_out(item, held.flags(), stored.inner_items(), stored)
+proof fn all_are_crowded_out<T: Owned>(store: Store<T>, windows: Windows) {
+  require store.agrees_with(windows) and store.has_only(windows)
+  require store.weight() > store.limits.budget
+  claim every item in store.inner_items() {
+    was_crowded_out(item, windows.flags(), store.inner_items(), store)
   } by {
-    crowds_out(item, stored, held.flags(), stored.inner_items(), stored)
+    crowds_out(item, store, windows.flags(), store.inner_items(), store)
   }
 }
 
 // The held windows are the lowest one and those that outrank it, and they're too much.
-proof fn lowest_has_to_go<T: Owned>(stored: Store<T>, held: Windows) {
-  require stored.agrees_with(held)
-  require held.count() > stored.limits.budget
-    or (stored.weight() > stored.limits.budget and stored.has_only(held))
-  claim every flag in held.flags() {
-    if is_lowest(flag, held.flags()) { had_to_go(flag, held.flags(), stored.inner_items(), stored) }
+proof fn lowest_has_to_go<T: Owned>(store: Store<T>, windows: Windows) {
+  require store.agrees_with(windows)
+  require windows.count() > store.limits.budget
+    or (store.weight() > store.limits.budget and store.has_only(windows))
+  claim every flag in windows.flags() {
+    if is_lowest(flag, windows.flags()) {
+      had_to_go(flag, windows.flags(), store.inner_items(), store)
+    }
   } by {
-    if held.count() <= stored.limits.budget {
-      needed = needed_down_to(flag, held.flags(), stored.inner_items(), stored)
-      prove every item in stored.inner_items() {
-        is_needed_down_to(flag, held.flags(), item, stored)
+    if windows.count() <= store.limits.budget {
+      needed = needed_down_to(flag, windows.flags(), store.inner_items(), store)
+      prove every item in store.inner_items() {
+        is_needed_down_to(flag, windows.flags(), item, store)
       }
 
-      stored.inner_adds_up()
-      part_weighs_no_more(stored.inner_items(), needed)
+      store.inner_adds_up()
+      part_weighs_no_more(store.inner_items(), needed)
     }
   }
 }
@@ -55,36 +57,36 @@ proof fn lowest_has_to_go<T: Owned>(stored: Store<T>, held: Windows) {
 // Two fair steps make one.
 proof fn steps_add_up<T: Owned>(
   first: Store<T>,
-  first_held: Windows,
+  first_windows: Windows,
   second: Store<T>,
-  second_held: Windows,
-  stored: Store<T>,
-  held: Windows,
+  second_windows: Windows,
+  store: Store<T>,
+  windows: Windows,
 ) {
-  require second.has_same_ends(first) and stored.has_same_ends(second)
-  require second.agrees_with(second_held) and stored.agrees_with(held)
-  require second_held.count() <= first.limits.budget or identical(second_held, first_held)
-  require gave_way_fairly(second, second_held, first, first_held)
-  require gave_way_fairly(stored, held, second, second_held)
-  claim gave_way_fairly(stored, held, first, first_held)
-  claim if lost_only_spares(second, second_held, first, first_held)
-      and lost_only_spares(stored, held, second, second_held) {
-    lost_only_spares(stored, held, first, first_held)
+  require second.has_same_ends(first) and store.has_same_ends(second)
+  require second.agrees_with(second_windows) and store.agrees_with(windows)
+  require second_windows.count() <= first.limits.budget or identical(second_windows, first_windows)
+  require gave_way_fairly(second, second_windows, first, first_windows)
+  require gave_way_fairly(store, windows, second, second_windows)
+  claim gave_way_fairly(store, windows, first, first_windows)
+  claim if lost_only_spares(second, second_windows, first, first_windows)
+      and lost_only_spares(store, windows, second, second_windows) {
+    lost_only_spares(store, windows, first, first_windows)
   }
 
-  offered = first_held.flags()
+  offered = first_windows.flags()
   candidates = first.inner_items()
-  losses_add_up(offered, candidates, second, second_held.flags(), second.inner_items(), stored)
-  prove every flag in second_held.flags() {
-    if not held.flags().has(flag) { had_to_go(flag, offered, candidates, first) }
+  losses_add_up(offered, candidates, second, second_windows.flags(), second.inner_items(), store)
+  prove every flag in second_windows.flags() {
+    if not windows.flags().has(flag) { had_to_go(flag, offered, candidates, first) }
   } by {
-    had_to_go_of_more(flag, second_held.flags(), second, offered, candidates, first)
+    had_to_go_of_more(flag, second_windows.flags(), second, offered, candidates, first)
   }
 
   prove every item in second.inner_items() {
-    if not stored.holds(item) { was_crowded_out(item, offered, candidates, first) }
+    if not store.holds(item) { was_crowded_out(item, offered, candidates, first) }
   } by {
-    crowded_out_of_more(item, second_held.flags(), second, offered, candidates, first)
+    crowded_out_of_more(item, second_windows.flags(), second, offered, candidates, first)
   }
 }
 
@@ -92,16 +94,16 @@ proof fn steps_add_up<T: Owned>(
 pub proof fn trimmed_least_of_more<T: Owned>(
   fewer: [Item<T>],
   more: [Item<T>],
-  stored: Store<T>,
-  held: Windows,
+  store: Store<T>,
+  windows: Windows,
 ) {
-  require was_trimmed_least(fewer, stored, held)
+  require was_trimmed_least(fewer, store, windows)
   require every item in fewer { includes(more, item) }
   require every item in more {
-    if is_lacking(item, stored, held) { includes(fewer, item) }
+    if is_lacking(item, store, windows) { includes(fewer, item) }
   }
 
-  claim was_trimmed_least(more, stored, held)
+  claim was_trimmed_least(more, store, windows)
 }
 
 // A window that didn't fit in a crowded store doesn't fit with more candidates either.
@@ -111,18 +113,18 @@ pub proof fn had_to_go_of_more<T: Owned>(
   crowded: Store<T>,
   offered: [Flag],
   more: [Item<T>],
-  stored: Store<T>,
+  store: Store<T>,
 ) {
   require every each in opened { offered.has(each) }
-  require opened.size <= stored.limits.budget or is_permutation(opened, offered)
-  require had_to_go(flag, opened, crowded.inner_items(), crowded) and stored.has_same_ends(crowded)
+  require opened.size <= store.limits.budget or is_permutation(opened, offered)
+  require had_to_go(flag, opened, crowded.inner_items(), crowded) and store.has_same_ends(crowded)
   require every item in crowded.inner_items() { includes(more, item) }
-  claim had_to_go(flag, offered, more, stored)
+  claim had_to_go(flag, offered, more, store)
 
   crowded.inner_adds_up()
   part_weighs_no_more(
     needed_down_to(flag, opened, crowded.inner_items(), crowded),
-    needed_down_to(flag, offered, more, stored),
+    needed_down_to(flag, offered, more, store),
   )
 }
 
@@ -133,18 +135,18 @@ pub proof fn crowded_out_of_more<T: Owned>(
   crowded: Store<T>,
   offered: [Flag],
   more: [Item<T>],
-  stored: Store<T>,
+  store: Store<T>,
 ) {
   require every flag in opened { offered.has(flag) }
   require was_crowded_out(item, opened, crowded.inner_items(), crowded)
-  require stored.has_same_ends(crowded)
+  require store.has_same_ends(crowded)
   require every each in crowded.inner_items() { includes(more, each) }
-  claim was_crowded_out(item, offered, more, stored)
+  claim was_crowded_out(item, offered, more, store)
 
   crowded.inner_adds_up()
   part_weighs_no_more(
     crowd(item, opened, crowded.inner_items(), crowded),
-    crowd(item, offered, more, stored),
+    crowd(item, offered, more, store),
   )
 }
 
@@ -153,11 +155,11 @@ pub proof fn too_heavy_is_crowded_out<T: Owned>(
   item: Item<T>,
   offered: [Flag],
   candidates: [Item<T>],
-  stored: Store<T>,
+  store: Store<T>,
 ) {
-  require includes(candidates, item) and not stored.holds(item)
-  require item.weight > stored.limits.budget
-  claim was_crowded_out(item, offered, candidates, stored)
+  require includes(candidates, item) and not store.holds(item)
+  require item.weight > store.limits.budget
+  claim was_crowded_out(item, offered, candidates, store)
 }
 
 // What held of an earlier store's losses still holds after a step that lost more, if it holds of
@@ -168,22 +170,22 @@ pub proof fn losses_add_up<T: Owned>(
   earlier: Store<T>,
   opened: [Flag],
   fewer: [Item<T>],
-  stored: Store<T>,
+  store: Store<T>,
 ) {
-  require stored.has_same_ends(earlier) and every flag in opened { offered.has(flag) }
-  require every item in stored.inner_items() { includes(earlier.inner_items(), item) }
+  require store.has_same_ends(earlier) and every flag in opened { offered.has(flag) }
+  require every item in store.inner_items() { includes(earlier.inner_items(), item) }
   require every item in earlier.inner_items() { includes(fewer, item) }
   require every item in fewer { includes(candidates, item) }
-  claim if lost_in_order(offered, candidates, earlier) and lost_in_order(opened, fewer, stored) {
-    lost_in_order(offered, candidates, stored)
+  claim if lost_in_order(offered, candidates, earlier) and lost_in_order(opened, fewer, store) {
+    lost_in_order(offered, candidates, store)
   }
 
-  claim if has_no_room_for_one_of(fewer, stored)
-      or (has_no_room_for_one_of(candidates, earlier) and stored.weight() == earlier.weight()) {
-    has_no_room_for_one_of(candidates, stored)
+  claim if has_no_room_for_one_of(fewer, store)
+      or (has_no_room_for_one_of(candidates, earlier) and store.weight() == earlier.weight()) {
+    has_no_room_for_one_of(candidates, store)
   }
 
-  claim if has_only_items_of(offered, earlier) or has_only_items_of(opened, stored) {
-    has_only_items_of(offered, stored)
+  claim if has_only_items_of(offered, earlier) or has_only_items_of(opened, store) {
+    has_only_items_of(offered, store)
   }
 }

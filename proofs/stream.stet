@@ -6,51 +6,51 @@ part of proved
 spec fn follows(log: Capture<Int>, limits: Limits, stream: [Item<Int>]) -> Bool {
   log.limits() == limits
     and are_from(stream, log.kept())
-    and every flag in log.held().flags() { is_flag_of(stream, flag) }
+    and every flag in log.windows().flags() { is_flag_of(stream, flag) }
 }
 
 spec fn keeps_all(log: Capture<Int>, stream: [Item<Int>]) -> Bool {
   log.appended() <= stream.size
     and log.kept_weight() == weight_of(stream[..log.appended()])
     and every item in stream {
-      if item.position < log.appended() { log.stored().holds(item) }
+      if item.position < log.appended() { log.store().holds(item) }
     }
 }
 
 spec fn keeps_worst(log: Capture<Int>, stream: [Item<Int>]) -> Bool {
   every worst: Flag {
     if is_worst(stream, worst) and worst.position < log.appended() {
-      log.held().flags().has(worst)
+      log.windows().flags().has(worst)
         and (includes(log.kept(), stream[worst.position])
           or stream[worst.position].weight > window_share(log.limits()))
     }
   }
 }
 
-spec fn keeps_start(stored: Store<Int>, stream: [Item<Int>]) -> Bool {
-  (not stored.has_closed_head() or every item in stream {
-    item.position < stored.appended or not is_early(stream, stored.limits, item)
+spec fn keeps_start(store: Store<Int>, stream: [Item<Int>]) -> Bool {
+  (not store.has_closed_head() or every item in stream {
+    item.position < store.appended or not is_early(stream, store.limits, item)
   })
     and every item in stream {
-      if item.position < stored.appended and is_early(stream, stored.limits, item) {
-        includes(stored.head_items(), item)
+      if item.position < store.appended and is_early(stream, store.limits, item) {
+        includes(store.head_items(), item)
       }
     }
 }
 
-spec fn keeps_finish(stored: Store<Int>, stream: [Item<Int>]) -> Bool {
+spec fn keeps_finish(store: Store<Int>, stream: [Item<Int>]) -> Bool {
   every item in stream {
-    if item.position < stored.appended and is_recent(stream, stored.limits, item, stored.appended) {
-      includes(stored.head_items(), item) or includes(stored.tail_items(), item)
+    if item.position < store.appended and is_recent(stream, store.limits, item, store.appended) {
+      includes(store.head_items(), item) or includes(store.tail_items(), item)
     }
   }
 }
 
 spec fn keeps_windows(log: Capture<Int>, stream: [Item<Int>]) -> Bool {
-  every flag in log.held().flags() {
+  every flag in log.windows().flags() {
     every item in stream {
       if item.position < log.appended() and is_owed(stream, log.limits(), flag, item) {
-        log.stored().holds(item)
+        log.store().holds(item)
       }
     }
   }
@@ -160,29 +160,29 @@ proof fn finish_is_kept(earlier: Store<Int>, later: Store<Int>, stream: [Item<In
 }
 
 proof fn windows_are_kept(earlier: Capture<Int>, later: Capture<Int>, stream: [Item<Int>]) {
-  require is_next(earlier.stored(), later.stored(), stream)
-  require keeps_finish(earlier.stored(), stream) and keeps_windows(earlier, stream)
-  require every flag in later.held().flags() {
-    earlier.held().flags().has(flag) or flag.position == earlier.appended()
+  require is_next(earlier.store(), later.store(), stream)
+  require keeps_finish(earlier.store(), stream) and keeps_windows(earlier, stream)
+  require every flag in later.windows().flags() {
+    earlier.windows().flags().has(flag) or flag.position == earlier.appended()
   }
 
   require was_trimmed_least(
     earlier.kept() + [stream[earlier.appended()]],
-    later.stored(),
-    later.held(),
+    later.store(),
+    later.windows(),
   )
   claim keeps_windows(later, stream)
 
   candidates = earlier.kept() + [stream[earlier.appended()]]
-  prove every flag in later.held().flags() {
+  prove every flag in later.windows().flags() {
     every item in stream {
       if item.position < later.appended() and is_owed(stream, later.limits(), flag, item) {
-        later.stored().holds(item)
+        later.store().holds(item)
       }
     }
   } by {
     // A new window finds the item in the head or the tail, and an older one already had it.
-    prove item.position == earlier.appended() or earlier.stored().holds(item)
+    prove item.position == earlier.appended() or earlier.store().holds(item)
     owed_item_is_not_trimmed(later, candidates, stream, flag, item)
   }
 }
@@ -195,21 +195,21 @@ proof fn owed_item_is_not_trimmed(
   flag: Flag,
   item: Item<Int>,
 ) {
-  require are_from(stream, candidates) and are_from(stream, log.stored().inner_items())
-  require was_trimmed_least(candidates, log.stored(), log.held()) and includes(candidates, item)
-  require log.held().flags().has(flag) and is_owed(stream, log.limits(), flag, item)
-  claim log.stored().holds(item)
+  require are_from(stream, candidates) and are_from(stream, log.store().inner_items())
+  require was_trimmed_least(candidates, log.store(), log.windows()) and includes(candidates, item)
+  require log.windows().flags().has(flag) and is_owed(stream, log.limits(), flag, item)
+  claim log.store().holds(item)
 
-  stored = log.stored()
+  store = log.store()
   distance = max(item.position - flag.position, flag.position - item.position)
-  start = flag.position - min(distance, stored.limits.before)
-  end = flag.position + min(distance, stored.limits.after) + 1
-  stored.inner_adds_up()
+  start = flag.position - min(distance, store.limits.before)
+  end = flag.position + min(distance, store.limits.after) + 1
+  store.inner_adds_up()
   prove every edge in candidates {
-    if was_cut_at(edge, candidates, stored, log.held()) { stored.holds(item) }
+    if was_cut_at(edge, candidates, store, log.windows()) { store.holds(item) }
   } by {
-    if not stored.holds(item) {
-      overflows(stream, start, end, window_share(stored.limits), stored.inner_items(), edge)
+    if not store.holds(item) {
+      overflows(stream, start, end, window_share(store.limits), store.inner_items(), edge)
     }
   }
 }
