@@ -14,7 +14,7 @@ import ./room {
   make_room, was_crowded_out, was_trimmed_least,
 }
 import ./store { Store }
-import ./windows { Windows }
+import ./windows { Window, Windows }
 
 // The budget, the head and the tail are weights. `before` and `after` are numbers of items.
 pub type Limits = limits.Limits
@@ -85,9 +85,9 @@ pub fn Capture.append(
   }
 
   // Windows are given up from the lowest, and none that would have fitted beside the better ones.
-  claim gave_up_lowest(offered, @windows.flags())
-  claim every flag in offered {
-    @windows.flags().has(flag) or had_to_go(flag, offered, candidates, @store)
+  claim gave_up_lowest(offered, @windows.held())
+  claim every window in offered {
+    @windows.held().has(window) or had_to_go(window, offered, candidates, @store)
   }
 
   // No window is given up while there's room for the new item.
@@ -123,27 +123,24 @@ pub fn Capture.append(
 
   // The window opens first, so that it catches the items that this one pushes out of the tail.
   if priority is some(level) {
-    @windows.offer(
-      windows.Flag { position, priority: level },
-      group_of(kind, weight, @store.limits),
-    )
+    @windows.offer(Window { position, priority: level }, group_of(kind, weight, @store.limits))
   }
 
   @store.add(Item { position, value, weight, priority }, @windows)
   spec crowded = @store
-  spec opened = @windows.flags()
+  spec opened = @windows.held()
   prove is_permutation(opened, offered)
   prove every each in crowded.inner_items() { includes(candidates, each) }
   prove lost_in_order(offered, candidates, crowded)
   prove weight <= crowded.limits.budget or not crowded.holds(item)
   make_room(edit @store, edit @windows)
-  prove gave_up_lowest(offered, @windows.flags())
+  prove gave_up_lowest(offered, @windows.held())
   proof room.losses_add_up(offered, candidates, crowded, opened, crowded.inner_items(), @store)
   proof room.trimmed_least_of_more(crowded.inner_items(), candidates, @store, @windows)
-  prove every flag in offered {
-    if not @windows.flags().has(flag) { had_to_go(flag, offered, candidates, @store) }
+  prove every window in offered {
+    if not @windows.held().has(window) { had_to_go(window, offered, candidates, @store) }
   } by {
-    room.had_to_go_of_more(flag, opened, crowded, offered, candidates, @store)
+    room.had_to_go_of_more(window, opened, crowded, offered, candidates, @store)
   }
 
   prove every each in candidates {
@@ -207,9 +204,9 @@ pub fn Capture.held_flags(self) -> List<Flag> {
   claim is_permutation(result, @flags())
   claim every i in 1..result.size { result[i - 1].position < result[i].position }
 
-  @windows.flags()
-    .sorted_by(flag => flag.position)
-    .map(flag => @windows.describe(flag).for_reader())
+  @windows.held()
+    .sorted_by(window => window.position)
+    .map(window => @windows.describe(window).for_reader())
 }
 
 // The number of items that were ever appended, which is also the next one's position.
@@ -222,7 +219,7 @@ pub fn Capture.kept_weight(self) -> Int { @store.weight() }
 pub spec fn Capture.kept(self) -> List<Item<T>> { @store.kept() }
 
 pub spec fn Capture.flags(self) -> List<Flag> {
-  @windows.flags().map(flag => @windows.describe(flag).for_reader())
+  @windows.held().map(window => @windows.describe(window).for_reader())
 }
 
 pub spec fn Capture.limits(self) -> Limits { @store.limits }

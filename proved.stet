@@ -8,7 +8,7 @@ import ./room {
   crowd, gave_up_lowest, had_to_go, needed_down_to, was_crowded_out, was_cut_at, was_trimmed_least,
 }
 import ./store { Store }
-import ./windows { Flag, Windows, outranks }
+import ./windows { Window, Windows, outranks }
 
 pub data Reading { pieces: List<Piece<Int>>, held: List<HeldFlag> }
 
@@ -26,7 +26,7 @@ pub fn record(limits: Limits, stream: [Item<Int>], kinds: [Int?]) -> Reading {
 
   claim if succeeds { are_from(stream, kept_items(result.pieces)) }
   claim if succeeds {
-    every flag in result.flags() { is_flag_of(stream, flag) }
+    every window in result.windows() { is_window_of(stream, window) }
   }
 
   // No flag vanishes unreported.
@@ -41,7 +41,7 @@ pub fn record(limits: Limits, stream: [Item<Int>], kinds: [Int?]) -> Reading {
     }
   }
 
-  claim if succeeds { has_no_repeat(groups, result.flags()) }
+  claim if succeeds { has_no_repeat(groups, result.windows()) }
 
   // A light flag is only counted on a light one, which is read back, and a heavy on a heavy one.
   claim if succeeds {
@@ -59,9 +59,9 @@ pub fn record(limits: Limits, stream: [Item<Int>], kinds: [Int?]) -> Reading {
   } by {
     latest_repeat_is_alike(stream, kinds, limits, flag)
     parts_fit(stream, flag.position, flag.position + 1, window_share(limits))
-    prove result.flags().has(flag.bare())
+    prove result.windows().has(flag.window())
     prove stream[flag.position].weight > window_share(limits)
-      or is_owed(stream, limits, flag.bare(), stream[flag.position])
+      or is_owed(stream, limits, flag.window(), stream[flag.position])
   }
 
   // The start and the finish are there, whatever was flagged.
@@ -75,9 +75,9 @@ pub fn record(limits: Limits, stream: [Item<Int>], kinds: [Int?]) -> Reading {
 
   // Each window that's still held has its surroundings.
   claim if succeeds {
-    every flag in result.flags() {
+    every window in result.windows() {
       every item in stream {
-        if is_owed(stream, limits, flag, item) { result.has(item) }
+        if is_owed(stream, limits, window, item) { result.has(item) }
       }
     }
   }
@@ -85,9 +85,9 @@ pub fn record(limits: Limits, stream: [Item<Int>], kinds: [Int?]) -> Reading {
   // However many flags come before or after it, the first of the highest priority is never lost,
   // and nor are its surroundings.
   claim if succeeds {
-    every worst: Flag {
+    every worst: Window {
       if is_worst(stream, worst) {
-        result.flags().has(worst) and every item in stream {
+        result.windows().has(worst) and every item in stream {
           if is_owed(stream, limits, worst, item)
               or (item.position == worst.position and item.weight <= window_share(limits)) {
             result.has(item)
@@ -106,7 +106,7 @@ pub fn record_with_worst(
   limits: Limits,
   stream: [Item<Int>],
   kinds: [Int?],
-  worst: Flag,
+  worst: Window,
 ) -> Reading {
   proved require is_numbered(stream) and kinds.size == stream.size and is_worst(stream, worst)
   spec start = max(worst.position - limits.before, 0)
@@ -133,9 +133,9 @@ pub fn record_with_room(limits: Limits, stream: [Item<Int>], kinds: [Int?]) -> R
   }
 
   claim if succeeds and has_room(stream, groups, limits) {
-    every flag: Flag {
-      result.flags().has(flag)
-        == (is_flag_of(stream, flag) and is_new(stream, groups, flag.position))
+    every window: Window {
+      result.windows().has(window)
+        == (is_window_of(stream, window) and is_new(stream, groups, window.position))
     }
   }
 
@@ -153,28 +153,27 @@ pub fn record_within_budget(limits: Limits, stream: [Item<Int>], kinds: [Int?]) 
 }
 
 fn read_back(log: Capture<Int>) -> Reading {
-  claim every flag: Flag { result.flags().has(flag) == log.windows().flags().has(flag) }
+  spec windows = log.windows()
+  claim every window: Window { result.windows().has(window) == windows.held().has(window) }
   claim every flag in result.held {
-    log.windows().flags().has(flag.bare())
-      and log.windows().describe(flag.bare()).for_reader() == flag
+    windows.held().has(flag.window()) and windows.describe(flag.window()).for_reader() == flag
   }
 
   claim every item: Item<Int> { result.has(item) == log.store().holds(item) }
 
   held = log.held_flags()
   prove every flag in held {
-    log.windows().flags().has(flag.bare())
-      and log.windows().describe(flag.bare()).for_reader() == flag
+    windows.held().has(flag.window()) and windows.describe(flag.window()).for_reader() == flag
   } by {
-    if log.windows().flags().first_where(each => log.windows().describe(each).for_reader() == flag)
-        is some(bare) {
-      prove log.windows().flags().has(bare) and log.windows().describe(bare).bare() == bare
+    if windows.held().first_where(each => windows.describe(each).for_reader() == flag)
+        is some(window) {
+      prove windows.held().has(window) and windows.describe(window).window() == window
     }
   }
 
-  prove every flag in log.windows().flags() { held.map(each => each.bare()).has(flag) } by {
-    told = log.windows().describe(flag).for_reader()
-    prove log.flags().has(told) and told.bare() == flag
+  prove every window in windows.held() { held.map(flag => flag.window()).has(window) } by {
+    told = windows.describe(window).for_reader()
+    prove log.flags().has(told) and told.window() == window
   }
 
   Reading { pieces: log.pieces(), held }
@@ -232,10 +231,10 @@ fn replay(limits: Limits, stream: [Item<Int>], kinds: [Int?]) -> Capture<Int> {
     }
 
     // Only a flag that outranks it could have been held in its place, and there's none.
-    prove every worst: Flag {
-      if is_worst(stream, worst) and worst.position <= at { log.windows().flags().has(worst) }
+    prove every worst: Window {
+      if is_worst(stream, worst) and worst.position <= at { log.windows().held().has(worst) }
     } by {
-      prove log.windows().flags().size > 0 and not outranks(log.windows().flags()[0], worst)
+      prove log.windows().held().size > 0 and not outranks(log.windows().held()[0], worst)
     }
   }
 
@@ -254,7 +253,7 @@ pub fn count_below_limit(appended: Size) -> Size {
 
 spec fn Reading.has(self, item: Item<Int>) -> Bool { includes(kept_items(@pieces), item) }
 
-spec fn Reading.flags(self) -> List<Flag> { @held.map(flag => flag.bare()) }
+spec fn Reading.windows(self) -> List<Window> { @held.map(flag => flag.window()) }
 
 spec fn window_share(limits: Limits) -> Int { limits.budget - limits.head - limits.tail }
 
@@ -268,14 +267,14 @@ spec fn are_from(stream: [Item<Int>], items: [Item<Int>]) -> Bool {
   }
 }
 
-spec fn is_flag_of(stream: [Item<Int>], flag: Flag) -> Bool {
-  flag.position < stream.size and stream[flag.position].priority == flag.priority
+spec fn is_window_of(stream: [Item<Int>], window: Window) -> Bool {
+  window.position < stream.size and stream[window.position].priority == window.priority
 }
 
-spec fn is_worst(stream: [Item<Int>], flag: Flag) -> Bool {
-  is_flag_of(stream, flag) and every at, item in stream {
+spec fn is_worst(stream: [Item<Int>], window: Window) -> Bool {
+  is_window_of(stream, window) and every at, item in stream {
     if item.priority is some(level) {
-      if at < flag.position { level < flag.priority } else { level <= flag.priority }
+      if at < window.position { level < window.priority } else { level <= window.priority }
     }
   }
 }
@@ -313,13 +312,13 @@ spec fn is_new(stream: [Item<Int>], groups: [Group?], position: Int) -> Bool {
 spec fn is_surpassed(
   stream: [Item<Int>],
   groups: [Group?],
-  flag: Flag,
+  window: Window,
   group: Group?,
   end: Int,
 ) -> Bool {
   opaque
-  any at in flag.position + 1..end {
-    level_of(stream, groups, group, at) is some(level) and level > flag.priority
+  any at in window.position + 1..end {
+    level_of(stream, groups, group, at) is some(level) and level > window.priority
   }
 }
 
@@ -328,27 +327,27 @@ spec fn is_surpassed(
 spec fn repeats_of(
   stream: [Item<Int>],
   groups: [Group?],
-  flag: Flag,
+  window: Window,
   group: Group?,
   end: Int,
 ) -> List<Int> {
   opaque
-  range_list(flag.position + 1, end).filter(
+  range_list(window.position + 1, end).filter(
     at => level_of(stream, groups, group, at) is not none
-      and not is_surpassed(stream, groups, flag, group, at + 1)
+      and not is_surpassed(stream, groups, window, group, at + 1)
   )
 }
 
 spec fn has_exact_count(stream: [Item<Int>], groups: [Group?], flag: HeldFlag, end: Int) -> Bool {
   if flag.position >= groups.size { return false }
-  repeats = repeats_of(stream, groups, flag.bare(), groups[flag.position], end)
+  repeats = repeats_of(stream, groups, flag.window(), groups[flag.position], end)
   flag.repeats == repeats.size and flag.latest_repeat == repeats.last()
 }
 
 // Of two flags of one group, the later has the higher priority.
-spec fn has_no_repeat(groups: [Group?], flags: [Flag]) -> Bool {
-  every a in flags {
-    every b in flags {
+spec fn has_no_repeat(groups: [Group?], held: [Window]) -> Bool {
+  every a in held {
+    every b in held {
       if a.position < b.position < groups.size
           and groups[a.position] is not none
           and groups[a.position] == groups[b.position] {
@@ -408,12 +407,12 @@ spec fn is_recent(stream: [Item<Int>], limits: Limits, item: Item<Int>, end: Int
 
 // The item is in the flag's window, and fits in the windows' share along with all of that window
 // that's as near to the flag. If it came before the flag, the tail could hold it until then.
-spec fn is_owed(stream: [Item<Int>], limits: Limits, flag: Flag, item: Item<Int>) -> Bool {
-  distance = max(item.position - flag.position, flag.position - item.position)
-  start = flag.position - min(distance, limits.before)
-  end = flag.position + min(distance, limits.after) + 1
+spec fn is_owed(stream: [Item<Int>], limits: Limits, window: Window, item: Item<Int>) -> Bool {
+  distance = max(item.position - window.position, window.position - item.position)
+  start = window.position - min(distance, limits.before)
+  end = window.position + min(distance, limits.after) + 1
   start <= item.position < end
     and item.weight <= window_share(limits)
     and fit(stream, start, end, window_share(limits))
-    and (item.position >= flag.position or is_recent(stream, limits, item, flag.position))
+    and (item.position >= window.position or is_recent(stream, limits, item, window.position))
 }

@@ -6,7 +6,7 @@ import ./leftovers { goes_before }
 import ./limits { Limits }
 import ./pieces { Item, includes, part_weighs_no_more, weight_of }
 import ./store { Store, is_in_window }
-import ./windows { Flag, Windows, is_lowest, is_nearer, outranks }
+import ./windows { Window, Windows, is_lowest, is_nearer, outranks }
 
 pub fn make_room<T: Owned>(edit store: Store<T>, edit windows: Windows) {
   proved require store.limits.problem() is none and windows.count() <= store.limits.budget + 1
@@ -16,7 +16,7 @@ pub fn make_room<T: Owned>(edit store: Store<T>, edit windows: Windows) {
   claim store.weight() <= store.limits.budget and windows.count() <= store.limits.budget
   claim windows.has_same_counts(old windows)
   claim gave_way_fairly(store, windows, old store, old windows)
-  claim store.has_only(windows) or lost_in_order(old windows.flags(), candidates, store)
+  claim store.has_only(windows) or lost_in_order(old windows.held(), candidates, store)
   claim was_trimmed_least(candidates, store, windows)
   claim every item in candidates {
     if is_protected(item, store, windows) { includes(store.inner_items(), item) }
@@ -61,7 +61,7 @@ fn shed<T: Owned>(edit store: Store<T>, windows: Windows) {
   while store.weight() > store.limits.budget {
     invariant lost_only_spares(store, windows, old store, windows) and store.agrees_with(windows)
     invariant every item in candidates {
-      store.holds(item) or was_crowded_out(item, windows.flags(), candidates, old store)
+      store.holds(item) or was_crowded_out(item, windows.held(), candidates, old store)
     }
 
     invariant every kept in store.inner_items() { includes(candidates, kept) }
@@ -69,7 +69,7 @@ fn shed<T: Owned>(edit store: Store<T>, windows: Windows) {
 
     spec crowded = store
     dropped = store.drop_first_spare(windows) else return
-    proof crowds_out(dropped, crowded, windows.flags(), candidates, old store)
+    proof crowds_out(dropped, crowded, windows.held(), candidates, old store)
   }
 }
 
@@ -105,11 +105,11 @@ fn trim<T: Owned>(edit store: Store<T>, windows: Windows) {
   claim gave_way_fairly(store, windows, old store, windows)
   claim any edge in candidates { was_cut_at(edge, candidates, store, windows) }
   claim every earlier in candidates {
-    earlier.position != windows.flags()[0].position or includes(store.inner_items(), earlier)
+    earlier.position != windows.held()[0].position or includes(store.inner_items(), earlier)
   }
 
   proof all_are_crowded_out(store, windows)
-  center = windows.only_flag().position
+  center = windows.only_held().position
   loop {
     invariant store.weight() > store.limits.budget and store.agrees_with(windows)
     invariant every kept in store.inner_items() { includes(candidates, kept) }

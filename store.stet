@@ -7,7 +7,7 @@ import ./limits { Limits }
 import ./middle { Middle }
 import ./pieces { Item, Weight, includes, is_ascending, weight_of }
 import ./run { Run }
-import ./windows { Flag, Span, Windows, is_nearer }
+import ./windows { Window, Span, Windows, is_nearer }
 
 pub type Store<T: Owned> {
   pub readonly limits: Limits,

@@ -1,9 +1,9 @@
-// The windows that are still held. They all reach equally far, so a window is just its flag, and
-// which items it covers follows from its position.
+// The windows that are still held.
 import sorted { SortedMap }
 import ./kinds { Group, Kinds, Tally }
 
-pub data Flag { position: Size, priority: Int }
+// All windows reach equally far, so one is known by just its flag's position and priority.
+pub data Window { position: Size, priority: Int }
 
 // The positions from `start` up to, but not including, `end`. It's empty unless start < end.
 pub data Span { start: Int, end: Int }
@@ -12,19 +12,19 @@ pub type Windows {
   pub readonly before: Size,
   pub readonly after: Size,
   positions: SortedMap<Int, ()>,
-  ranking: Heap<Flag>,
+  ranking: Heap<Window>,
   kinds: Kinds,
 }
-  // The map and the heap have the same flags, once each.
+  // The map and the heap have the same windows, once each.
   claim @positions.is_valid() and is_heap(@ranking.items(), goes_first)
-  claim @ranking.items().all_distinct(flag => flag.position)
-  claim every flag in @ranking.items() { @positions.has(flag.position) }
+  claim @ranking.items().all_distinct(window => window.position)
+  claim every window in @ranking.items() { @positions.has(window.position) }
   claim every entry in @positions.entries() {
-    any flag in @ranking.items() { flag.position == entry.key }
+    any window in @ranking.items() { window.position == entry.key }
   }
 
   // A group and its count are only remembered for as long as their window is held.
-  claim every _, held in @kinds.by_position { @ranking.items().has(held.bare()) }
+  claim every _, held in @kinds.by_position { @ranking.items().has(held.window()) }
 
 pub fn Windows.new(before: Size, after: Size) -> Windows {
   Windows { before, after, positions: SortedMap.new(), ranking: Heap(), kinds: Kinds.new() }
@@ -32,37 +32,37 @@ pub fn Windows.new(before: Size, after: Size) -> Windows {
 
 pub fn Windows.count(self) -> Size { @ranking.size }
 
-// Returns the flags in no particular order.
-pub fn Windows.flags(self) -> [Flag] { @ranking.unordered() }
+// Returns the windows in no particular order.
+pub fn Windows.held(self) -> [Window] { @ranking.unordered() }
 
-pub fn Windows.only_flag(self) -> Flag {
+pub fn Windows.only_held(self) -> Window {
   proved require @count() == 1
-  claim @flags() == [result]
+  claim @held() == [result]
 
-  @flags()[0]
+  @held()[0]
 }
 
-pub fn Windows.describe(self, flag: Flag) -> Tally {
-  claim if @flags().has(flag) { result.bare() == flag }
+pub fn Windows.describe(self, window: Window) -> Tally {
+  claim if @held().has(window) { result.window() == window }
 
-  @kinds.describe(flag)
+  @kinds.describe(window)
 }
 
-// Opens a window for the flag, or just counts it if it's a repeat.
-pub fn Windows.offer(edit self, flag: Flag, group: Group?) {
-  proved require every held in @flags() { held.position < flag.position }
-  proved require @has_counts_below(flag.position)
-  claim is_permutation(@flags(), (old self).offered(flag.position, flag.priority, group))
-  claim @counts_follow(old self, flag.position, flag.priority, group)
-  claim @has_counts_below(flag.position + 1)
+// Opens the window, or just counts its flag if that's a repeat.
+pub fn Windows.offer(edit self, window: Window, group: Group?) {
+  proved require every earlier in @held() { earlier.position < window.position }
+  proved require @has_counts_below(window.position)
+  claim is_permutation(@held(), (old self).offered(window.position, window.priority, group))
+  claim @counts_follow(old self, window.position, window.priority, group)
+  claim @has_counts_below(window.position + 1)
 
   if group is some(its_group) {
-    if @kinds.count_repeat(flag, its_group) { return }
-    @kinds.add(flag, its_group)
+    if @kinds.count_repeat(window, its_group) { return }
+    @kinds.add(window, its_group)
   }
 
-  _ = @positions.put(flag.position, ())
-  @ranking.push(flag, goes_first)
+  _ = @positions.put(window.position, ())
+  @ranking.push(window, goes_first)
 }
 
 pub fn Windows.covers(self, position: Size) -> Bool {
@@ -71,13 +71,13 @@ pub fn Windows.covers(self, position: Size) -> Bool {
   // Most of a stream is past the newest window, which takes no search to see.
   if position >= @end() { return false }
 
-  @first_flag_from(position - @after) is some(flag) and flag - @before <= position
+  @first_flag_from(position - @after) is some(center) and center - @before <= position
 }
 
 // The position just past the newest window. From there on, nothing is covered.
 pub fn Windows.end(self) -> Int {
-  claim every flag in @flags() { flag.position + @after < result }
-  claim result == 0 or any flag in @flags() { flag.position + @after + 1 == result }
+  claim every window in @held() { window.position + @after < result }
+  claim result == 0 or any window in @held() { window.position + @after + 1 == result }
 
   newest = @positions.last() else return 0
   newest.key + @after + 1
@@ -87,14 +87,14 @@ pub fn Windows.end(self) -> Int {
 pub fn Windows.give_up_lowest(edit self) -> Span? {
   claim (result is none) == ((old self).count() == 0)
   claim @count() == max((old self).count() - 1, 0)
-  claim every held in @flags() { (old self).flags().has(held) }
+  claim every window in @held() { (old self).held().has(window) }
   claim @has_same_counts(old self)
-  claim every earlier in (old self).flags() {
-    @flags().has(earlier) or every held in @flags() { outranks(held, earlier) }
+  claim every earlier in (old self).held() {
+    @held().has(earlier) or every window in @held() { outranks(window, earlier) }
   }
 
-  claim every earlier in (old self).flags() {
-    @flags().has(earlier) or is_lowest(earlier, (old self).flags())
+  claim every earlier in (old self).held() {
+    @held().has(earlier) or is_lowest(earlier, (old self).held())
   }
 
   claim if result is some(freed) {
@@ -103,35 +103,35 @@ pub fn Windows.give_up_lowest(edit self) -> Span? {
     }
   }
 
-  flag = try @ranking.pop(goes_first)
-  _ = @positions.remove(flag.position)
-  @kinds.remove(flag)
+  lowest = try @ranking.pop(goes_first)
+  _ = @positions.remove(lowest.position)
+  @kinds.remove(lowest)
 
   // A program that adds the package needs this step, though the proof here passes without it.
-  prove every position, held in @kinds.by_position { @ranking.items().has(held.bare()) } by {
-    prove (old @kinds).by_position.get(position) == held and held.position != flag.position
-    prove (old @ranking).items().has(held.bare())
+  prove every position, held in @kinds.by_position { @ranking.items().has(held.window()) } by {
+    prove (old @kinds).by_position.get(position) == held and held.position != lowest.position
+    prove (old @ranking).items().has(held.window())
   }
 
   // Any other window that overlaps this one does so from one side, and no more than the nearest.
-  var start = flag.position - @before, end = flag.position + @after + 1
-  if @last_flag_below(flag.position) is some(earlier) { start = max(start, earlier + @after + 1) }
-  if @first_flag_from(flag.position) is some(later) { end = min(end, later - @before) }
+  var start = lowest.position - @before, end = lowest.position + @after + 1
+  if @last_flag_below(lowest.position) is some(earlier) { start = max(start, earlier + @after + 1) }
+  if @first_flag_from(lowest.position) is some(later) { end = min(end, later - @before) }
   Span { start, end }
 }
 
 // The lowest priority is given up first, and the newest on a tie.
-fn goes_first(a: Flag, b: Flag) -> Bool {
+fn goes_first(a: Window, b: Window) -> Bool {
   a.priority < b.priority or (a.priority == b.priority and a.position > b.position)
 }
 
 fn Windows.first_flag_from(self, position: Int) -> Int? {
   claim if result is some(found) {
-    found >= position and any flag in @flags() { flag.position == found }
+    found >= position and any window in @held() { window.position == found }
   }
 
-  claim every flag in @flags() {
-    flag.position < position or (result is some(found) and found <= flag.position)
+  claim every window in @held() {
+    window.position < position or (result is some(found) and found <= window.position)
   }
 
   var rest = @positions.iter().at_least(position)
@@ -140,11 +140,11 @@ fn Windows.first_flag_from(self, position: Int) -> Int? {
 
 fn Windows.last_flag_below(self, position: Int) -> Int? {
   claim if result is some(found) {
-    found < position and any flag in @flags() { flag.position == found }
+    found < position and any window in @held() { window.position == found }
   }
 
-  claim every flag in @flags() {
-    flag.position >= position or (result is some(found) and found >= flag.position)
+  claim every window in @held() {
+    window.position >= position or (result is some(found) and found >= window.position)
   }
 
   var rest = @positions.iter().less_than(position).descending()
@@ -154,28 +154,28 @@ fn Windows.last_flag_below(self, position: Int) -> Int? {
 pub spec fn Span.has(self, position: Int) -> Bool { @start <= position < @end }
 
 pub spec fn Windows.is_covered(self, position: Int) -> Bool {
-  any flag in @flags() {
-    flag.position - @before <= position <= flag.position + @after
+  any window in @held() {
+    window.position - @before <= position <= window.position + @after
   }
 }
 
 pub spec fn Windows.is_repeat(self, priority: Int?, group: Group?) -> Bool {
-  priority is some(level)
-    and group is not none
-    and any held in @flags() { @describe(held).group == group and held.priority >= level }
-}
-
-// Whether the held flag has this group, and no other that has it has a higher priority.
-pub spec fn Windows.leads(self, held: Flag, group: Group?) -> Bool {
-  @describe(held).group == group and every other in @flags() {
-    @describe(other).group != group or other.priority <= held.priority
+  priority is some(level) and group is not none and any window in @held() {
+    @describe(window).group == group and window.priority >= level
   }
 }
 
-// The flags that have a window once one more item has come, until room is made for it.
-pub spec fn Windows.offered(self, position: Size, priority: Int?, group: Group?) -> List<Flag> {
-  @flags() + match priority {
-    some(level) if not @is_repeat(priority, group) => [Flag { position, priority: level }]
+// Whether the window's flag has this group, and no other that has it has a higher priority.
+pub spec fn Windows.leads(self, window: Window, group: Group?) -> Bool {
+  @describe(window).group == group and every other in @held() {
+    @describe(other).group != group or other.priority <= window.priority
+  }
+}
+
+// The windows that there are once one more item has come, until room is made for it.
+pub spec fn Windows.offered(self, position: Size, priority: Int?, group: Group?) -> List<Window> {
+  @held() + match priority {
+    some(level) if not @is_repeat(priority, group) => [Window { position, priority: level }]
     else => []
   }
 }
@@ -189,12 +189,12 @@ pub spec fn Windows.counts_follow(
   group: Group?,
 ) -> Bool {
   opaque
-  every held in @flags() {
-    was = earlier.describe(held)
-    now = @describe(held)
-    if held.position == position {
+  every window in @held() {
+    was = earlier.describe(window)
+    now = @describe(window)
+    if window.position == position {
       now.group == group and now.repeats == 0 and now.latest_repeat is none
-    } else if earlier.is_repeat(priority, group) and earlier.leads(held, group) {
+    } else if earlier.is_repeat(priority, group) and earlier.leads(window, group) {
       now.group == group and now.repeats == was.repeats + 1 and now.latest_repeat == position
     } else {
       now == was
@@ -204,20 +204,20 @@ pub spec fn Windows.counts_follow(
 
 // Each flag that's still held has the group and the count that it had.
 pub spec fn Windows.has_same_counts(self, earlier: Windows) -> Bool {
-  every held in @flags() { @describe(held) == earlier.describe(held) }
+  every window in @held() { @describe(window) == earlier.describe(window) }
 }
 
 pub spec fn Windows.has_counts_below(self, limit: Int) -> Bool {
-  every held in @flags() { @describe(held).repeats < limit }
+  every window in @held() { @describe(window).repeats < limit }
 }
 
-// Whether a's window should outlast b's.
-pub spec fn outranks(a: Flag, b: Flag) -> Bool {
+// Whether window a should outlast b.
+pub spec fn outranks(a: Window, b: Window) -> Bool {
   if a.priority == b.priority { a.position < b.position } else { a.priority > b.priority }
 }
 
-pub spec fn is_lowest(flag: Flag, flags: [Flag]) -> Bool {
-  every other in flags { not outranks(flag, other) }
+pub spec fn is_lowest(window: Window, windows: [Window]) -> Bool {
+  every other in windows { not outranks(window, other) }
 }
 
 // Whether position a should outlast b, when a window is trimmed toward its flag at `center`.

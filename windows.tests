@@ -1,7 +1,7 @@
 // Each window reaches 2 items back and 1 forward. A flag is its position and its priority.
 fn windows_at(flags: [(Size, Int)]) -> Windows {
   var windows = Windows.new(2, 1)
-  for (position, priority) in flags { windows.offer(Flag { position, priority }, none) }
+  for (position, priority) in flags { windows.offer(Window { position, priority }, none) }
   windows
 }
 
@@ -9,7 +9,7 @@ fn Windows.covered(self) -> List<Size> {
   List<Size>.filled_by(40, position => position).filter(position => @covers(position))
 }
 
-test "a window covers its flag and the items around it" {
+test "a window covers its window and the items around it" {
   expect windows_at([]).covered().is_empty()
   expect windows_at([(1, 0), (10, 0)]).covered() == [0, 1, 2, 8, 9, 10, 11]
 }

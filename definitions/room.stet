@@ -9,7 +9,7 @@ pub spec fn gave_way_fairly<T: Owned>(
   earlier_windows: Windows,
 ) -> Bool {
   budget = earlier.limits.budget
-  offered = earlier_windows.flags()
+  offered = earlier_windows.held()
   candidates = earlier.inner_items()
 
   // Spare items go only until the rest fits, and before any window goes for weight.
@@ -28,13 +28,13 @@ pub spec fn gave_way_fairly<T: Owned>(
   lost_only_what_had_to_go = (every item in candidates {
     store.holds(item) or was_crowded_out(item, offered, candidates, earlier)
   })
-    and every flag in offered {
-      windows.flags().has(flag) or had_to_go(flag, offered, candidates, earlier)
+    and every window in offered {
+      windows.held().has(window) or had_to_go(window, offered, candidates, earlier)
     }
 
   lost_no_more_than_enough
     and lost_only_what_had_to_go
-    and gave_up_lowest(offered, windows.flags())
+    and gave_up_lowest(offered, windows.held())
     and every item in store.inner_items() { includes(candidates, item) }
 }
 
@@ -47,7 +47,7 @@ spec fn lost_only_spares<T: Owned>(
   earlier: Store<T>,
   earlier_windows: Windows,
 ) -> Bool {
-  lost_in_order(earlier_windows.flags(), earlier.inner_items(), store)
+  lost_in_order(earlier_windows.held(), earlier.inner_items(), store)
     and every item in earlier.inner_items() {
       if store.belongs_in_window(item, windows) { includes(store.inner_items(), item) }
     }
@@ -57,7 +57,7 @@ spec fn lost_only_spares<T: Owned>(
 // after it.
 pub spec fn was_crowded_out<T: Owned>(
   item: Item<T>,
-  offered: [Flag],
+  offered: [Window],
   candidates: [Item<T>],
   store: Store<T>,
 ) -> Bool {
@@ -68,7 +68,7 @@ pub spec fn was_crowded_out<T: Owned>(
 // The candidates between the ends that are in the offered windows, or don't go before `first`.
 pub spec fn crowd<T: Owned>(
   first: Item<T>,
-  offered: [Flag],
+  offered: [Window],
   candidates: [Item<T>],
   store: Store<T>,
 ) -> List<Item<T>> {
@@ -77,20 +77,20 @@ pub spec fn crowd<T: Owned>(
 
 pub spec fn is_in_crowd<T: Owned>(
   first: Item<T>,
-  offered: [Flag],
+  offered: [Window],
   item: Item<T>,
   store: Store<T>,
 ) -> Bool {
   not includes(store.head_items(), item)
     and not includes(store.tail_items(), item)
     and (not goes_before(item, first, store.limits.budget - store.limits.head - store.limits.tail)
-      or any flag in offered { is_in_window(item, flag, store.limits) })
+      or any window in offered { is_in_window(item, window, store.limits) })
 }
 
 // A candidate is only lost while another stays if it's the earlier of the two to go, or if the
 // other is in an offered window that it isn't in.
 pub spec fn lost_in_order<T: Owned>(
-  offered: [Flag],
+  offered: [Window],
   candidates: [Item<T>],
   store: Store<T>,
 ) -> Bool {
@@ -103,12 +103,12 @@ pub spec fn lost_in_order<T: Owned>(
 spec fn may_outlast<T: Owned>(
   kept: Item<T>,
   lost: Item<T>,
-  offered: [Flag],
+  offered: [Window],
   limits: Limits,
 ) -> Bool {
   opaque
-  goes_before(lost, kept, limits.budget - limits.head - limits.tail) or any flag in offered {
-    is_in_window(kept, flag, limits) and not is_in_window(lost, flag, limits)
+  goes_before(lost, kept, limits.budget - limits.head - limits.tail) or any window in offered {
+    is_in_window(kept, window, limits) and not is_in_window(lost, window, limits)
   }
 }
 
@@ -122,30 +122,30 @@ pub spec fn has_no_room_for_one_of<T: Owned>(candidates: [Item<T>], store: Store
 // Then windows are given up.
 
 // Every window that's held outranks every one that was given up, and the last never goes.
-pub spec fn gave_up_lowest(offered: [Flag], held: [Flag]) -> Bool {
+pub spec fn gave_up_lowest(offered: [Window], held: [Window]) -> Bool {
   (offered.size == 0 or held.size > 0)
-    and (every flag in held { offered.has(flag) })
-    and every flag in offered {
-      held.has(flag) or every other in held { outranks(other, flag) }
+    and (every window in held { offered.has(window) })
+    and every window in offered {
+      held.has(window) or every other in held { outranks(other, window) }
     }
 }
 
 // A flag's window can't be held along with the offered ones that outrank it. Either there would be
 // too many windows, or their candidates wouldn't fit beside the store's head and tail.
 pub spec fn had_to_go<T: Owned>(
-  flag: Flag,
-  offered: [Flag],
+  window: Window,
+  offered: [Window],
   candidates: [Item<T>],
   store: Store<T>,
 ) -> Bool {
-  (offered.size > store.limits.budget and is_lowest(flag, offered))
-    or store.ends_weight() + weight_of(needed_down_to(flag, offered, candidates, store))
+  (offered.size > store.limits.budget and is_lowest(window, offered))
+    or store.ends_weight() + weight_of(needed_down_to(window, offered, candidates, store))
       > store.limits.budget
 }
 
 pub spec fn needed_down_to<T: Owned>(
-  lowest: Flag,
-  offered: [Flag],
+  lowest: Window,
+  offered: [Window],
   candidates: [Item<T>],
   store: Store<T>,
 ) -> List<Item<T>> {
@@ -154,8 +154,8 @@ pub spec fn needed_down_to<T: Owned>(
 
 // Whether the windows would need an item, if `lowest` and all that outrank it were held.
 spec fn is_needed_down_to<T: Owned>(
-  lowest: Flag,
-  offered: [Flag],
+  lowest: Window,
+  offered: [Window],
   item: Item<T>,
   store: Store<T>,
 ) -> Bool {
@@ -163,15 +163,16 @@ spec fn is_needed_down_to<T: Owned>(
   not includes(store.head_items(), item)
     and not includes(store.tail_items(), item)
     and item.weight <= limits.budget - limits.head - limits.tail
-    and any flag in offered {
-      not outranks(lowest, flag) and -limits.before <= item.position - flag.position <= limits.after
+    and any window in offered {
+      not outranks(lowest, window)
+        and -limits.before <= item.position - window.position <= limits.after
     }
 }
 
 // Nothing is left that was already spare when these windows were offered.
-pub spec fn has_only_items_of<T: Owned>(offered: [Flag], store: Store<T>) -> Bool {
+pub spec fn has_only_items_of<T: Owned>(offered: [Window], store: Store<T>) -> Bool {
   every kept in store.inner_items() {
-    any flag in offered { is_in_window(kept, flag, store.limits) }
+    any window in offered { is_in_window(kept, window, store.limits) }
   }
 }
 
@@ -181,7 +182,7 @@ pub spec fn has_only_items_of<T: Owned>(offered: [Flag], store: Store<T>) -> Boo
 // item, and even then not the flagged one.
 pub spec fn is_protected<T: Owned>(item: Item<T>, store: Store<T>, windows: Windows) -> Bool {
   store.belongs_in_window(item, windows)
-    and (windows.count() > 1 or any flag in windows.flags() { flag.position == item.position })
+    and (windows.count() > 1 or any window in windows.held() { window.position == item.position })
 }
 
 // A held window lacks none of the candidates, unless it's the only one and is over budget. Then it
@@ -203,8 +204,8 @@ pub spec fn was_cut_at<T: Owned>(
   store: Store<T>,
   windows: Windows,
 ) -> Bool {
-  if windows.flags().size != 1 { return false }
-  center = windows.flags()[0].position
+  if windows.held().size != 1 { return false }
+  center = windows.held()[0].position
   is_lacking(edge, store, windows)
     and store.weight() + edge.weight > store.limits.budget
     and store.has_only(windows)

@@ -34,7 +34,7 @@ pub spec fn Store.has_only(self, windows: Windows) -> Bool {
 pub spec fn Store.follows(self, windows: Windows, end: Int) -> Bool {
   windows.before == @limits.before
     and windows.after == @limits.after
-    and (every flag in windows.flags() { flag.position < end })
+    and (every window in windows.held() { window.position < end })
     and (every item in @middle.items() { @is_wanted(item, windows) })
     and every item in @leftovers.items() { not @is_wanted(item, windows) }
 }
@@ -80,9 +80,9 @@ pub spec fn Store.has_lost_just(self, lost: Item<T>, earlier: Store<T>) -> Bool 
     }
 }
 
-pub spec fn is_in_window<T: Owned>(item: Item<T>, flag: Flag, limits: Limits) -> Bool {
+pub spec fn is_in_window<T: Owned>(item: Item<T>, window: Window, limits: Limits) -> Bool {
   item.weight <= limits.budget - limits.head - limits.tail
-    and -limits.before <= item.position - flag.position <= limits.after
+    and -limits.before <= item.position - window.position <= limits.after
 }
 
 // Only the items between the head and the tail differ.

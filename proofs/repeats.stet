@@ -2,17 +2,22 @@
 part of proved
 
 spec fn has_groups(windows: Windows, groups: [Group?]) -> Bool {
-  every flag in windows.flags() {
-    flag.position < groups.size and windows.describe(flag).group == groups[flag.position]
+  every window in windows.held() {
+    window.position < groups.size and windows.describe(window).group == groups[window.position]
   }
 }
 
-spec fn are_the_new_flags(flags: [Flag], stream: [Item<Int>], groups: [Group?], end: Int) -> Bool {
-  every flag: Flag {
-    flags.has(flag)
-      == (flag.position < end
-        and is_flag_of(stream, flag)
-        and is_new(stream, groups, flag.position))
+spec fn are_of_the_new_flags(
+  held: [Window],
+  stream: [Item<Int>],
+  groups: [Group?],
+  end: Int,
+) -> Bool {
+  every window: Window {
+    held.has(window)
+      == (window.position < end
+        and is_window_of(stream, window)
+        and is_new(stream, groups, window.position))
   }
 }
 
@@ -25,7 +30,7 @@ proof fn would_repeat(
   group: Group?,
   position: Size,
 ) {
-  require are_the_new_flags(windows.flags(), stream, groups, end) and has_groups(windows, groups)
+  require are_of_the_new_flags(windows.held(), stream, groups, end) and has_groups(windows, groups)
   require position < end and level_of(stream, groups, group, position) is not none
   claim windows.is_repeat(stream[position].priority, group)
   decreases position
@@ -36,7 +41,7 @@ proof fn would_repeat(
   if earlier is some(at) {
     would_repeat(windows, stream, groups, end, group, at)
   } else {
-    prove windows.flags().has(Flag { position, priority })
+    prove windows.held().has(Window { position, priority })
   }
 }
 
@@ -47,8 +52,8 @@ proof fn new_flags_are_offered(
   next: Size,
 ) {
   require next < stream.size and groups.size == stream.size
-  require are_the_new_flags(windows.flags(), stream, groups, next) and has_groups(windows, groups)
-  claim are_the_new_flags(
+  require are_of_the_new_flags(windows.held(), stream, groups, next) and has_groups(windows, groups)
+  claim are_of_the_new_flags(
     windows.offered(next, stream[next].priority, groups[next]),
     stream,
     groups,
@@ -66,18 +71,19 @@ proof fn new_flags_are_offered(
 
 spec fn keeps_counts(windows: Windows, stream: [Item<Int>], groups: [Group?], end: Int) -> Bool {
   opaque
-  has_no_repeat(groups, windows.flags())
+  has_no_repeat(groups, windows.held())
     and keeps_leaders(windows, stream, groups, end)
-    and every flag in windows.flags() {
-      has_exact_count(stream, groups, windows.describe(flag).for_reader(), end)
+    and every window in windows.held() {
+      has_exact_count(stream, groups, windows.describe(window).for_reader(), end)
     }
 }
 
 // A held flag leads its group until the stream has a higher one.
 spec fn keeps_leaders(windows: Windows, stream: [Item<Int>], groups: [Group?], end: Int) -> Bool {
-  every flag in windows.flags() {
-    group = windows.describe(flag).group
-    group is none or windows.leads(flag, group) != is_surpassed(stream, groups, flag, group, end)
+  every window in windows.held() {
+    group = windows.describe(window).group
+    group is none
+      or windows.leads(window, group) != is_surpassed(stream, groups, window, group, end)
   }
 }
 
@@ -92,9 +98,9 @@ spec fn flags_follow(
   next < stream.size == groups.size
     and has_groups(earlier, groups)
     and has_groups(later, groups)
-    and gave_up_lowest(earlier.offered(next, stream[next].priority, groups[next]), later.flags())
+    and gave_up_lowest(earlier.offered(next, stream[next].priority, groups[next]), later.held())
     and later.counts_follow(earlier, next, stream[next].priority, groups[next])
-    and every flag in earlier.flags() { flag.position < next }
+    and every window in earlier.held() { window.position < next }
 }
 
 proof fn leaders_are_kept(
@@ -108,18 +114,18 @@ proof fn leaders_are_kept(
     and keeps_leaders(earlier, stream, groups, next)
   claim keeps_leaders(later, stream, groups, next + 1)
 
-  prove every flag in later.flags() {
-    if groups[flag.position] is some(group) {
-      later.leads(flag, group) != is_surpassed(stream, groups, flag, group, next + 1)
+  prove every window in later.held() {
+    if groups[window.position] is some(group) {
+      later.leads(window, group) != is_surpassed(stream, groups, window, group, next + 1)
     }
   } by {
-    group = groups[flag.position]
-    if group is not none and flag.position != next {
+    group = groups[window.position]
+    if group is not none and window.position != next {
       is_next_higher =
-        level_of(stream, groups, group, next) is some(level) and level > flag.priority
-      prove later.leads(flag, group) == (earlier.leads(flag, group) and not is_next_higher)
-      prove is_surpassed(stream, groups, flag, group, next + 1)
-        == (is_surpassed(stream, groups, flag, group, next) or is_next_higher)
+        level_of(stream, groups, group, next) is some(level) and level > window.priority
+      prove later.leads(window, group) == (earlier.leads(window, group) and not is_next_higher)
+      prove is_surpassed(stream, groups, window, group, next + 1)
+        == (is_surpassed(stream, groups, window, group, next) or is_next_higher)
     }
   }
 }
@@ -136,20 +142,20 @@ proof fn counts_are_kept(
   claim keeps_counts(later, stream, groups, next + 1)
 
   leaders_are_kept(earlier, later, stream, groups, next)
-  prove has_no_repeat(groups, later.flags())
-  prove every flag in later.flags() {
-    has_exact_count(stream, groups, later.describe(flag).for_reader(), next + 1)
+  prove has_no_repeat(groups, later.held())
+  prove every window in later.held() {
+    has_exact_count(stream, groups, later.describe(window).for_reader(), next + 1)
   } by {
-    group = groups[flag.position]
-    if flag.position != next {
+    group = groups[window.position]
+    if window.position != next {
       is_counted = level_of(stream, groups, group, next) is not none
-        and not is_surpassed(stream, groups, flag, group, next + 1)
-      prove earlier.flags().has(flag)
+        and not is_surpassed(stream, groups, window, group, next + 1)
+      prove earlier.held().has(window)
       prove is_counted
         == (earlier.is_repeat(stream[next].priority, groups[next])
-          and earlier.leads(flag, groups[next]))
-      prove repeats_of(stream, groups, flag, group, next + 1)
-        == repeats_of(stream, groups, flag, group, next) + if is_counted { [next] } else { [] }
+          and earlier.leads(window, groups[next]))
+      prove repeats_of(stream, groups, window, group, next + 1)
+        == repeats_of(stream, groups, window, group, next) + if is_counted { [next] } else { [] }
     }
   }
 }

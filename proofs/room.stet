@@ -5,7 +5,7 @@ part of room
 proof fn crowds_out<T: Owned>(
   item: Item<T>,
   crowded: Store<T>,
-  offered: [Flag],
+  offered: [Window],
   candidates: [Item<T>],
   store: Store<T>,
 ) {
@@ -26,9 +26,9 @@ proof fn all_are_crowded_out<T: Owned>(store: Store<T>, windows: Windows) {
   require store.agrees_with(windows) and store.has_only(windows)
   require store.weight() > store.limits.budget
   claim every item in store.inner_items() {
-    was_crowded_out(item, windows.flags(), store.inner_items(), store)
+    was_crowded_out(item, windows.held(), store.inner_items(), store)
   } by {
-    crowds_out(item, store, windows.flags(), store.inner_items(), store)
+    crowds_out(item, store, windows.held(), store.inner_items(), store)
   }
 }
 
@@ -37,15 +37,15 @@ proof fn lowest_has_to_go<T: Owned>(store: Store<T>, windows: Windows) {
   require store.agrees_with(windows)
   require windows.count() > store.limits.budget
     or (store.weight() > store.limits.budget and store.has_only(windows))
-  claim every flag in windows.flags() {
-    if is_lowest(flag, windows.flags()) {
-      had_to_go(flag, windows.flags(), store.inner_items(), store)
+  claim every window in windows.held() {
+    if is_lowest(window, windows.held()) {
+      had_to_go(window, windows.held(), store.inner_items(), store)
     }
   } by {
     if windows.count() <= store.limits.budget {
-      needed = needed_down_to(flag, windows.flags(), store.inner_items(), store)
+      needed = needed_down_to(window, windows.held(), store.inner_items(), store)
       prove every item in store.inner_items() {
-        is_needed_down_to(flag, windows.flags(), item, store)
+        is_needed_down_to(window, windows.held(), item, store)
       }
 
       store.inner_adds_up()
@@ -74,19 +74,19 @@ proof fn steps_add_up<T: Owned>(
     lost_only_spares(store, windows, first, first_windows)
   }
 
-  offered = first_windows.flags()
+  offered = first_windows.held()
   candidates = first.inner_items()
-  losses_add_up(offered, candidates, second, second_windows.flags(), second.inner_items(), store)
-  prove every flag in second_windows.flags() {
-    if not windows.flags().has(flag) { had_to_go(flag, offered, candidates, first) }
+  losses_add_up(offered, candidates, second, second_windows.held(), second.inner_items(), store)
+  prove every window in second_windows.held() {
+    if not windows.held().has(window) { had_to_go(window, offered, candidates, first) }
   } by {
-    had_to_go_of_more(flag, second_windows.flags(), second, offered, candidates, first)
+    had_to_go_of_more(window, second_windows.held(), second, offered, candidates, first)
   }
 
   prove every item in second.inner_items() {
     if not store.holds(item) { was_crowded_out(item, offered, candidates, first) }
   } by {
-    crowded_out_of_more(item, second_windows.flags(), second, offered, candidates, first)
+    crowded_out_of_more(item, second_windows.held(), second, offered, candidates, first)
   }
 }
 
@@ -108,36 +108,36 @@ pub proof fn trimmed_least_of_more<T: Owned>(
 
 // A window that didn't fit in a crowded store doesn't fit with more candidates either.
 pub proof fn had_to_go_of_more<T: Owned>(
-  flag: Flag,
-  opened: [Flag],
+  window: Window,
+  opened: [Window],
   crowded: Store<T>,
-  offered: [Flag],
+  offered: [Window],
   more: [Item<T>],
   store: Store<T>,
 ) {
   require every each in opened { offered.has(each) }
   require opened.size <= store.limits.budget or is_permutation(opened, offered)
-  require had_to_go(flag, opened, crowded.inner_items(), crowded) and store.has_same_ends(crowded)
+  require had_to_go(window, opened, crowded.inner_items(), crowded) and store.has_same_ends(crowded)
   require every item in crowded.inner_items() { includes(more, item) }
-  claim had_to_go(flag, offered, more, store)
+  claim had_to_go(window, offered, more, store)
 
   crowded.inner_adds_up()
   part_weighs_no_more(
-    needed_down_to(flag, opened, crowded.inner_items(), crowded),
-    needed_down_to(flag, offered, more, store),
+    needed_down_to(window, opened, crowded.inner_items(), crowded),
+    needed_down_to(window, offered, more, store),
   )
 }
 
 // The same goes for an item that was crowded out, and for more windows.
 pub proof fn crowded_out_of_more<T: Owned>(
   item: Item<T>,
-  opened: [Flag],
+  opened: [Window],
   crowded: Store<T>,
-  offered: [Flag],
+  offered: [Window],
   more: [Item<T>],
   store: Store<T>,
 ) {
-  require every flag in opened { offered.has(flag) }
+  require every window in opened { offered.has(window) }
   require was_crowded_out(item, opened, crowded.inner_items(), crowded)
   require store.has_same_ends(crowded)
   require every each in crowded.inner_items() { includes(more, each) }
@@ -153,7 +153,7 @@ pub proof fn crowded_out_of_more<T: Owned>(
 // An item that outweighs the whole budget is crowded out by itself.
 pub proof fn too_heavy_is_crowded_out<T: Owned>(
   item: Item<T>,
-  offered: [Flag],
+  offered: [Window],
   candidates: [Item<T>],
   store: Store<T>,
 ) {
@@ -165,14 +165,14 @@ pub proof fn too_heavy_is_crowded_out<T: Owned>(
 // What held of an earlier store's losses still holds after a step that lost more, if it holds of
 // that step's own flags and candidates.
 pub proof fn losses_add_up<T: Owned>(
-  offered: [Flag],
+  offered: [Window],
   candidates: [Item<T>],
   earlier: Store<T>,
-  opened: [Flag],
+  opened: [Window],
   fewer: [Item<T>],
   store: Store<T>,
 ) {
-  require store.has_same_ends(earlier) and every flag in opened { offered.has(flag) }
+  require store.has_same_ends(earlier) and every window in opened { offered.has(window) }
   require every item in store.inner_items() { includes(earlier.inner_items(), item) }
   require every item in earlier.inner_items() { includes(fewer, item) }
   require every item in fewer { includes(candidates, item) }

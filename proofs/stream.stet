@@ -6,7 +6,7 @@ part of proved
 spec fn follows(log: Capture<Int>, limits: Limits, stream: [Item<Int>]) -> Bool {
   log.limits() == limits
     and are_from(stream, log.kept())
-    and every flag in log.windows().flags() { is_flag_of(stream, flag) }
+    and every window in log.windows().held() { is_window_of(stream, window) }
 }
 
 spec fn keeps_all(log: Capture<Int>, stream: [Item<Int>]) -> Bool {
@@ -18,9 +18,9 @@ spec fn keeps_all(log: Capture<Int>, stream: [Item<Int>]) -> Bool {
 }
 
 spec fn keeps_worst(log: Capture<Int>, stream: [Item<Int>]) -> Bool {
-  every worst: Flag {
+  every worst: Window {
     if is_worst(stream, worst) and worst.position < log.appended() {
-      log.windows().flags().has(worst)
+      log.windows().held().has(worst)
         and (includes(log.kept(), stream[worst.position])
           or stream[worst.position].weight > window_share(log.limits()))
     }
@@ -47,9 +47,9 @@ spec fn keeps_finish(store: Store<Int>, stream: [Item<Int>]) -> Bool {
 }
 
 spec fn keeps_windows(log: Capture<Int>, stream: [Item<Int>]) -> Bool {
-  every flag in log.windows().flags() {
+  every window in log.windows().held() {
     every item in stream {
-      if item.position < log.appended() and is_owed(stream, log.limits(), flag, item) {
+      if item.position < log.appended() and is_owed(stream, log.limits(), window, item) {
         log.store().holds(item)
       }
     }
@@ -162,8 +162,8 @@ proof fn finish_is_kept(earlier: Store<Int>, later: Store<Int>, stream: [Item<In
 proof fn windows_are_kept(earlier: Capture<Int>, later: Capture<Int>, stream: [Item<Int>]) {
   require is_next(earlier.store(), later.store(), stream)
   require keeps_finish(earlier.store(), stream) and keeps_windows(earlier, stream)
-  require every flag in later.windows().flags() {
-    earlier.windows().flags().has(flag) or flag.position == earlier.appended()
+  require every window in later.windows().held() {
+    earlier.windows().held().has(window) or window.position == earlier.appended()
   }
 
   require was_trimmed_least(
@@ -174,16 +174,16 @@ proof fn windows_are_kept(earlier: Capture<Int>, later: Capture<Int>, stream: [I
   claim keeps_windows(later, stream)
 
   candidates = earlier.kept() + [stream[earlier.appended()]]
-  prove every flag in later.windows().flags() {
+  prove every window in later.windows().held() {
     every item in stream {
-      if item.position < later.appended() and is_owed(stream, later.limits(), flag, item) {
+      if item.position < later.appended() and is_owed(stream, later.limits(), window, item) {
         later.store().holds(item)
       }
     }
   } by {
     // A new window finds the item in the head or the tail, and an older one already had it.
     prove item.position == earlier.appended() or earlier.store().holds(item)
-    owed_item_is_not_trimmed(later, candidates, stream, flag, item)
+    owed_item_is_not_trimmed(later, candidates, stream, window, item)
   }
 }
 
@@ -192,18 +192,18 @@ proof fn owed_item_is_not_trimmed(
   log: Capture<Int>,
   candidates: [Item<Int>],
   stream: [Item<Int>],
-  flag: Flag,
+  window: Window,
   item: Item<Int>,
 ) {
   require are_from(stream, candidates) and are_from(stream, log.store().inner_items())
   require was_trimmed_least(candidates, log.store(), log.windows()) and includes(candidates, item)
-  require log.windows().flags().has(flag) and is_owed(stream, log.limits(), flag, item)
+  require log.windows().held().has(window) and is_owed(stream, log.limits(), window, item)
   claim log.store().holds(item)
 
   store = log.store()
-  distance = max(item.position - flag.position, flag.position - item.position)
-  start = flag.position - min(distance, store.limits.before)
-  end = flag.position + min(distance, store.limits.after) + 1
+  distance = max(item.position - window.position, window.position - item.position)
+  start = window.position - min(distance, store.limits.before)
+  end = window.position + min(distance, store.limits.after) + 1
   store.inner_adds_up()
   prove every edge in candidates {
     if was_cut_at(edge, candidates, store, log.windows()) { store.holds(item) }

@@ -2,7 +2,7 @@
 part of proved
 
 spec fn keeps_surroundings(log: Capture<Int>, stream: [Item<Int>], groups: [Group?]) -> Bool {
-  are_the_new_flags(log.windows().flags(), stream, groups, log.appended())
+  are_of_the_new_flags(log.windows().held(), stream, groups, log.appended())
     and every item in surroundings(stream, groups, log.limits()) {
       if item.position < log.appended() { log.store().holds(item) }
     }
@@ -13,15 +13,15 @@ spec fn is_roomy(
   stream: [Item<Int>],
   groups: [Group?],
   store: Store<Int>,
-  flags: [Flag],
+  held: [Window],
   items: [Item<Int>],
 ) -> Bool {
   is_numbered(stream)
     and has_room(stream, groups, store.limits)
     and are_from(stream, items)
     and items.all_distinct(item => item.position)
-    and every flag in flags {
-      is_flag_of(stream, flag) and is_new(stream, groups, flag.position)
+    and every window in held {
+      is_window_of(stream, window) and is_new(stream, groups, window.position)
     }
 }
 
@@ -41,16 +41,16 @@ proof fn no_window_has_to_go(
   stream: [Item<Int>],
   groups: [Group?],
   store: Store<Int>,
-  offered: [Flag],
+  offered: [Window],
   candidates: [Item<Int>],
-  flag: Flag,
+  window: Window,
 ) {
   require is_roomy(stream, groups, store, offered, candidates)
   require offered.all_distinct(each => each.position)
-  claim not had_to_go(flag, offered, candidates, store)
+  claim not had_to_go(window, offered, candidates, store)
 
   pigeonhole(offered, each => Int(each.position), new_positions(stream, groups))
-  leave_room(stream, groups, store, needed_down_to(flag, offered, candidates, store))
+  leave_room(stream, groups, store, needed_down_to(window, offered, candidates, store))
 }
 
 proof fn no_window_is_cut(
@@ -60,7 +60,7 @@ proof fn no_window_is_cut(
   candidates: [Item<Int>],
   edge: Item<Int>,
 ) {
-  require is_roomy(stream, groups, log.store(), log.windows().flags(), candidates)
+  require is_roomy(stream, groups, log.store(), log.windows().held(), candidates)
     and includes(candidates, edge)
   require are_from(stream, log.store().inner_items())
   claim not was_cut_at(edge, candidates, log.store(), log.windows())
@@ -77,7 +77,7 @@ proof fn is_not_crowded_out(
   stream: [Item<Int>],
   groups: [Group?],
   store: Store<Int>,
-  offered: [Flag],
+  offered: [Window],
   candidates: [Item<Int>],
   item: Item<Int>,
   coming: Item<Int>,
@@ -109,11 +109,11 @@ proof fn surroundings_are_kept(
   spec next = earlier.appended()
   spec offered = earlier.windows().offered(next, stream[next].priority, groups[next])
 
-  require every flag in later.windows().flags() { offered.has(flag) }
+  require every window in later.windows().held() { offered.has(window) }
 
   // These are what `append` claims of each way to lose an item.
-  require every flag in offered {
-    later.windows().flags().has(flag) or had_to_go(flag, offered, candidates, store)
+  require every window in offered {
+    later.windows().held().has(window) or had_to_go(window, offered, candidates, store)
   }
 
   require was_trimmed_least(candidates, store, later.windows())
@@ -128,8 +128,8 @@ proof fn surroundings_are_kept(
   prove is_roomy(stream, groups, store, offered, candidates)
   prove every each in candidates { each.position <= next }
 
-  prove every flag in offered { later.windows().flags().has(flag) } by {
-    no_window_has_to_go(stream, groups, store, offered, candidates, flag)
+  prove every window in offered { later.windows().held().has(window) } by {
+    no_window_has_to_go(stream, groups, store, offered, candidates, window)
   }
 
   prove every edge in candidates { not was_cut_at(edge, candidates, store, later.windows()) } by {
@@ -151,7 +151,7 @@ proof fn surroundings_are_kept(
       if other.position >= later.appended() {
         is_not_crowded_out(stream, groups, store, offered, candidates, item, other)
       } else if other.priority is some(priority) {
-        prove later.windows().flags().has(Flag { position: other.position, priority })
+        prove later.windows().held().has(Window { position: other.position, priority })
       }
     }
   }
