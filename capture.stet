@@ -6,7 +6,7 @@ pub module
 must only panic explicitly
 
 import sorted
-import ./kinds { Group }
+import ./groups { Group }
 import ./limits
 import ./pieces { covers, has_exact_markers, includes, kept_items, length, tiles }
 import ./room {
@@ -23,7 +23,7 @@ pub type BadLimits = limits.BadLimits
 // An item weighs at least 1.
 pub type Weight = pieces.Weight
 pub type Item<T: Owned> = pieces.Item<T>
-pub type Flag = kinds.HeldFlag
+pub type Flag = groups.HeldFlag
 pub type Marker = pieces.Marker
 
 // Either `:kept(items)`, a stretch with no holes, or `:elided(marker)`, which counts a gap.
@@ -204,9 +204,7 @@ pub fn Capture.held_flags(self) -> List<Flag> {
   claim is_permutation(result, @flags())
   claim every i in 1..result.size { result[i - 1].position < result[i].position }
 
-  @windows.held()
-    .sorted_by(window => window.position)
-    .map(window => @windows.describe(window).for_reader())
+  @windows.held().sorted_by(window => window.position).map(window => @windows.flag_of(window))
 }
 
 // The number of items that were ever appended, which is also the next one's position.
@@ -219,7 +217,7 @@ pub fn Capture.kept_weight(self) -> Int { @store.weight() }
 pub spec fn Capture.kept(self) -> List<Item<T>> { @store.kept() }
 
 pub spec fn Capture.flags(self) -> List<Flag> {
-  @windows.held().map(window => @windows.describe(window).for_reader())
+  @windows.held().map(window => @windows.flag_of(window))
 }
 
 pub spec fn Capture.limits(self) -> Limits { @store.limits }

@@ -2,7 +2,7 @@
 part proofs/stream, proofs/surroundings, proofs/repeats
 
 import ./capture { Capture, Item, Limits, Piece }
-import ./kinds { Group, HeldFlag }
+import ./groups { Group, HeldFlag }
 import ./pieces { has_exact_markers, includes, kept_items, length, part_weighs_no_more, weight_of }
 import ./room {
   crowd, gave_up_lowest, had_to_go, needed_down_to, was_crowded_out, was_cut_at, was_trimmed_least,
@@ -156,23 +156,22 @@ fn read_back(log: Capture<Int>) -> Reading {
   spec windows = log.windows()
   claim every window: Window { result.windows().has(window) == windows.held().has(window) }
   claim every flag in result.held {
-    windows.held().has(flag.window()) and windows.describe(flag.window()).for_reader() == flag
+    windows.held().has(flag.window()) and windows.flag_of(flag.window()) == flag
   }
 
   claim every item: Item<Int> { result.has(item) == log.store().holds(item) }
 
   held = log.held_flags()
   prove every flag in held {
-    windows.held().has(flag.window()) and windows.describe(flag.window()).for_reader() == flag
+    windows.held().has(flag.window()) and windows.flag_of(flag.window()) == flag
   } by {
-    if windows.held().first_where(each => windows.describe(each).for_reader() == flag)
-        is some(window) {
-      prove windows.held().has(window) and windows.describe(window).window() == window
+    if windows.held().first_where(each => windows.flag_of(each) == flag) is some(window) {
+      prove windows.held().has(window) and windows.flag_of(window).window() == window
     }
   }
 
   prove every window in windows.held() { held.map(flag => flag.window()).has(window) } by {
-    told = windows.describe(window).for_reader()
+    told = windows.flag_of(window)
     prove log.flags().has(told) and told.window() == window
   }
 

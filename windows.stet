@@ -1,6 +1,6 @@
 // The windows that are still held.
 import sorted { SortedMap }
-import ./kinds { Group, Kinds, Tally }
+import ./groups { Group, Groups, HeldFlag }
 
 // All windows reach equally far, so one is known by just its flag's position and priority.
 pub data Window { position: Size, priority: Int }
@@ -13,7 +13,7 @@ pub type Windows {
   pub readonly after: Size,
   positions: SortedMap<Int, ()>,
   ranking: Heap<Window>,
-  kinds: Kinds,
+  groups: Groups,
 }
   // The map and the heap have the same windows, once each.
   claim @positions.is_valid() and is_heap(@ranking.items(), goes_first)
@@ -24,10 +24,10 @@ pub type Windows {
   }
 
   // A group and its count are only remembered for as long as their window is held.
-  claim every _, held in @kinds.by_position { @ranking.items().has(held.window()) }
+  claim every _, member in @groups.by_position { @ranking.items().has(member.flag.window()) }
 
 pub fn Windows.new(before: Size, after: Size) -> Windows {
-  Windows { before, after, positions: SortedMap.new(), ranking: Heap(), kinds: Kinds.new() }
+  Windows { before, after, positions: SortedMap.new(), ranking: Heap(), groups: Groups.new() }
 }
 
 pub fn Windows.count(self) -> Size { @ranking.size }
@@ -42,10 +42,10 @@ pub fn Windows.only_held(self) -> Window {
   @held()[0]
 }
 
-pub fn Windows.describe(self, window: Window) -> Tally {
+pub fn Windows.flag_of(self, window: Window) -> HeldFlag {
   claim if @held().has(window) { result.window() == window }
 
-  @kinds.describe(window)
+  @groups.flag_of(window)
 }
 
 // Opens the window, or just counts its flag if that's a repeat.
@@ -57,8 +57,8 @@ pub fn Windows.offer(edit self, window: Window, group: Group?) {
   claim @has_counts_below(window.position + 1)
 
   if group is some(its_group) {
-    if @kinds.count_repeat(window, its_group) { return }
-    @kinds.add(window, its_group)
+    if @groups.count_repeat(window, its_group) { return }
+    @groups.add(window, its_group)
   }
 
   _ = @positions.put(window.position, ())
@@ -105,12 +105,15 @@ pub fn Windows.give_up_lowest(edit self) -> Span? {
 
   lowest = try @ranking.pop(goes_first)
   _ = @positions.remove(lowest.position)
-  @kinds.remove(lowest)
+  @groups.remove(lowest)
 
   // A program that adds the package needs this step, though the proof here passes without it.
-  prove every position, held in @kinds.by_position { @ranking.items().has(held.window()) } by {
-    prove (old @kinds).by_position.get(position) == held and held.position != lowest.position
-    prove (old @ranking).items().has(held.window())
+  prove every position, member in @groups.by_position {
+    @ranking.items().has(member.flag.window())
+  } by {
+    prove (old @groups).by_position.get(position) == member
+      and member.flag.position != lowest.position
+    prove (old @ranking).items().has(member.flag.window())
   }
 
   // Any other window that overlaps this one does so from one side, and no more than the nearest.
@@ -159,16 +162,18 @@ pub spec fn Windows.is_covered(self, position: Int) -> Bool {
   }
 }
 
+pub spec fn Windows.group_of(self, window: Window) -> Group? { @groups.group_of(window) }
+
 pub spec fn Windows.is_repeat(self, priority: Int?, group: Group?) -> Bool {
-  priority is some(level) and group is not none and any window in @held() {
-    @describe(window).group == group and window.priority >= level
-  }
+  priority is some(level)
+    and group is not none
+    and any window in @held() { @group_of(window) == group and window.priority >= level }
 }
 
 // Whether the window's flag has this group, and no other that has it has a higher priority.
 pub spec fn Windows.leads(self, window: Window, group: Group?) -> Bool {
-  @describe(window).group == group and every other in @held() {
-    @describe(other).group != group or other.priority <= window.priority
+  @group_of(window) == group and every other in @held() {
+    @group_of(other) != group or other.priority <= window.priority
   }
 }
 
@@ -190,25 +195,29 @@ pub spec fn Windows.counts_follow(
 ) -> Bool {
   opaque
   every window in @held() {
-    was = earlier.describe(window)
-    now = @describe(window)
+    was = earlier.flag_of(window)
+    now = @flag_of(window)
     if window.position == position {
-      now.group == group and now.repeats == 0 and now.latest_repeat is none
+      @group_of(window) == group and now.repeats == 0 and now.latest_repeat is none
     } else if earlier.is_repeat(priority, group) and earlier.leads(window, group) {
-      now.group == group and now.repeats == was.repeats + 1 and now.latest_repeat == position
+      @group_of(window) == group
+        and now.repeats == was.repeats + 1
+        and now.latest_repeat == position
     } else {
-      now == was
+      @group_of(window) == earlier.group_of(window) and now == was
     }
   }
 }
 
 // Each flag that's still held has the group and the count that it had.
 pub spec fn Windows.has_same_counts(self, earlier: Windows) -> Bool {
-  every window in @held() { @describe(window) == earlier.describe(window) }
+  every window in @held() {
+    @group_of(window) == earlier.group_of(window) and @flag_of(window) == earlier.flag_of(window)
+  }
 }
 
 pub spec fn Windows.has_counts_below(self, limit: Int) -> Bool {
-  every window in @held() { @describe(window).repeats < limit }
+  every window in @held() { @flag_of(window).repeats < limit }
 }
 
 // Whether window a should outlast b.

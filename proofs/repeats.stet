@@ -3,7 +3,7 @@ part of proved
 
 spec fn has_groups(windows: Windows, groups: [Group?]) -> Bool {
   every window in windows.held() {
-    window.position < groups.size and windows.describe(window).group == groups[window.position]
+    window.position < groups.size and windows.group_of(window) == groups[window.position]
   }
 }
 
@@ -74,14 +74,14 @@ spec fn keeps_counts(windows: Windows, stream: [Item<Int>], groups: [Group?], en
   has_no_repeat(groups, windows.held())
     and keeps_leaders(windows, stream, groups, end)
     and every window in windows.held() {
-      has_exact_count(stream, groups, windows.describe(window).for_reader(), end)
+      has_exact_count(stream, groups, windows.flag_of(window), end)
     }
 }
 
 // A held flag leads its group until the stream has a higher one.
 spec fn keeps_leaders(windows: Windows, stream: [Item<Int>], groups: [Group?], end: Int) -> Bool {
   every window in windows.held() {
-    group = windows.describe(window).group
+    group = windows.group_of(window)
     group is none
       or windows.leads(window, group) != is_surpassed(stream, groups, window, group, end)
   }
@@ -144,7 +144,7 @@ proof fn counts_are_kept(
   leaders_are_kept(earlier, later, stream, groups, next)
   prove has_no_repeat(groups, later.held())
   prove every window in later.held() {
-    has_exact_count(stream, groups, later.describe(window).for_reader(), next + 1)
+    has_exact_count(stream, groups, later.flag_of(window), next + 1)
   } by {
     group = groups[window.position]
     if window.position != next {
