@@ -8,7 +8,7 @@ must only panic explicitly
 import sorted
 import ./groups { Group }
 import ./limits
-import ./pieces { covers, has_exact_markers, includes, kept_items, length, tiles }
+import ./pieces { covers, has_exact_markers, includes, kept_items, length, tiles, within }
 import ./room {
   gave_up_lowest, had_to_go, has_no_room_for_one_of, has_only_items_of, is_protected, lost_in_order,
   make_room, was_crowded_out, was_trimmed_least,
@@ -188,10 +188,7 @@ pub fn Capture.pieces_in<T: Owned + Copy>(self, start: Size, end: Size) -> List<
   claim terminates
   claim never panics
   claim covers(result, start, min(end, @appended()))
-  claim is_permutation(
-    kept_items(result),
-    @store.kept().filter(item => start <= item.position < end),
-  )
+  claim is_permutation(kept_items(result), within(@store.kept(), start, end))
   claim has_exact_markers(result, @priorities())
 
   pieces.split(@store.items_in(start, end), @store.gaps, start, min(end, @appended()))

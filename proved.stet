@@ -2,6 +2,7 @@
 part proofs/stream, proofs/surroundings, proofs/repeats
 
 import ./capture { Capture, Item, Limits, Piece }
+import ./definitions/common { window_share }
 import ./groups { Group, HeldFlag }
 import ./pieces { has_exact_markers, includes, kept_items, length, part_weighs_no_more, weight_of }
 import ./room {
@@ -253,8 +254,6 @@ pub fn count_below_limit(appended: Size) -> Size {
 spec fn Reading.has(self, item: Item<Int>) -> Bool { includes(kept_items(@pieces), item) }
 
 spec fn Reading.windows(self) -> List<Window> { @held.map(flag => flag.window()) }
-
-spec fn window_share(limits: Limits) -> Int { limits.budget - limits.head - limits.tail }
 
 spec fn is_numbered(stream: [Item<Int>]) -> Bool {
   every at, item in stream { item.position == at }

@@ -2,10 +2,11 @@
 // trimming the last one.
 part definitions/room, proofs/room
 
+import ./definitions/common { is_in_any_window, is_in_window, window_share }
 import ./leftovers { goes_before }
 import ./limits { Limits }
 import ./pieces { Item, includes, part_weighs_no_more, weight_of }
-import ./store { Store, is_in_window }
+import ./store { Store }
 import ./windows { Window, Windows, is_lowest, is_nearer, outranks }
 
 pub fn make_room<T: Owned>(edit store: Store<T>, edit windows: Windows) {

@@ -1,11 +1,12 @@
 // Holds the kept items. Each is in just one part, so it's stored and charged once.
 part definitions/store, proofs/store
 
+import ./definitions/common { is_in_any_window, is_in_window, window_share }
 import ./gaps { Gaps }
 import ./leftovers { Leftovers, goes_before }
 import ./limits { Limits }
 import ./middle { Middle }
-import ./pieces { Item, Weight, includes, is_ascending, weight_of }
+import ./pieces { Item, Weight, includes, is_ascending, weight_of, within }
 import ./run { Run }
 import ./windows { Window, Span, Windows, is_nearer }
 
@@ -52,13 +53,19 @@ fn Store.reach_start(self) -> Int { @appended - @limits.before }
 
 // Returns copies of the items from `start` up to `end`, in order of position.
 pub fn Store.items_in<T: Owned + Copy>(self, start: Size, end: Size) -> List<Item<T>> {
-  claim is_permutation(result, @kept().filter(item => start <= item.position < end))
+  claim is_permutation(result, within(@kept(), start, end))
   claim is_ascending(result)
 
   var items = @head.copies_in(start, end)
     + @middle.copies_in(start, end)
     + @leftovers.copies_in(start, end)
     + @tail.copies_in(start, end)
+
+  // Without this step, the claim about the order takes a long search.
+  prove items.all_distinct(item => item.position) by {
+    @keeps_each_once()
+    permutation_distinct(items, within(@kept(), start, end), item => item.position)
+  }
 
   // The parts can interleave, since each passes over the items that are too heavy for it.
   items.sort_by_int(item => item.position)
@@ -90,6 +97,7 @@ pub fn Store.add(edit self, take item: Item<T>, windows: Windows) {
     @head.push(item)
   } else if item.weight <= @limits.tail {
     @shrink_tail_to(@limits.tail - item.weight, windows)
+    prove are_below(@kept(), item.position)
     @tail.push(item)
   } else {
     @keep_between_ends(item, windows)
@@ -98,7 +106,11 @@ pub fn Store.add(edit self, take item: Item<T>, windows: Windows) {
 
 // Counts the stream's next item, which puts one more position out of the next flag's reach.
 fn Store.advance(edit self, priority: ProofOnly<Int?>, windows: Windows) {
-  proved require @gaps.priorities.size == @appended
+  proved require @gaps.priorities.size == @appended and @follows(windows, @appended + 1)
+  claim @appended == old @appended + 1 and @follows(windows, @appended)
+  claim @has_only_moved_items(old self) and identical(@tail, old @tail)
+  claim @gaps.priorities == old @gaps.priorities + [priority]
+  claim every position: Int { @gaps.has(position) == (old @gaps).has(position) }
 
   @appended = count_one_more(@appended)
   @gaps.note_next(priority)
@@ -116,11 +128,12 @@ fn Store.head_accepts(edit self, weight: Weight) -> Bool {
 fn Store.shrink_tail_to(edit self, most: Size, windows: Windows) {
   proved require @follows(windows, @appended)
   claim @tail.weight <= most and @tail.is_rest_of(old @tail, most)
-  claim @has_only_moved_from_tail(old self) and @follows(windows, @appended)
+  claim @has_only_moved_items(old self) and @follows(windows, @appended)
+  claim @appended == old @appended and identical(@gaps, old @gaps)
 
   while @tail.weight > most {
     invariant @tail.is_rest_of(old @tail, most)
-    invariant @has_only_moved_from_tail(old self) and @follows(windows, @appended)
+    invariant @has_only_moved_items(old self) and @follows(windows, @appended)
     decreases @tail.weight
 
     oldest = @tail.pop_oldest()
@@ -137,6 +150,13 @@ pub fn count_one_more(appended: Size) -> Size {
 fn Store.keep_between_ends(edit self, take item: Item<T>, windows: Windows) {
   proved require item.position < @appended and @weight() + item.weight <= 2 * @limits.budget
   proved require every other in @kept() { other.position != item.position }
+  proved require @follows(windows, @appended)
+  claim @follows(windows, @appended) and @has_same_ends(old self) and identical(@gaps, old @gaps)
+  claim @weight() == (old self).weight() + old item.weight and includes(@inner_items(), old item)
+  claim every earlier in (old self).inner_items() { includes(@inner_items(), earlier) }
+  claim every kept in @inner_items() {
+    identical(kept, old item) or includes((old self).inner_items(), kept)
+  }
 
   if item.weight <= @limits.window_share()
       and (item.position >= @reach_start() or windows.covers(item.position)) {
@@ -155,7 +175,7 @@ pub fn Store.drop_first_spare(edit self, windows: Windows) -> Item<T>? {
     @has_lost_just(first, old self)
       and not @belongs_in_window(first, windows)
       and every kept in @inner_items() {
-        @belongs_in_window(kept, windows) or goes_before(first, kept, @limits.window_share())
+        @belongs_in_window(kept, windows) or goes_before(first, kept, window_share(@limits))
       }
   }
 

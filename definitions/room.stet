@@ -75,16 +75,15 @@ pub spec fn crowd<T: Owned>(
   candidates.filter(item => is_in_crowd(first, offered, item, store))
 }
 
-pub spec fn is_in_crowd<T: Owned>(
+spec fn is_in_crowd<T: Owned>(
   first: Item<T>,
   offered: [Window],
   item: Item<T>,
   store: Store<T>,
 ) -> Bool {
-  not includes(store.head_items(), item)
-    and not includes(store.tail_items(), item)
-    and (not goes_before(item, first, store.limits.budget - store.limits.head - store.limits.tail)
-      or any window in offered { is_in_window(item, window, store.limits) })
+  not store.has_at_an_end(item)
+    and (not goes_before(item, first, window_share(store.limits))
+      or is_in_any_window(item, offered, store.limits))
 }
 
 // A candidate is only lost while another stays if it's the earlier of the two to go, or if the
@@ -107,8 +106,8 @@ spec fn may_outlast<T: Owned>(
   limits: Limits,
 ) -> Bool {
   opaque
-  goes_before(lost, kept, limits.budget - limits.head - limits.tail) or any window in offered {
-    is_in_window(kept, window, limits) and not is_in_window(lost, window, limits)
+  goes_before(lost, kept, window_share(limits)) or any window in offered {
+    is_in_window(kept, window.position, limits) and not is_in_window(lost, window.position, limits)
   }
 }
 
@@ -159,21 +158,14 @@ spec fn is_needed_down_to<T: Owned>(
   item: Item<T>,
   store: Store<T>,
 ) -> Bool {
-  limits = store.limits
-  not includes(store.head_items(), item)
-    and not includes(store.tail_items(), item)
-    and item.weight <= limits.budget - limits.head - limits.tail
-    and any window in offered {
-      not outranks(lowest, window)
-        and -limits.before <= item.position - window.position <= limits.after
-    }
+  not store.has_at_an_end(item) and any window in offered {
+    not outranks(lowest, window) and is_in_window(item, window.position, store.limits)
+  }
 }
 
 // Nothing is left that was already spare when these windows were offered.
 pub spec fn has_only_items_of<T: Owned>(offered: [Window], store: Store<T>) -> Bool {
-  every kept in store.inner_items() {
-    any window in offered { is_in_window(kept, window, store.limits) }
-  }
+  every kept in store.inner_items() { is_in_any_window(kept, offered, store.limits) }
 }
 
 // Last, the only window that's left is trimmed.

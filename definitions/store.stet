@@ -8,18 +8,21 @@ pub spec fn Store.has_closed_head(self) -> Bool { @is_head_closed }
 pub spec fn Store.kept(self) -> List<Item<T>> { @head.items() + @inner_items() + @tail.items() }
 pub spec fn Store.ends_weight(self) -> Int { weight_of(@head.items()) + weight_of(@tail.items()) }
 
+pub spec fn Store.has_at_an_end(self, item: Item<T>) -> Bool {
+  includes(@head.items(), item) or includes(@tail.items(), item)
+}
+
 pub spec fn Store.holds(self, item: Item<T>) -> Bool {
-  includes(@head.items(), item) or includes(@inner_items(), item) or includes(@tail.items(), item)
+  @has_at_an_end(item) or includes(@inner_items(), item)
 }
 
 pub spec fn Store.belongs_in_window(self, item: Item<T>, windows: Windows) -> Bool {
-  item.weight <= @limits.budget - @limits.head - @limits.tail and windows.is_covered(item.position)
+  is_in_any_window(item, windows.held(), @limits)
 }
 
 // Whether a window would hold the item, if the next one were flagged.
 spec fn Store.is_wanted(self, item: Item<T>, windows: Windows) -> Bool {
-  item.weight <= @limits.budget - @limits.head - @limits.tail
-    and (windows.is_covered(item.position) or item.position >= @appended - @limits.before)
+  @belongs_in_window(item, windows) or is_in_window(item, @appended, @limits)
 }
 
 // Each item is either kept or in a gap.
@@ -56,15 +59,13 @@ pub spec fn Store.has_released(self, span: Span, earlier: Store<T>) -> Bool {
     }
 }
 
-// The items and the gaps are the same, though some items may have left the tail.
-spec fn Store.has_only_moved_from_tail(self, earlier: Store<T>) -> Bool {
+// The same items are kept, though some may be in another part. The head is as it was.
+spec fn Store.has_only_moved_items(self, earlier: Store<T>) -> Bool {
   identical(@head, earlier.head)
-    and identical(@gaps, earlier.gaps)
     and @is_head_closed == earlier.is_head_closed
     and @limits == earlier.limits
-    and @appended == earlier.appended
     and @weight() == earlier.weight()
-    and (every item in @inner_items() { earlier.holds(item) })
+    and (every item in @kept() { earlier.holds(item) })
     and every item in earlier.kept() { @holds(item) }
 }
 
@@ -78,11 +79,6 @@ pub spec fn Store.has_lost_just(self, lost: Item<T>, earlier: Store<T>) -> Bool 
     and every item in earlier.inner_items() {
       identical(item, lost) or includes(@inner_items(), item)
     }
-}
-
-pub spec fn is_in_window<T: Owned>(item: Item<T>, window: Window, limits: Limits) -> Bool {
-  item.weight <= limits.budget - limits.head - limits.tail
-    and -limits.before <= item.position - window.position <= limits.after
 }
 
 // Only the items between the head and the tail differ.

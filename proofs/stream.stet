@@ -41,7 +41,7 @@ spec fn keeps_start(store: Store<Int>, stream: [Item<Int>]) -> Bool {
 spec fn keeps_finish(store: Store<Int>, stream: [Item<Int>]) -> Bool {
   every item in stream {
     if item.position < store.appended and is_recent(stream, store.limits, item, store.appended) {
-      includes(store.head_items(), item) or includes(store.tail_items(), item)
+      store.has_at_an_end(item)
     }
   }
 }
