@@ -8,7 +8,7 @@ must only panic explicitly
 import sorted
 import ./groups { Group }
 import ./limits
-import ./pieces { covers, has_exact_markers, includes, kept_items, length, tiles, within }
+import ./pieces { has_exact_markers, includes, kept_items, length, tiles, tiles_range, within }
 import ./room {
   gave_up_lowest, had_to_go, has_no_room_for_one_of, has_only_items_of, is_protected, lost_in_order,
   make_room, was_crowded_out, was_trimmed_least,
@@ -32,7 +32,7 @@ pub type Piece<T: Owned> = pieces.Piece<T>
 pub type Capture<T: Owned> { store: Store<T>, windows: Windows }
   claim @store.weight() <= @store.limits.budget and @windows.count() <= @store.limits.budget
   claim @store.limits.problem() is none
-  claim @store.follows(@windows, @store.appended) and @store.accounts_for_all()
+  claim @store.is_arranged_for(@windows, @store.appended) and @store.accounts_for_all()
   claim @windows.has_counts_below(@store.appended)
 
 pub fn Capture.new(wanted: Limits) -> Capture<T> fails BadLimits {
@@ -59,6 +59,7 @@ pub fn Capture.append(
   priority: Int? = none,
   kind: Int? = none,
 ) {
+  // definitions/room.stet says what the candidates and the offered windows are.
   spec item = Item { position: old @store.appended, value: old value, weight, priority }
   spec candidates = (old @store).kept() + [item]
   spec group = group_of(kind, weight, old @store.limits)
@@ -187,7 +188,7 @@ pub fn Capture.pieces<T: Owned + Copy>(self) -> List<Piece<T>> {
 pub fn Capture.pieces_in<T: Owned + Copy>(self, start: Size, end: Size) -> List<Piece<T>> {
   claim terminates
   claim never panics
-  claim covers(result, start, min(end, @appended()))
+  claim tiles_range(result, start, min(end, @appended()))
   claim is_permutation(kept_items(result), within(@store.kept(), start, end))
   claim has_exact_markers(result, @priorities())
 

@@ -1,7 +1,7 @@
 // The spare items that no window can take in: they're too heavy, or too old for a flag to reach.
 import sorted { Entry, SortedMap }
 import ./pieces { Item, Load, includes, within }
-import ./ranges { values_in }
+import ./sorted_maps { values_in }
 
 pub type Leftovers<T: Owned> {
   pub readonly window_share: Int,
@@ -17,12 +17,22 @@ pub fn Leftovers.new(window_share: Int) -> Leftovers<T> {
   Leftovers { window_share, by_turn: SortedMap.new() }
 }
 
+// An item's turn is its place in the order of going, and the lowest goes first. A light item's turn
+// is its position. Heavy items go before those, the newest first, so theirs count down from -1.
+fn turn_of<T: Owned>(item: Item<T>, window_share: Int) -> Int {
+  if item.weight > window_share { -1 - item.position } else { item.position }
+}
+
 // Returns the items in the order that they'd go, so the heavy ones come first.
 pub fn Leftovers.copies_in<T: Owned + Copy>(self, start: Size, end: Size) -> List<Item<T>> {
   claim is_permutation(result, within(@items(), start, end))
 
   proof turns_select_positions(@by_turn.entries(), @window_share, start, end)
-  values_in(@by_turn, -end, -start) + values_in(@by_turn, start, end)
+
+  // The heavy items' turns are from that of `end - 1`, which is `-end`, to that of `start`.
+  heavy = values_in(@by_turn, -end, -start)
+  light = values_in(@by_turn, start, end)
+  heavy + light
 }
 
 pub fn Leftovers.add(edit self, take item: Item<T>) {
@@ -42,7 +52,7 @@ pub fn Leftovers.remove_first_to_go(edit self) -> Item<T> {
   claim (old self).holds(result)
   claim every earlier in (old self).items() { identical(earlier, result) or @holds(earlier) }
   claim every kept in @items() {
-    (old self).holds(kept) and goes_before(result, kept, @window_share)
+    (old self).holds(kept) and is_shed_before(result, kept, @window_share)
   }
 
   first = @by_turn.pop_first() else never
@@ -50,17 +60,12 @@ pub fn Leftovers.remove_first_to_go(edit self) -> Item<T> {
   take first.value
 }
 
-// The lowest turn goes first. Heavy items have the negative ones, which count down as they come.
-fn turn_of<T: Owned>(item: Item<T>, window_share: Int) -> Int {
-  if item.weight > window_share { -1 - item.position } else { item.position }
-}
-
 pub spec fn Leftovers.items(self) -> List<Item<T>> { @by_turn.entries().map(entry => entry.value) }
 pub spec fn Leftovers.holds(self, item: Item<T>) -> Bool { includes(@items(), item) }
 
 // The order in which spare items go: those that are heavier than the windows' share, the newest
 // first, and then the others, the oldest first.
-pub spec fn goes_before<T: Owned>(a: Item<T>, b: Item<T>, window_share: Int) -> Bool {
+pub spec fn is_shed_before<T: Owned>(a: Item<T>, b: Item<T>, window_share: Int) -> Bool {
   if a.weight > window_share {
     b.weight <= window_share or a.position > b.position
   } else {

@@ -29,5 +29,5 @@ pub fn Limits.problem(self) -> BadLimits? {
   none
 }
 
-// The weight that windows can always have. They also use what the head and the tail leave spare.
+// The weight that windows can always have. They also use what the head and the tail leave unused.
 pub fn Limits.window_share(self) -> Int { @budget - @head - @tail }

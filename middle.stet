@@ -2,7 +2,7 @@
 // latter are spare, and wait here so that opening a window moves nothing, however far it reaches.
 import sorted { Entry, SortedMap }
 import ./pieces { Item, Load, includes, is_ascending, within }
-import ./ranges { values_in }
+import ./sorted_maps { values_in }
 import ./windows { is_nearer }
 
 pub type Middle<T: Owned> { by_position: SortedMap<Int, Item<T>>, pub readonly weight: Load }

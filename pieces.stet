@@ -37,7 +37,7 @@ pub fn split<T: Owned>(
   }
 
   claim identical(kept_items(result), old items)
-  claim covers(result, start, end) and has_exact_markers(result, gaps.priorities)
+  claim tiles_range(result, start, end) and has_exact_markers(result, gaps.priorities)
 
   var pieces = List<Piece<T>>(), stretch = List<Item<T>>(), next: Int = start
   for at, item in take items {
@@ -115,7 +115,7 @@ pub spec fn kept_items<T: Owned>(pieces: [Piece<T>]) -> List<Item<T>> {
 
 // The pieces tile the range. They only reach past an edge where it falls inside a marker that hides
 // flags.
-pub spec fn covers<T: Owned>(pieces: [Piece<T>], start: Int, end: Int) -> Bool {
+pub spec fn tiles_range<T: Owned>(pieces: [Piece<T>], start: Int, end: Int) -> Bool {
   if start >= end { return pieces.size == 0 }
   if pieces.last() is some(:elided(last)) and last.overhangs(end) {
     leads_to(pieces, start, last.end())
@@ -124,7 +124,7 @@ pub spec fn covers<T: Owned>(pieces: [Piece<T>], start: Int, end: Int) -> Bool {
   }
 }
 
-// As `covers`, but they stop exactly at `end`.
+// As `tiles_range`, but they stop exactly at `end`.
 spec fn leads_to<T: Owned>(pieces: [Piece<T>], start: Int, end: Int) -> Bool {
   if pieces.first() is some(:elided(first)) and first.overhangs(start) {
     tiles(pieces, first.position, end)
@@ -181,6 +181,6 @@ pub spec fn has_exact_markers<T: Owned>(pieces: [Piece<T>], priorities: [Int?]) 
 
 // No marker can overhang an edge of the stream itself.
 pub proof fn whole_stream_is_tiled<T: Owned>(pieces: [Piece<T>], priorities: [Int?]) {
-  require covers(pieces, 0, priorities.size) and has_exact_markers(pieces, priorities)
+  require tiles_range(pieces, 0, priorities.size) and has_exact_markers(pieces, priorities)
   claim tiles(pieces, 0, priorities.size)
 }

@@ -183,7 +183,7 @@ fn replay(limits: Limits, stream: [Item<Int>], kinds: [Int?]) -> Capture<Int> {
   proved require is_numbered(stream) and kinds.size == stream.size
   spec groups = groups_of(stream, kinds, limits)
   claim if succeeds {
-    follows(result, limits, stream) and result.appended() == stream.size
+    is_record_of(result, limits, stream) and result.appended() == stream.size
   }
 
   claim if succeeds {
@@ -208,7 +208,7 @@ fn replay(limits: Limits, stream: [Item<Int>], kinds: [Int?]) -> Capture<Int> {
 
   var log = Capture<Int>.new(limits)
   for at, item in stream {
-    invariant follows(log, limits, stream) and log.appended() == at
+    invariant is_record_of(log, limits, stream) and log.appended() == at
     invariant has_groups(log.windows(), groups) and keeps_counts(log.windows(), stream, groups, at)
     invariant log.priorities() == stream[..at].map(each => each.priority)
 
@@ -221,7 +221,7 @@ fn replay(limits: Limits, stream: [Item<Int>], kinds: [Int?]) -> Capture<Int> {
     spec earlier = log
     proof part_weighs_no_more(stream[..at + 1], stream)
     log.append(item.value, item.weight, item.priority, kinds[at])
-    prove follows(log, limits, stream) and has_groups(log.windows(), groups)
+    prove is_record_of(log, limits, stream) and has_groups(log.windows(), groups)
     proof start_is_kept(earlier.store(), log.store(), stream)
     proof finish_is_kept(earlier.store(), log.store(), stream)
     proof windows_are_kept(earlier, log, stream)

@@ -3,7 +3,7 @@
 part definitions/room, proofs/room
 
 import ./definitions/common { is_in_any_window, is_in_window, window_share }
-import ./leftovers { goes_before }
+import ./leftovers { is_shed_before }
 import ./limits { Limits }
 import ./pieces { Item, includes, part_weighs_no_more, weight_of }
 import ./store { Store }

@@ -1,6 +1,6 @@
 // A queue of items in the order that they were appended. The head is one, and so is the tail.
 import ./pieces { Item, is_ascending, within }
-import ./ranges { filter_is_slice }
+import ./proofs/lists { filter_is_slice }
 
 pub type Run<T: Owned> { queue: Deque<Item<T>>, pub readonly weight: Size }
   claim @weight == @items().sum(item => item.weight)

@@ -3,7 +3,7 @@ part definitions/store, proofs/store
 
 import ./definitions/common { is_in_any_window, is_in_window, window_share }
 import ./gaps { Gaps }
-import ./leftovers { Leftovers, goes_before }
+import ./leftovers { Leftovers, is_shed_before }
 import ./limits { Limits }
 import ./middle { Middle }
 import ./pieces { Item, Weight, includes, is_ascending, weight_of, within }
@@ -76,10 +76,10 @@ pub fn Store.items_in<T: Owned + Copy>(self, start: Size, end: Size) -> List<Ite
 // That may exceed the budget, so the caller has to make room afterward.
 pub fn Store.add(edit self, take item: Item<T>, windows: Windows) {
   proved require item.position == @appended and @weight() <= @limits.budget
-  proved require @limits.problem() is none and @follows(windows, @appended + 1)
+  proved require @limits.problem() is none and @is_arranged_for(windows, @appended + 1)
   proved require @accounts_for_all()
   spec is_kept = old item.weight <= old @limits.budget
-  claim @appended == old @appended + 1 and @follows(windows, @appended)
+  claim @appended == old @appended + 1 and @is_arranged_for(windows, @appended)
   claim @weight() == (old self).weight() + if is_kept { old item.weight } else { 0 }
   claim @ends_follow(old self, old item)
   claim every kept in @kept() { identical(kept, old item) or (old self).holds(kept) }
@@ -106,8 +106,8 @@ pub fn Store.add(edit self, take item: Item<T>, windows: Windows) {
 
 // Counts the stream's next item, which puts one more position out of the next flag's reach.
 fn Store.advance(edit self, priority: ProofOnly<Int?>, windows: Windows) {
-  proved require @gaps.priorities.size == @appended and @follows(windows, @appended + 1)
-  claim @appended == old @appended + 1 and @follows(windows, @appended)
+  proved require @gaps.priorities.size == @appended and @is_arranged_for(windows, @appended + 1)
+  claim @appended == old @appended + 1 and @is_arranged_for(windows, @appended)
   claim @has_only_moved_items(old self) and identical(@tail, old @tail)
   claim @gaps.priorities == old @gaps.priorities + [priority]
   claim every position: Int { @gaps.has(position) == (old @gaps).has(position) }
@@ -126,14 +126,14 @@ fn Store.head_accepts(edit self, weight: Weight) -> Bool {
 
 // Moves the tail's oldest items out of it, until it weighs no more than `most`.
 fn Store.shrink_tail_to(edit self, most: Size, windows: Windows) {
-  proved require @follows(windows, @appended)
+  proved require @is_arranged_for(windows, @appended)
   claim @tail.weight <= most and @tail.is_rest_of(old @tail, most)
-  claim @has_only_moved_items(old self) and @follows(windows, @appended)
+  claim @has_only_moved_items(old self) and @is_arranged_for(windows, @appended)
   claim @appended == old @appended and identical(@gaps, old @gaps)
 
   while @tail.weight > most {
     invariant @tail.is_rest_of(old @tail, most)
-    invariant @has_only_moved_items(old self) and @follows(windows, @appended)
+    invariant @has_only_moved_items(old self) and @is_arranged_for(windows, @appended)
     decreases @tail.weight
 
     oldest = @tail.pop_oldest()
@@ -150,8 +150,10 @@ pub fn count_one_more(appended: Size) -> Size {
 fn Store.keep_between_ends(edit self, take item: Item<T>, windows: Windows) {
   proved require item.position < @appended and @weight() + item.weight <= 2 * @limits.budget
   proved require every other in @kept() { other.position != item.position }
-  proved require @follows(windows, @appended)
-  claim @follows(windows, @appended) and @has_same_ends(old self) and identical(@gaps, old @gaps)
+  proved require @is_arranged_for(windows, @appended)
+  claim @is_arranged_for(windows, @appended)
+    and @has_same_ends(old self)
+    and identical(@gaps, old @gaps)
   claim @weight() == (old self).weight() + old item.weight and includes(@inner_items(), old item)
   claim every earlier in (old self).inner_items() { includes(@inner_items(), earlier) }
   claim every kept in @inner_items() {
@@ -175,7 +177,7 @@ pub fn Store.drop_first_spare(edit self, windows: Windows) -> Item<T>? {
     @has_lost_just(first, old self)
       and not @belongs_in_window(first, windows)
       and every kept in @inner_items() {
-        @belongs_in_window(kept, windows) or goes_before(first, kept, window_share(@limits))
+        @belongs_in_window(kept, windows) or is_shed_before(first, kept, window_share(@limits))
       }
   }
 

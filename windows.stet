@@ -16,7 +16,7 @@ pub type Windows {
   groups: Groups,
 }
   // The map and the heap have the same windows, once each.
-  claim @positions.is_valid() and is_heap(@ranking.items(), goes_first)
+  claim @positions.is_valid() and is_heap(@ranking.items(), is_given_up_before)
   claim @ranking.items().all_distinct(window => window.position)
   claim every window in @ranking.items() { @positions.has(window.position) }
   claim every entry in @positions.entries() {
@@ -62,7 +62,7 @@ pub fn Windows.offer(edit self, window: Window, group: Group?) {
   }
 
   _ = @positions.put(window.position, ())
-  @ranking.push(window, goes_first)
+  @ranking.push(window, is_given_up_before)
 }
 
 pub fn Windows.covers(self, position: Size) -> Bool {
@@ -103,7 +103,7 @@ pub fn Windows.give_up_lowest(edit self) -> Span? {
     }
   }
 
-  lowest = try @ranking.pop(goes_first)
+  lowest = try @ranking.pop(is_given_up_before)
   _ = @positions.remove(lowest.position)
   @groups.remove(lowest)
 
@@ -124,7 +124,7 @@ pub fn Windows.give_up_lowest(edit self) -> Span? {
 }
 
 // The lowest priority is given up first, and the newest on a tie.
-fn goes_first(a: Window, b: Window) -> Bool {
+fn is_given_up_before(a: Window, b: Window) -> Bool {
   a.priority < b.priority or (a.priority == b.priority and a.position > b.position)
 }
 

@@ -1,4 +1,8 @@
 // The rules about making room, in the order of its three stages.
+//
+// The `candidates` are the items that compete for the room: those that were kept until now, and the
+// new one. Making room never takes from the head or the tail, so a list may leave out their items.
+// The `offered` windows compete in the same way: those that were held until now, and any new one.
 part of room
 
 // What every stage keeps to, in getting from an earlier store and its windows to these.
@@ -82,7 +86,7 @@ spec fn is_in_crowd<T: Owned>(
   store: Store<T>,
 ) -> Bool {
   not store.has_at_an_end(item)
-    and (not goes_before(item, first, window_share(store.limits))
+    and (not is_shed_before(item, first, window_share(store.limits))
       or is_in_any_window(item, offered, store.limits))
 }
 
@@ -106,7 +110,7 @@ spec fn may_outlast<T: Owned>(
   limits: Limits,
 ) -> Bool {
   opaque
-  goes_before(lost, kept, window_share(limits)) or any window in offered {
+  is_shed_before(lost, kept, window_share(limits)) or any window in offered {
     is_in_window(kept, window.position, limits) and not is_in_window(lost, window.position, limits)
   }
 }

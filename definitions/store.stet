@@ -34,7 +34,7 @@ pub spec fn Store.has_only(self, windows: Windows) -> Bool {
 }
 
 // The windows are this stream's, with flags below `end`, and each item is in the right part.
-pub spec fn Store.follows(self, windows: Windows, end: Int) -> Bool {
+pub spec fn Store.is_arranged_for(self, windows: Windows, end: Int) -> Bool {
   windows.before == @limits.before
     and windows.after == @limits.after
     and (every window in windows.held() { window.position < end })
@@ -44,7 +44,7 @@ pub spec fn Store.follows(self, windows: Windows, end: Int) -> Bool {
 
 // What holds between any two steps of making room.
 pub spec fn Store.agrees_with(self, windows: Windows) -> Bool {
-  @follows(windows, @appended) and @accounts_for_all()
+  @is_arranged_for(windows, @appended) and @accounts_for_all()
 }
 
 // The items are the same, and any that became leftovers are in the span and out of a flag's reach.

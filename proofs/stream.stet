@@ -3,7 +3,7 @@ part of proved
 
 // These say that the laws hold of the part of a stream that has been appended so far.
 
-spec fn follows(log: Capture<Int>, limits: Limits, stream: [Item<Int>]) -> Bool {
+spec fn is_record_of(log: Capture<Int>, limits: Limits, stream: [Item<Int>]) -> Bool {
   log.limits() == limits
     and are_from(stream, log.kept())
     and every window in log.windows().held() { is_window_of(stream, window) }

@@ -100,7 +100,8 @@ proof fn surroundings_are_kept(
 ) {
   require is_next(earlier.store(), later.store(), stream)
     and has_room(stream, groups, later.limits())
-  require follows(earlier, later.limits(), stream) and follows(later, later.limits(), stream)
+  require is_record_of(earlier, later.limits(), stream)
+    and is_record_of(later, later.limits(), stream)
   require keeps_surroundings(earlier, stream, groups)
   require groups.size == stream.size and has_groups(earlier.windows(), groups)
 

@@ -144,20 +144,21 @@ fn kept_by(real: Capture<Int>) -> List<Item<Int>> { items_of(real.pieces()) }
 type Small = Int where 0 <= it <= 6
 type SmallWeight = Int where 1 <= it <= 8
 
-fn limits_with(head: Size, tail: Size, spare: Size, before: Size, after: Size) -> Limits {
-  Limits { budget: max(head + tail + spare, 1), head, tail, before: min(before, tail), after }
+// `share` is the windows' share.
+fn limits_with(head: Size, tail: Size, share: Size, before: Size, after: Size) -> Limits {
+  Limits { budget: max(head + tail + share, 1), head, tail, before: min(before, tail), after }
 }
 
 test "it agrees with the model on short streams" (
   head: Small,
   tail: Small,
-  spare: Small,
+  share: Small,
   before: Small,
   after: Small,
   steps: List<(SmallWeight, Int?)>,
 ) {
   expect_agreement(
-    limits_with(head, tail, spare, before, after),
+    limits_with(head, tail, share, before, after),
     steps.map(((weight, priority)) => (Int(weight), priority, none)),
   )
 }
@@ -168,13 +169,13 @@ type Few = Int where -1 <= it <= 2
 test "it agrees with the model on short streams with kinds" (
   head: Small,
   tail: Small,
-  spare: Small,
+  share: Small,
   before: Small,
   after: Small,
   steps: List<(SmallWeight, Few?, Few?)>,
 ) {
   expect_agreement(
-    limits_with(head, tail, spare, before, after),
+    limits_with(head, tail, share, before, after),
     steps.map(((weight, priority, kind)) => (weight, priority, kind)),
   )
 }
@@ -232,12 +233,12 @@ test "with just enough room for all of its windows, a stream loses none of their
 test "an append leaves nothing out if its item fits beside what's kept" (
   head: Small,
   tail: Small,
-  spare: Small,
+  share: Small,
   before: Small,
   after: Small,
   steps: List<(SmallWeight, Int?)>,
 ) {
-  limits = limits_with(head, tail, spare * 5, before, after)
+  limits = limits_with(head, tail, share * 5, before, after)
   var real = Capture<Int>.new(limits)
   for position, (weight, priority) in steps {
     offered = kept_by(real) + [Item { position, value: position, weight, priority }]
@@ -250,21 +251,21 @@ test "an append leaves nothing out if its item fits beside what's kept" (
 test "a capture keeps the same items and windows as if its repeats hadn't been flagged" (
   head: Small,
   tail: Small,
-  spare: Small,
+  share: Small,
   before: Small,
   after: Small,
   steps: List<(SmallWeight, Few?, Few?)>,
 ) {
-  limits = limits_with(head, tail, spare * 3, before, after)
+  limits = limits_with(head, tail, share * 3, before, after)
   var real = Capture<Int>.new(limits), unrepeated = Capture<Int>.new(limits)
-  share = limits.budget - limits.head - limits.tail
+  heaviest_light = limits.budget - limits.head - limits.tail
   for position, (weight, priority, kind) in steps {
     is_repeat = priority is some(level)
       and kind is not none
       and real.held_flags().any(
         held => held.kind == kind
           and held.priority >= level
-          and (steps[held.position].0 > share) == (weight > share)
+          and (steps[held.position].0 > heaviest_light) == (weight > heaviest_light)
       )
     real.append(position, weight, priority, kind)
     unrepeated.append(position, weight, if is_repeat { none } else { priority })
@@ -280,10 +281,10 @@ test "a capture keeps the same items and windows as if its repeats hadn't been f
 test "a log's only trouble is shown as soon as one of its items fits" (
   head: Small,
   tail: Small,
-  spare: Small,
+  extra: Small,
   steps: List<(SmallWeight, Bool)>,
 ) {
-  share = spare + 2
+  share = extra + 2
   var real = Capture<Int>.new(limits_with(head, tail, share, before: 0, after: 0))
   for position, (weight, is_flagged) in steps {
     real.append(position, weight, if is_flagged { 9 } else { none }, kind: 1)
@@ -300,10 +301,10 @@ test "a log's only trouble is shown as soon as one of its items fits" (
 test "a range has a full read's items, tells of each flag that it lacks, and changes nothing" (
   head: Small,
   tail: Small,
-  spare: Small,
+  share: Small,
   steps: List<(SmallWeight, Few?, Small, Small)>,
 ) {
-  limits = limits_with(head, tail, spare * 3, before: 1, after: 1)
+  limits = limits_with(head, tail, share * 3, before: 1, after: 1)
   var real = Capture<Int>.new(limits), unread = Capture<Int>.new(limits)
   for position, (weight, priority, start, half_end) in steps {
     real.append(position, weight, priority)

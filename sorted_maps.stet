@@ -1,5 +1,6 @@
 // Reads part of a sorted map, without looking at the rest.
 import sorted { SortedMap }
+import ./proofs/lists { filter_is_slice }
 
 // Returns copies of the values whose keys are from `start` up to `end`, in order of key.
 pub fn values_in<V: Owned + Copy>(map: SortedMap<Int, V>, start: Int, end: Int) -> List<V> {
@@ -18,13 +19,4 @@ pub fn values_in<V: Owned + Copy>(map: SortedMap<Int, V>, start: Int, end: Int) 
   prove identical(sorted.entries_below(rest, end), all[first..last])
   proof filter_is_slice(all, entry => start <= entry.key < end, first, last)
   map.iter().at_least(start).less_than(end).map((_, value) => value)
-}
-
-pub proof fn filter_is_slice<T: Exact>(all: [T], is_wanted: fn(T) -> Bool, start: Int, end: Int) {
-  require 0 <= start <= end <= all.size
-  require every at, each in all { is_wanted(each) == (start <= at < end) }
-  claim identical(all.filter(is_wanted), all[start..end])
-
-  filter_none(all[..start], is_wanted)
-  filter_all(all[start..end], is_wanted)
 }
