@@ -11,12 +11,14 @@ fn pieces_of(kept: [Size], appended: Size) -> List<Piece<Int>> {
   split(items_at(kept), left_out, 0, appended)
 }
 
-fn marker(position: Size, count: Size) -> Piece<Int> { :elided(Marker { position, count }) }
+fn elided(first: Size, last: Size) -> Piece<Int> {
+  :elided(Marker { position: first, count: last - first + 1 })
+}
 
 test "an empty stream has no pieces" { expect pieces_of([], 0).is_empty() }
 
 test "a stream of which nothing was kept is one marker" {
-  expect pieces_of([], 7) == [marker(0, 7)]
+  expect pieces_of([], 7) == [elided(0, 6)]
 }
 
 test "neighbors form one stretch" {
@@ -25,5 +27,5 @@ test "neighbors form one stretch" {
 
 test "gaps are marked at the start, in the middle and at the end" {
   expect pieces_of([2, 3, 5], 9)
-    == [marker(0, 2), :kept(items_at([2, 3])), marker(4, 1), :kept(items_at([5])), marker(6, 3)]
+    == [elided(0, 1), :kept(items_at([2, 3])), elided(4, 4), :kept(items_at([5])), elided(6, 8)]
 }
