@@ -41,7 +41,7 @@ fn kind_of(line: [u8]) -> Int {
   Int.wrap(fnv.hash_64(line.filter(byte => not byte.is_digit())))
 }
 
-fn abridged(take line: Text) -> Text {
+fn shortened(take line: Text) -> Text {
   if line.size <= longest_unflagged { return line }
   "{line.first_bytes(kept_at_each_end)}...{line.last_bytes(kept_at_each_end)}"
 }
@@ -57,7 +57,7 @@ fn record(edit log: Capture<Text>, bytes: [u8]) {
 
   whole = bytes.utf8_lossy()
   priority = priority_of(whole)
-  line = if priority is none { abridged(whole) } else { whole }
+  line = if priority is none { shortened(whole) } else { whole }
   kind = if priority is none { none } else { kind_of(bytes) }
 
   // Counting the line's ending gives even a blank line some weight.

@@ -1,21 +1,37 @@
 import random
 import system { FakeLog, FakeStdin, FakeStdout }
 
-fn shortened(input: [u8]) -> Text {
+// Runs the whole demo on this input, and expects it to succeed.
+fn output_for(input: [u8]) -> Text {
   var stdout = FakeStdout.new()
   code = with Stdin = FakeStdin.new(input), Console = edit stdout, Log = FakeLog.new() { main() }
   expect code == 0
   stdout.out.utf8_lossy()
 }
 
-test "blank lines are kept like any other" {
-  expect shortened("a\n\nwarning: b\n") == "  1: a\n  2: \n> 3: warning: b\n"
+// Expects the log to be printed as just these spans of lines, first to last, and their markers.
+fn expect_spans(lines: [Text], spans: [(Int, Int)]) -> List<Text> {
+  printed = output_for(lines.join("\n")).lines().map(line => "{line}")
+  expect printed.filter_map(line => line[2..].cut(':').0.to_int())
+    == spans.flat_map(((first, last)) => List.filled_by(last - first + 1, at => first + at))
+  printed
 }
 
-test "an empty log prints nothing" { expect shortened("") == "" }
+fn xs(count: Size) -> Text { "x".repeat(count) }
+
+// Counts through "aaa", "aab" and so on, so that no two lines are of one kind.
+fn name_at(index: Int) -> Text {
+  [index / 676, index / 26 % 26, index % 26].map(letter => "{Char(u8(97 + letter))}").join("")
+}
+
+test "blank lines are kept like any other" {
+  expect output_for("a\n\nwarning: b\n") == "  1: a\n  2: \n> 3: warning: b\n"
+}
+
+test "an empty log prints nothing" { expect output_for("") == "" }
 
 test "a line that ends in CR LF is printed without the CR" {
-  expect shortened("a\r\nerror: b\r\n") == "  1: a\n> 2: error: b\n"
+  expect output_for("a\r\nerror: b\r\n") == "  1: a\n> 2: error: b\n"
 }
 
 test "a long log is cut down to its start, its error and as much of its finish as fits" {
@@ -33,25 +49,25 @@ test "a long log is cut down to its start, its error and as much of its finish a
   ]
 
   finish = List<Text>.filled_by(14, at => "  {987 + at}: x")
-  expect shortened(lines.join("\n")).replace(filler, "x")
+  expect output_for(lines.join("\n")).replace(filler, "x")
     == "{(start_and_error + finish).join("\n")}\n"
 }
 
 test "a long command is kept with the error that it caused" {
   command = "cc {"-Wall ".repeat(80)}main.c"
   shown = "cc {"-Wall ".repeat(15)}-Wall...l {"-Wall ".repeat(15)}main.c"
-  expect shortened("make\n{command}\nerror: no such file\n").lines()
+  expect output_for("make\n{command}\nerror: no such file\n").lines()
     == ["  1: make", "  2: {shown}", "> 3: error: no such file"]
 }
 
 test "a log that's one long error is printed" {
   error = "error: {"x".repeat(3500)}"
-  expect shortened("{error}\n").replace(error, "error") == "> 1: error\n"
+  expect output_for("{error}\n").replace(error, "error") == "> 1: error\n"
 }
 
 test "a log that fits in the budget is printed whole" {
   line = "x".repeat(45)
-  expect shortened("{line}\n".repeat(60)).replace(line, "x")
+  expect output_for("{line}\n".repeat(60)).replace(line, "x")
     == List<Text>.filled_by(60, at => "  {at + 1}: x\n").join("")
 }
 
@@ -88,18 +104,18 @@ test "a flood of one error is printed once with its count, and hides no other tr
   ]
 
   lines = List<Text>.filled_by(20_000, at => retry_line(at + 1))
-  expect shortened(lines.join("\n")) == "{expected.join("\n")}\n"
+  expect output_for(lines.join("\n")) == "{expected.join("\n")}\n"
 }
 
 test "counts have commas and line numbers don't, and a repeat that's kept has no count" {
-  printed = shortened("warning: a\n".repeat(2000)).lines()
+  printed = output_for("warning: a\n".repeat(2000)).lines()
   expect printed[0] == "> 1: warning: a (1,999 more, the last at line 2000)"
   expect printed[1] == "> 2: warning: a"
   expect printed[18] == "... 1,637 lines left out (1,637 flagged, worst: warning)"
 }
 
 test "lines are of one kind only if they're the same without their digits" {
-  expect shortened("error 404\nerror 5\n7error \nerror\nerror 0xf\n").lines() == [
+  expect output_for("error 404\nerror 5\n7error \nerror\nerror 0xf\n").lines() == [
     "> 1: error 404 (2 more, the last at line 3)",
     "> 2: error 5",
     "> 3: 7error ",
@@ -109,26 +125,13 @@ test "lines are of one kind only if they're the same without their digits" {
 }
 
 test "an error that's too long to keep is told of in its marker" {
-  expect shortened("error: {"x".repeat(4000)}\n")
+  expect output_for("error: {"x".repeat(4000)}\n")
     == "... 1 line left out (1 flagged, worst: error)\n"
 }
 
 test "the repeat of an error that's too long to keep is only told of in the marker" {
-  expect shortened("error: {xs(4000)}\n".repeat(2))
+  expect output_for("error: {xs(4000)}\n".repeat(2))
     == "... 2 lines left out (2 flagged, worst: error)\n"
-}
-
-// Counts through "aaa", "aab" and so on, so that no two lines are of one kind.
-fn name_at(index: Int) -> Text {
-  [index / 676, index / 26 % 26, index % 26].map(letter => "{Char(u8(97 + letter))}").join("")
-}
-
-// Expects the log to be printed as just these spans of lines, first to last, and their markers.
-fn expect_spans(lines: [Text], spans: [(Int, Int)]) -> List<Text> {
-  printed = shortened(lines.join("\n")).lines().map(line => "{line}")
-  expect printed.filter_map(line => line[2..].cut(':').0.to_int())
-    == spans.flat_map(((first, last)) => List.filled_by(last - first + 1, at => first + at))
-  printed
 }
 
 test "commands with -Werror don't crowd out a build's only error" {
@@ -159,7 +162,7 @@ test "part of a longer word flags nothing" {
 
 test "a color code ends in a letter, so it hides the word after it" {
   line = "\u{1b}[31merror\u{1b}[0m: no"
-  expect shortened("{line}\n") == "  1: {line}\n"
+  expect output_for("{line}\n") == "  1: {line}\n"
 }
 
 const words: List<Text> = [
@@ -192,8 +195,6 @@ test "a line is flagged for just the words that it's made of" {
   expect priority_of(line) == worst
 }
 
-fn xs(count: Size) -> Text { "x".repeat(count) }
-
 test "long ordinary lines don't cost the error before them its place" {
   lines = List<Text>.filled_by(5000, at => match at + 1 {
     500 => "error: first"
@@ -215,33 +216,33 @@ test "a flood of warnings doesn't cost a log its long last line" {
 test "a flood of warnings can cost a log a flagged last line of 400 bytes" {
   flood = List<Text>.filled_by(1000, at => "warning: unused {name_at(at)}\n").join("")
   line_1000 = "> 1000: warning: unused {name_at(999)}\n"
-  expect shortened("{flood}warning: {xs(390)}\n").ends_with("\n> 1001: warning: {xs(390)}\n")
-  expect shortened("{flood}warning: {xs(391)}\n")
+  expect output_for("{flood}warning: {xs(390)}\n").ends_with("\n> 1001: warning: {xs(390)}\n")
+  expect output_for("{flood}warning: {xs(391)}\n")
     .ends_with("\n{line_1000}... 1 line left out (1 flagged, worst: warning)\n")
 }
 
 test "an unflagged line of more than 199 bytes is shortened, even if there's room for it" {
-  expect shortened(xs(199)) == "  1: {xs(199)}\n"
-  expect shortened(xs(200)) == "  1: {xs(98)}...{xs(98)}\n"
+  expect output_for(xs(199)) == "  1: {xs(199)}\n"
+  expect output_for(xs(200)) == "  1: {xs(98)}...{xs(98)}\n"
 }
 
 test "a character that a cut would split is dropped whole" {
-  expect shortened("€".repeat(100)) == "  1: {"€".repeat(32)}...{"€".repeat(32)}\n"
+  expect output_for("€".repeat(100)) == "  1: {"€".repeat(32)}...{"€".repeat(32)}\n"
 }
 
 test "a byte that isn't UTF-8 counts as the three that are printed for it" {
-  expect shortened(List.filled(66, u8(0xff))) == "  1: {"\u{fffd}".repeat(66)}\n"
-  expect shortened(List.filled(67, u8(0xff)))
+  expect output_for(List.filled(66, u8(0xff))) == "  1: {"\u{fffd}".repeat(66)}\n"
+  expect output_for(List.filled(67, u8(0xff)))
     == "  1: {"\u{fffd}".repeat(32)}...{"\u{fffd}".repeat(32)}\n"
 }
 
 test "a line is flagged before it's shortened, and then it's printed whole" {
   line = "{xs(300)} {each("error", "warning")} {xs(300)}"
-  expect shortened(line) == "> 1: {line}\n"
+  expect output_for(line) == "> 1: {line}\n"
 }
 
 test "a cut that leaves just the word error flags nothing" {
-  expect shortened("{xs(92)} errors{xs(200)}") == "  1: {xs(92)} error...{xs(98)}\n"
+  expect output_for("{xs(92)} errors{xs(200)}") == "  1: {xs(92)} error...{xs(98)}\n"
 }
 
 // Each of these lines weighs 196 with its ending, and 20 of them leave room for 80 more.
@@ -268,7 +269,7 @@ test "an unflagged last line is printed, whole or shortened, whatever came befor
 
   last = drawn_line(edit rng)
   shown = if last.size <= 199 { last } else { "{last.first_bytes(98)}...{last.last_bytes(98)}" }
-  expect shortened("{(earlier + [last]).join("\n")}\n").lines().last()
+  expect output_for("{(earlier + [last]).join("\n")}\n").lines().last()
     == "  {earlier.size + 1}: {shown}"
 }
 
@@ -279,5 +280,5 @@ test "no ordinary lines, however long, cost a log any of its four short errors" 
     lines.insert(rng.below(lines.size + 1), "error: {name_at(at)}")
   }
 
-  expect shortened(lines.join("\n")).lines().count(line => line.starts_with(">")) == 4
+  expect output_for(lines.join("\n")).lines().count(line => line.starts_with(">")) == 4
 }
