@@ -1,6 +1,6 @@
 // Runs long streams of several shapes through a large capture, checks what's read back, and prints
 // how long each took. An argument sets the number of items in each stream.
-import capture { Capture, Flag, Item, Limits, Marker, Piece }
+import capture { Capture, Flag, Limits, Marker, Piece }
 
 type Shape =
   | quiet
@@ -16,7 +16,7 @@ type Shape =
   | one_rising_kind  // As all_rising, but every window is of the same kind.
   | all_repeats      // After the first of each kind, every item is a repeat.
 
-data Mismatch { shape: Text }
+data Mismatch { shape: Text, check: Text }
 
 const heaviest = 3
 const repeated_kinds = 1000
@@ -137,41 +137,47 @@ fn reports_every_flag(trace: Capture<Int>, shape: Shape, budget: Size) -> Bool {
   })
 }
 
-fn items_of(pieces: [Piece<Int>]) -> List<Item<Int>> {
-  pieces.flat_map(piece => if piece is :kept(items) { copy items } else { [] })
-}
-
-// Whether reading the stream in three ranges gives each kept item once, in its own range.
-fn reads_in_ranges(trace: Capture<Int>) -> Bool {
-  kept = items_of(trace.pieces())
-  edges: [Size; 4] = [0, 1, trace.appended() / 2, 1 << 56]
-  for at in 1..edges.size {
-    (start, end) = (edges[at - 1], edges[at])
-    wanted = kept.filter(item => start <= item.position < end)
-    if items_of(trace.pieces_in(start, end)) != wanted { return false }
+// A piece's positions, from its start up to but not including its end.
+fn span_of(piece: Piece<Int>) -> (Int, Int) {
+  match piece {
+    :kept(items) => (items[0].position, items[0].position + items.size)
+    :elided(marker) => (marker.position, marker.position + marker.count)
   }
-
-  true
 }
 
-// Whether ranges from all along each stretch, and from the end of each gap, agree with a full read.
-fn cuts_like_full_read(trace: Capture<Int>) -> Bool {
-  for piece in trace.pieces() {
+// What a range should be, worked out from a full read.
+fn cut(full_read: [Piece<Int>], start: Int, end: Int) -> List<Piece<Int>> {
+  first = full_read.partition_point(piece => span_of(piece).1 <= start)
+  past = full_read.partition_point(piece => span_of(piece).0 < end)
+  full_read[first..past].map(piece => {
+    (piece_start, piece_end) = span_of(piece)
+    (from, to) = (max(piece_start, start), min(piece_end, end))
     match piece {
-      :kept(items) => for first in 0..items.size by 251 {
-        wanted = items[first..].first_items(600)
-        start = wanted[0].position
-        if trace.pieces_in(start, start + wanted.size) != [:kept(copy wanted)] { return false }
-      }
-      :elided(marker) => {
-        last = marker.position + marker.count - 1
-        wanted = if marker.flagged > 0 { marker } else { Marker { position: last, count: 1 } }
-        if trace.pieces_in(last, last + 1) != [:elided(wanted)] { return false }
-      }
+      :kept(items) => Piece<Int>.kept(copy items[from - piece_start..to - piece_start])
+      :elided(marker) if marker.flagged > 0 => :elided(marker)
+      :elided(_) => :elided(Marker { position: from, count: to - from })
+    }
+  })
+}
+
+// It tries three ranges that make up the stream, ranges all along each stretch, and each gap's end.
+fn ranges_match_full_read(trace: Capture<Int>) -> Bool {
+  full_read = trace.pieces()
+  half = trace.appended() / 2
+  var ranges: List<(Int, Int)> = [(0, 1), (1, half), (half, 1 << 56)]
+  for piece in full_read {
+    (start, end) = span_of(piece)
+    match piece {
+      :kept(_) => for first in start..end by 251 { ranges.push((first, min(first + 600, end))) }
+      :elided(_) => ranges.push((end - 1, end))
     }
   }
 
-  true
+  ranges.all(((start, end)) => trace.pieces_in(start, end) == cut(full_read, start, end))
+}
+
+fn check(shape: Shape, name: Str, holds: Bool) {
+  if not holds { fail Mismatch { shape: shape.name, check: name } }
 }
 
 fn main() {
@@ -190,11 +196,10 @@ fn main() {
       trace.append(-position, 1 + position % heaviest, priority, kind_at(shape, position))
     }
 
-    if not reads_back(trace, count, budget) { fail Mismatch { shape: shape.name } }
+    check(shape, "reads_back", reads_back(trace, count, budget))
     Console.print("{shape.name}: {count} items in {Clock.monotonic() - start}")
-    if not keeps_what_matters(trace, shape, limits) { fail Mismatch { shape: shape.name } }
-    if not reports_every_flag(trace, shape, budget) { fail Mismatch { shape: shape.name } }
-    if not reads_in_ranges(trace) { fail Mismatch { shape: shape.name } }
-    if not cuts_like_full_read(trace) { fail Mismatch { shape: shape.name } }
+    check(shape, "keeps_what_matters", keeps_what_matters(trace, shape, limits))
+    check(shape, "reports_every_flag", reports_every_flag(trace, shape, budget))
+    check(shape, "ranges_match_full_read", ranges_match_full_read(trace))
   }
 }
