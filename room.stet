@@ -77,15 +77,20 @@ inline fn shed<T: Owned>(edit store: Store<T>, windows: Windows) {
 
 // Gives up the lowest window, and sheds as many of its items as it takes to fit the budget.
 fn give_up_window<T: Owned>(edit store: Store<T>, edit windows: Windows) {
-  proved require store.agrees_with(windows) and 1 < windows.count() <= store.limits.budget + 1
+  // A program that adds the package needs this to be a plain `require`, to rule out the `never`.
+  require windows.count() > 1
+  proved require store.agrees_with(windows) and windows.count() <= store.limits.budget + 1
   proved require if store.weight() > store.limits.budget {
     store.has_only(windows)
   } else {
     windows.count() > store.limits.budget
   }
 
+  // This has a line to itself, so that an importer can see that giving up windows ends.
+  claim windows.count() == (old windows).count() - 1
+
   claim store.agrees_with(windows) and store.has_same_ends(old store)
-  claim windows.count() == (old windows).count() - 1 and windows.has_same_counts(old windows)
+  claim windows.has_same_counts(old windows)
   claim store.weight() <= store.limits.budget or store.has_only(windows)
   claim gave_way_fairly(store, windows, old store, old windows)
   claim lost_only_spares(store, windows, old store, old windows)

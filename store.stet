@@ -171,6 +171,10 @@ fn Store.keep_between_ends(edit self, take item: Item<T>, windows: Windows) {
 // Leaves out the spare item that's first to go, and returns it.
 pub fn Store.drop_first_spare(edit self, windows: Windows) -> Item<T>? {
   proved require @agrees_with(windows)
+
+  // This has a line to itself, so that an importer can see that shedding ends.
+  claim if result is some(first) { @weight() == (old self).weight() - first.weight }
+
   claim @agrees_with(windows)
   claim if result is none { identical(self, old self) and @has_only(windows) }
   claim if result is some(first) {
@@ -197,6 +201,10 @@ pub fn Store.drop_first_spare(edit self, windows: Windows) -> Item<T>? {
 pub fn Store.drop_farthest_from(edit self, center: Size, windows: Windows) -> Item<T> {
   proved require @limits.problem() is none and @weight() > @limits.budget and @has_only(windows)
   proved require @agrees_with(windows)
+
+  // This has a line to itself, so that an importer can see that trimming ends.
+  claim @weight() == (old self).weight() - result.weight
+
   claim @agrees_with(windows)
   claim @has_lost_just(result, old self) and result.position != center
   claim every kept in @inner_items() { is_nearer(kept.position, result.position, center) }

@@ -72,7 +72,6 @@ spec fn Store.has_only_moved_items(self, earlier: Store<T>) -> Bool {
 // One item between the head and the tail has gone, and the others are as they were.
 pub spec fn Store.has_lost_just(self, lost: Item<T>, earlier: Store<T>) -> Bool {
   @has_same_ends(earlier)
-    and @weight() == earlier.weight() - lost.weight
     and includes(earlier.inner_items(), lost)
     and (every item in @kept() { item.position != lost.position })
     and (every item in @inner_items() { includes(earlier.inner_items(), item) })
