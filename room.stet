@@ -62,10 +62,6 @@ inline fn shed<T: Owned>(edit store: Store<T>, windows: Windows) {
 
   while store.weight() > store.limits.budget {
     invariant lost_only_spares(store, windows, old store, windows) and store.agrees_with(windows)
-    invariant every item in candidates {
-      store.holds(item) or was_crowded_out(item, windows.held(), candidates, old store)
-    }
-
     invariant every kept in store.inner_items() { includes(candidates, kept) }
     decreases store.weight()
 
@@ -118,7 +114,6 @@ fn trim<T: Owned>(edit store: Store<T>, windows: Windows) {
   proof all_are_crowded_out(store, windows)
   center = windows.only_held().position
   loop {
-    invariant store.weight() > store.limits.budget and store.agrees_with(windows)
     invariant every kept in store.inner_items() { includes(candidates, kept) }
     invariant every earlier in candidates {
       includes(store.inner_items(), earlier)

@@ -43,6 +43,7 @@ proof fn lowest_has_to_go<T: Owned>(store: Store<T>, windows: Windows) {
     }
   } by {
     if windows.count() <= store.limits.budget {
+      // Every item between the ends is needed, so what's needed is over budget too.
       needed = needed_down_to(window, windows.held(), store.inner_items(), store)
       prove every item in store.inner_items() {
         is_needed_down_to(window, windows.held(), item, store)

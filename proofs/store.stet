@@ -36,6 +36,4 @@ proof fn Store.accounts_for_loss(self, lost: Item<T>, earlier: Store<T>) {
   }
 
   claim @accounts_for_all()
-
-  prove every item in earlier.kept() { identical(item, lost) or includes(@kept(), item) }
 }
